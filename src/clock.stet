@@ -1,0 +1,16 @@
+// Times, as a clock shows them.
+import time
+
+pub const minute = 60
+pub const hour = 60 * minute
+pub const day = 24 * hour
+
+// Intervals end on the clock's quarter-hours.
+pub const interval_seconds = 15 * minute
+
+// Whole seconds since 1970 in UTC, up to the end of the year 9999.
+pub type Time = Int where 0 <= it <= 253_402_300_799
+
+pub fn format(at: Time) -> Text { time.Timestamp.of(Moment.from_seconds(at)).format_fixed(0) }
+
+expect format(1_798_761_600) == "2027-01-01T00:00:00Z"

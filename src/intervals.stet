@@ -1,0 +1,14 @@
+// One record of the meter's history.
+import ./clock { Time }
+import ./energy { Energy, Tariff }
+
+// Intervals are numbered from 1 in the order that they were recorded, whatever the clock showed.
+pub type IntervalNumber = Int where it >= 1
+
+// The energy that was counted while the clock ran from `start` up to `end`.
+pub data Interval { start: Time, end: Time, tariff: Tariff, energy: Energy = Energy {} }
+
+// Returns the names of all the ways in which the interval is irregular.
+pub fn Interval.flag_names(self) -> List<Str> {
+  if @end - @start != clock.interval_seconds { ["partial"] } else { [] }
+}

@@ -1,0 +1,40 @@
+// meter --listen HOST:PORT [--data DIR]
+//
+// Plays an interval electricity meter. README.md describes its protocol.
+
+import cli
+import net
+import system
+import tasks
+import server/listener
+import server/saved_state
+import ./state { database }
+import ./talk
+
+data Options is cli.Cli {
+  listen: net.Address,  // where callers connect
+  data: cli.File?,      // the folder that holds the meter's memory (data by default)
+}
+
+// The exit code is 2 for a bad setting, 3 if the data is in use, 4 if it's damaged, and 1 for any
+// other failure.
+fn main() {
+  system.private_file_modes()  // so that this machine's other users can't read what it saves
+  options = cli.read<Options>("meter")
+  folder: Path = options.data?.path() else "data"
+  with saved_state.Store = database.open_in(folder) {
+    database.upkeep().run(() => serve(options.listen))
+  }
+}
+
+fn serve(address: net.Address) {
+  has_listened = listener.serve(
+    address.host,
+    address.port,
+    talk.options,
+    port => Console.line("listening on {address.line_with_port(port)}"),
+    connection => talk.handle_connection(edit connection),
+    talk.send_goodbye,
+  )
+  if not has_listened { tasks.quit(1) }
+}

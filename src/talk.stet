@@ -1,0 +1,49 @@
+// Handles one connection: it reads each line, carries out the request and sends the reply.
+import net
+import server/listener
+import ./protocol
+import ./queries
+import ./state { database }
+
+const max_line_size = 1_024
+
+pub const options: listener.Options = listener.Options {
+  idle_timeout: 20m,  // A collector that asks once in each interval keeps its connection.
+  request_read_timeout: 30s,
+  shutdown_timeout: 4s,
+  files_per_connection: 0,
+  memory_per_connection: 512 << 10,  // This is enough for a full page of records.
+}
+
+pub fn handle_connection(edit connection: listener.Connection) {
+  loop {
+    connection.mark_idle()  // A shutdown doesn't wait for a connection that is between requests.
+    line = connection.read_line(max_line_size)
+    records = respond(line) catch reason {
+      connection.send("ERR {reason.name}\n")
+
+      // The client may be speaking another protocol, so its later lines mustn't run as commands.
+      if reason is :unknown_command { return }
+      continue
+    }
+
+    connection.send(success(records))
+  }
+}
+
+// The listener calls this when a connection ends in any other way.
+pub fn send_goodbye(socket: net.Conn, reason: listener.EndReason) {
+  match reason {
+    :full => _ = Net.write(socket, "ERR busy\n")
+    :too_long => _ = Net.write(socket, "ERR too_long\n")
+    :draining | :idle | :stopped(_) | :closed | :aborted => {}
+  }
+}
+
+fn respond(line: [u8]) -> List<Text> { queries.run(database.state(), protocol.parse(line)) }
+
+fn success(records: [Text]) -> Text {
+  var reply = "OK {records.size}\n"
+  for record in records { reply.add("{record}\n") }
+  reply
+}

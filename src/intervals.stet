@@ -1,12 +1,22 @@
 // One record of the meter's history.
 import ./clock { Time }
-import ./energy { Energy, Tariff }
+import ./energy { Direction, Energy, Tariff, WattHours }
 
 // Intervals are numbered from 1 in the order that they were recorded, whatever the clock showed.
 pub type IntervalNumber = Int where it >= 1
 
 // The energy that was counted while the clock ran from `start` up to `end`.
 pub data Interval { start: Time, end: Time, tariff: Tariff, energy: Energy = Energy {} }
+
+// Returns an interval in which no time has passed yet.
+pub fn starting_at(start: Time) -> Interval {
+  Interval { start, end: start, tariff: energy.tariff_at(start) }
+}
+
+// Returns what the interval adds to one of the totals.
+pub fn Interval.share_of(self, tariff: Tariff, direction: Direction) -> WattHours {
+  if @tariff == tariff { @energy.get(direction) } else { 0 }
+}
 
 // Returns the names of all the ways in which the interval is irregular.
 pub fn Interval.flag_names(self) -> List<Str> {

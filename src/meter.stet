@@ -1,0 +1,64 @@
+// The meter's registers, and the rules for changing them. Other modules can't write its fields.
+//
+// It counts one second at a time. A method that finishes an interval returns it, and the caller
+// has to record it.
+import server/store
+import ./clock { Time }
+import ./energy { Direction, Flow, Remainder, Tariff, Totals }
+import ./intervals { Interval }
+
+pub type Meter {
+  pub readonly open: Interval,  // the interval in progress, which ends at the clock's time
+  pub readonly totals: Totals = Totals {},
+  pub readonly remainder: Remainder = Remainder {},
+}
+  // The open interval is inside one quarter-hour, and is counted under that time's tariff.
+  claim @open.start <= @open.end
+  claim @open.start / clock.interval_seconds == @open.end / clock.interval_seconds
+  claim @open.tariff == energy.tariff_at(@open.start)
+
+pub Meter is store.Row
+
+pub fn Meter.new(now: Time) -> Meter { Meter { open: intervals.starting_at(now) } }
+
+// The time on the meter's clock.
+pub fn Meter.now(self) -> Time { @open.end }
+
+// The part of a total that belongs to finished intervals.
+pub fn Meter.settled(self, tariff: Tariff, direction: Direction) -> Int {
+  @totals.under(tariff).get(direction) - @open.share_of(tariff, direction)
+}
+
+// Whether the step from `before` to `after` settled just the energy of the interval it finished.
+pub spec fn settles(before: Meter, after: Meter, finished: Interval?) -> Bool {
+  every tariff: Tariff {
+    every direction: Direction {
+      after.settled(tariff, direction) - before.settled(tariff, direction)
+        == if finished is some(interval) { interval.share_of(tariff, direction) } else { 0 }
+    }
+  }
+}
+
+// All that has ever flowed in one direction, to the joule.
+pub spec fn Meter.joules(self, direction: Direction) -> Int {
+  watt_hours =
+    @totals.off_peak.get(direction) + @totals.shoulder.get(direction) + @totals.peak.get(direction)
+  spare = if direction is :imported { @remainder.imported } else { @remainder.exported }
+  watt_hours * 3_600 + spare
+}
+
+// Counts one second of `flow`.
+pub fn Meter.tick(edit self, flow: Flow) -> Interval? {
+  claim settles(old self, self, result)
+
+  // **No netting.** Each joule is counted once in its own direction, and leaves the other alone.
+  claim @joules(:imported) == (old self).joules(:imported) + max(flow, 0)
+  claim @joules(:exported) == (old self).joules(:exported) + max(-flow, 0)
+
+  counted = @remainder.count_second(flow)
+  @totals.add(@open.tariff, counted)
+  @open.energy.add(counted)
+  @open.end += 1
+  if @open.end % clock.interval_seconds != 0 { return none }
+  replace(edit @open, intervals.starting_at(@open.end))
+}

@@ -11,6 +11,16 @@ pub const interval_seconds = 15 * minute
 // Whole seconds since 1970 in UTC, up to the end of the year 9999.
 pub type Time = Int where 0 <= it <= 253_402_300_799
 
+// A clock can't be set to the year 3000 or later, which leaves it plenty of time to run.
+const first_unsettable = 32_503_680_000
+
+// Returns none for a time that a clock can't be set to. Part of a second is dropped.
+pub fn of_moment(moment: Moment) -> Time? {
+  if moment < Moment.epoch() or moment.seconds() >= first_unsettable { return none }
+  moment.seconds()
+}
+
 pub fn format(at: Time) -> Text { time.Timestamp.of(Moment.from_seconds(at)).format_fixed(0) }
 
 expect format(1_798_761_600) == "2027-01-01T00:00:00Z"
+expect of_moment(Moment.from_ms(1_999)) == 1 and of_moment(Moment.from_ms(-1)) is none

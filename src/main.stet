@@ -1,4 +1,4 @@
-// meter --listen HOST:PORT [--data DIR]
+// meter --listen HOST:PORT [--data DIR] [--start TIME]
 //
 // Plays an interval electricity meter. README.md describes its protocol.
 
@@ -7,13 +7,16 @@ import net
 import system
 import tasks
 import server/listener
+import server/rules
 import server/saved_state
+import ./clock
 import ./state { database }
 import ./talk
 
 data Options is cli.Cli {
   listen: net.Address,  // where callers connect
   data: cli.File?,      // the folder that holds the meter's memory (data by default)
+  start: Moment?,       // when a new meter's life begins (now by default)
 }
 
 // The exit code is 2 for a bad setting, 3 if the data is in use, 4 if it's damaged, and 1 for any
@@ -22,7 +25,14 @@ fn main() {
   system.private_file_modes()  // so that this machine's other users can't read what it saves
   options = cli.read<Options>("meter")
   folder: Path = options.data?.path() else "data"
+  start = clock.of_moment(options.start else Clock.now())
+    else fail cli.invalid("meter", "--start has to be in the years 1970 to 2999")
+
   with saved_state.Store = database.open_in(folder) {
+    database.change(rules.no_caller(), (state, _) => if not state.is_installed {
+      state.install(start)
+    })
+
     database.upkeep().run(() => serve(options.listen))
   }
 }

@@ -1,16 +1,25 @@
 // These tests run the real main on a simulated network, disk and clock.
-import server/scenarios { write_bytes }
+import server/scenarios { power_loss, set_disk_fault, start, write_bytes }
 
 with scenarios
 
 fn with_server(scenario: fn()) {
-  scenarios.run(main, settings: ["--listen", "127.0.0.1:8090"], scenario)
+  scenarios.run(
+    main,
+    settings: ["--listen", "127.0.0.1:8090", "--start", "2027-06-01T06:40:00Z"],
+    scenario,
+  )
 }
 
 // Sends a request on the named connection, which stays open. Returns the reply, which is empty if
 // there wasn't one.
 fn send(connection: Str, request: Str) -> Text {
   write_bytes(connection, "{request}\n", 10s).bytes().utf8_lossy().trim_end()
+}
+
+// Sends commands whose replies have no records.
+fn command(requests: [Str]) {
+  for request in requests { expect send("operator", request) == "OK 0" }
 }
 
 test "a new meter has no intervals, and bad arguments leave the connection open" {
@@ -26,5 +35,44 @@ test "a line that isn't a request closes the connection, and the lines after it 
     expect reply.bytes() == "ERR unknown_command\n"
     expect reply.is_closed()
     expect send("rambler", "x".repeat(2_000)) == "ERR too_long"
+  })
+}
+
+test "imports and exports show in the intervals and in the totals" {
+  with_server(() => {
+    command(["LOAD 1200 0", "RUN 600", "LOAD 300 3900", "RUN 660"])
+    expect send("reader", "INTERVALS 1 10") == """
+      OK 2
+      interval number=1 start=2027-06-01T06:40:00Z end=2027-06-01T06:45:00Z tariff=off_peak import_wh=100 export_wh=0 flags=partial
+      interval number=2 start=2027-06-01T06:45:00Z end=2027-06-01T07:00:00Z tariff=off_peak import_wh=100 export_wh=600 flags=none
+      """
+    expect send("reader", "TOTALS") == """
+      OK 4
+      total tariff=off_peak import_wh=200 export_wh=600
+      total tariff=shoulder import_wh=0 export_wh=60
+      total tariff=peak import_wh=0 export_wh=0
+      open number=3 start=2027-06-01T07:00:00Z end=2027-06-01T07:01:00Z tariff=shoulder import_wh=0 export_wh=60 flags=partial
+      """
+  })
+}
+
+test "what was confirmed survives a power loss" {
+  with_server(() => {
+    command(["LOAD 1200 0", "RUN 1300"])
+    history = send("before", "INTERVALS 1 10")
+    power_loss()
+    start([])
+    expect send("after", "INTERVALS 1 10") == history
+    expect send("after", "TOTALS").contains("total tariff=shoulder import_wh=33 export_wh=0")
+  })
+}
+
+test "a command that can't be saved changes nothing, and reads go on" {
+  with_server(() => {
+    command(["LOAD 1200 0"])
+    totals = send("reader", "TOTALS")
+    set_disk_fault(:full)
+    expect send("operator", "RUN 900") == "ERR not_saved"
+    expect send("reader", "TOTALS") == totals
   })
 }

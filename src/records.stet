@@ -1,14 +1,27 @@
 // The lines that replies are made of. Each is a kind, followed by fields as name=value.
 import ./clock
-import ./energy { Energy }
+import ./energy { Energy, Tariff, Totals }
 import ./intervals { Interval, IntervalNumber }
 
 pub fn interval(number: IntervalNumber, finished: Interval) -> Text {
-  names = finished.flag_names()
+  "interval {interval_fields(number, finished)}"
+}
+
+// The interval in progress, as it would be recorded if it ended now.
+pub fn open_interval(number: IntervalNumber, open: Interval) -> Text {
+  "open {interval_fields(number, open)}"
+}
+
+pub fn totals(readings: Totals) -> List<Text> {
+  Tariff.all.map(tariff => "total tariff={tariff.name} {energy_fields(readings.under(tariff))}")
+}
+
+fn interval_fields(number: IntervalNumber, row: Interval) -> Text {
+  names = row.flag_names()
   flags = if names.is_empty() { "none" } else { names.join(",") }
-  span = "start={clock.format(finished.start)} end={clock.format(finished.end)}"
-  counted = "tariff={finished.tariff.name} {energy_fields(finished.energy)}"
-  "interval number={number} {span} {counted} flags={flags}"
+  span = "start={clock.format(row.start)} end={clock.format(row.end)}"
+  counted = "tariff={row.tariff.name} {energy_fields(row.energy)}"
+  "number={number} {span} {counted} flags={flags}"
 }
 
 fn energy_fields(amount: Energy) -> Text {

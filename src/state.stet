@@ -1,9 +1,18 @@
 // The stored data, and the rules that every change to it has to follow.
 import server/saved_state
 import server/store
+import ./clock { Time }
+import ./energy { Direction, Tariff }
 import ./intervals { Interval, IntervalNumber }
+import ./meter { Meter }
+import ./site { Site }
 
-pub type State { intervals: store.Table<IntervalNumber, Interval> = store.Table() }
+pub type State {
+  pub readonly is_installed: Bool = false,
+  pub readonly meter: Meter = Meter(0),
+  pub site: Site = Site {},
+  intervals: store.Table<IntervalNumber, Interval> = store.Table(),
+}
 
 pub State is store.Tables
 
@@ -16,8 +25,55 @@ pub State is saved_state.Stored {
   fn rules(before: State, after: State, edit tx: saved_state.Tx) {
     intervals_are_fixed = after.intervals.all_old_rows(before.intervals, _ => false)
     tx.guard_rule("a finished interval is never changed or removed", intervals_are_fixed)
+
+    intervals_add_up = Tariff.all.all(
+      tariff => Direction.all.all(direction => adds_up(before, after, tariff, direction))
+    )
+    tx.guard_rule("the intervals add up to the change in the totals", intervals_add_up)
+
+    totals_only_rise = Tariff.all.all(tariff => {
+      was = before.meter.totals.under(tariff)
+      now = after.meter.totals.under(tariff)
+      now.imported >= was.imported and now.exported >= was.exported
+    })
+
+    tx.guard_rule("no total goes down", totals_only_rise)
   }
 }
+
+// Whether one total changed by as much as its intervals did, counting the open one.
+fn adds_up(before: State, after: State, tariff: Tariff, direction: Direction) -> Bool {
+  after.intervals.total_change(before.intervals, interval => interval.share_of(tariff, direction))
+    == after.meter.settled(tariff, direction) - before.meter.settled(tariff, direction)
+}
+
+// ## Running
+
+// Puts a new meter on the wall, with its clock right.
+pub fn State.install(edit self, now: Time) {
+  require @meter == Meter(0)
+
+  @is_installed = true
+  @meter = Meter(now)
+  @site.now = now
+}
+
+// Lets that many seconds pass.
+pub fn State.run(edit self, seconds: Size) {
+  for _ in 0..seconds {
+    @record(@meter.tick(@site.flow()))
+    @site.now += 1
+  }
+}
+
+// ## History
+
+fn State.record(edit self, finished: Interval?) {
+  if finished is some(interval) { @intervals.insert(@open_number(), interval) }
+}
+
+// The number that the open interval will be recorded under.
+pub fn State.open_number(self) -> IntervalNumber { @intervals.size() + 1 }
 
 // Returns up to `count` finished intervals, starting with number `first`.
 pub fn State.intervals_from(

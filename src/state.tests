@@ -1,8 +1,7 @@
-import ./clock
+import ./energy { Energy }
+import ./site { Load }
 
-fn quarter_hour(start: clock.Time) -> Interval {
-  Interval { start, end: start + 900, tariff: :off_peak }
-}
+fn quarter_hour(start: Time) -> Interval { Interval { start, end: start + 900, tariff: :off_peak } }
 
 test "intervals are read in pages, by number" {
   var state = State.new()
@@ -11,4 +10,35 @@ test "intervals are read in pages, by number" {
   expect state.intervals_from(2, 2) == [(2, quarter_hour(1800)), (3, quarter_hour(2700))]
   expect state.intervals_from(5, 2) == [(5, quarter_hour(4500))]
   expect state.intervals_from(6, 2) == []
+}
+
+// Returns whether the rules allow this edit of a meter that has imported 1 kW for 20 minutes.
+fn is_allowed(make_edit: fn(edit State)) -> Bool {
+  var before = State.new()
+  before.site.load = Load { use: 1_000, solar: 0 }
+  before.run(1_200)
+
+  var after = copy before, tx = saved_state.fake_tx("", Moment.epoch())
+  make_edit(edit after)
+  saved_state.run_rules(before, after, edit tx)
+  tx.broken_rule is none
+}
+
+test "the rules refuse an interval that's lost, made up or edited" {
+  expect is_allowed(state => state.run(900))
+  expect not is_allowed(state => for _ in 0..900 { _ = state.meter.tick(1_000) })
+  expect not is_allowed(state => {
+    state.record(Interval { ..quarter_hour(0), energy: Energy { exported: 1 } })
+  })
+
+  expect not is_allowed(state => {
+    _ = state.intervals.update(1, it => { it.start += 1 })
+  })
+}
+
+test "the rules refuse a total that goes down, even along with the open interval" {
+  expect not is_allowed(state => {
+    state.meter = Meter(0)
+    for _ in 0..900 { _ = state.meter.tick(1_000) }
+  })
 }

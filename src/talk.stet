@@ -1,8 +1,13 @@
-// Handles one connection: it reads each line, carries out the request and sends the reply.
+// Handles one connection: it reads each line, carries out the request and sends the reply. A
+// command gets its reply only once it's safely on disk, and a query sees only what's on disk.
+import error
 import net
 import server/listener
+import server/rules
+import ./commands
 import ./protocol
 import ./queries
+import ./rejection { Rejection }
 import ./state { database }
 
 const max_line_size = 1_024
@@ -19,11 +24,17 @@ pub fn handle_connection(edit connection: listener.Connection) {
   loop {
     connection.mark_idle()  // A shutdown doesn't wait for a connection that is between requests.
     line = connection.read_line(max_line_size)
-    records = respond(line) catch reason {
-      connection.send("ERR {reason.name}\n")
+    records = respond(line) catch e {
+      reason = match e {
+        Rejection(rejection) => rejection
+        error.Error(failure) => {
+          Log.line("can't save a command: {failure}")
+          if failure.had_no_effect() { Rejection.not_saved } else { Rejection.maybe_saved }
+        }
+      }
 
-      // The client may be speaking another protocol, so its later lines mustn't run as commands.
-      if reason is :unknown_command { return }
+      connection.send("ERR {reason.name}\n")
+      if reason.ends_connection() { return }
       continue
     }
 
@@ -40,7 +51,14 @@ pub fn send_goodbye(socket: net.Conn, reason: listener.EndReason) {
   }
 }
 
-fn respond(line: [u8]) -> List<Text> { queries.run(database.state(), protocol.parse(line)) }
+fn respond(line: [u8]) -> List<Text> {
+  match protocol.parse(line) {
+    :query(query) => queries.run(database.state(), query)
+    :command(command) => {
+      database.change(rules.no_caller(), (state, _) => commands.run(edit state, command))
+    }
+  }
+}
 
 fn success(records: [Text]) -> Text {
   var reply = "OK {records.size}\n"

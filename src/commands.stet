@@ -1,0 +1,14 @@
+// The requests that change something. Each one edits a draft of the State, which is discarded if
+// the command is rejected.
+import ./protocol { Command }
+import ./state { State }
+
+// Returns the reply's records.
+pub fn run(edit state: State, command: Command) -> List<Text> {
+  match command {
+    :run(seconds) => state.run(seconds)
+    :set_load(load) => state.site.load = load
+  }
+
+  []
+}

@@ -1,11 +1,14 @@
 // meter --listen HOST:PORT [--data DIR] [--start TIME]
 //
-// Plays an interval electricity meter. README.md describes its protocol.
+// Plays an interval electricity meter. README.md describes its protocol. TOKENS holds the
+// tokens that may send commands, as name:token pairs with commas between them.
 
 import cli
 import net
+import settings
 import system
 import tasks
+import server/config
 import server/listener
 import server/rules
 import server/saved_state
@@ -24,6 +27,12 @@ data Options is cli.Cli {
 fn main() {
   system.private_file_modes()  // so that this machine's other users can't read what it saves
   options = cli.read<Options>("meter")
+  tokens = if settings.has("TOKENS") {
+    config.tokens_from_env("TOKENS")
+  } else {
+    config.empty_tokens()
+  }
+
   folder: Path = options.data?.path() else "data"
   start = clock.of_moment(options.start else Clock.now())
     else fail cli.invalid("meter", "--start has to be in the years 1970 to 2999")
@@ -33,17 +42,17 @@ fn main() {
       state.install(start)
     })
 
-    database.upkeep().run(() => serve(options.listen))
+    database.upkeep().run(() => serve(options.listen, tokens))
   }
 }
 
-fn serve(address: net.Address) {
+fn serve(address: net.Address, tokens: config.Tokens) {
   has_listened = listener.serve(
     address.host,
     address.port,
     talk.options,
     port => Console.line("listening on {address.line_with_port(port)}"),
-    connection => talk.handle_connection(edit connection),
+    connection => talk.handle_connection(edit connection, tokens),
     talk.send_goodbye,
   )
   if not has_listened { tasks.quit(1) }

@@ -3,13 +3,18 @@ import server/scenarios { power_loss, set_disk_fault, start, write_bytes }
 
 with scenarios
 
+const token = "0123456789abcdef"
+
+// Starts a meter at 06:40, and logs the connection "operator" in.
 fn with_server(scenario: fn()) {
-  scenarios.run(
-    main,
-    settings: ["--listen", "127.0.0.1:8090", "--start", "2027-06-01T06:40:00Z"],
-    scenario,
-  )
+  settings: List<Str> = ["--listen", "127.0.0.1:8090", "--start", "2027-06-01T06:40:00Z"]
+  scenarios.run(main, settings: settings + ["TOKENS=utility:0123456789abcdef"], () => {
+    log_in("operator")
+    scenario()
+  })
 }
+
+fn log_in(connection: Str) { expect send(connection, "LOGIN {token}") == "OK 0" }
 
 // Sends a request on the named connection, which stays open. Returns the reply, which is empty if
 // there wasn't one.
@@ -74,5 +79,24 @@ test "a command that can't be saved changes nothing, and reads go on" {
     set_disk_fault(:full)
     expect send("operator", "RUN 900") == "ERR not_saved"
     expect send("reader", "TOTALS") == totals
+  })
+}
+
+test "a command needs a login on its own connection, and a wrong token closes that" {
+  with_server(() => {
+    totals = send("reader", "TOTALS")
+    expect send("reader", "RUN 900") == "ERR login_required"
+
+    reply = write_bytes("guesser", "LOGIN guess\nLOGIN {token}\nRUN 900\n", 1s)
+    expect reply.bytes() == "ERR bad_token\n"
+    expect reply.is_closed()
+    expect send("reader", "TOTALS") == totals
+  })
+}
+
+test "without TOKENS, nobody can log in" {
+  scenarios.run(main, settings: ["--listen", "127.0.0.1:8090"], () => {
+    expect send("operator", "LOGIN {token}") == "ERR bad_token"
+    expect send("reader", "TOTALS").starts_with("OK 4")
   })
 }

@@ -13,7 +13,7 @@ pub type PageSize = Int where 1 <= it <= max_page_size
 // How much time one command can let pass. It's all one change, which other changes wait for.
 pub type Seconds = Int where 1 <= it <= 31 * clock.day
 
-pub type Request = query(Query) | command(Command)
+pub type Request = login(token: Text) | query(Query) | command(Command)
 
 // A request that only reads.
 pub type Query = totals | intervals(first: IntervalNumber, count: PageSize)
@@ -27,6 +27,7 @@ pub fn parse(line: [u8]) -> Request {
   verb = words.first() else fail Rejection.unknown_command
   arguments = words[1..]
   request: Request? = match verb {
+    "LOGIN" => if arguments is [token] { :login(token) } else { none }
     "TOTALS" => if arguments.is_empty() { :query(:totals) } else { none }
     "INTERVALS" => parse_intervals(arguments)
     "RUN" => parse_seconds(arguments).map(seconds => Request.command(:run(seconds)))

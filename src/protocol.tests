@@ -14,7 +14,9 @@ test "a page has a first number and a size" {
 }
 
 test "an argument that's missing, extra or out of range is rejected" {
-  for line in ["TOTALS 1", "RUN", "RUN 0", "RUN 2678401", "LOAD 5", "LOAD -1 0", "LOAD 0 100001"] {
+  for line in [
+    "LOGIN", "TOTALS 1", "RUN", "RUN 0", "RUN 2678401", "LOAD 5", "LOAD -1 0", "LOAD 0 100001",
+  ] {
     expect parse(line) fails :bad_arguments
   }
 }

@@ -2,6 +2,8 @@
 // command gets its reply only once it's safely on disk, and a query sees only what's on disk.
 import error
 import net
+import server/auth_throttle
+import server/config { Tokens }
 import server/listener
 import server/rules
 import ./commands
@@ -20,11 +22,15 @@ pub const options: listener.Options = listener.Options {
   memory_per_connection: 512 << 10,  // This is enough for a full page of records.
 }
 
-pub fn handle_connection(edit connection: listener.Connection) {
+// Tokens are fixed until the server restarts, so a login lasts as long as its connection.
+type Session { is_logged_in: Bool = false }
+
+pub fn handle_connection(edit connection: listener.Connection, tokens: Tokens) {
+  var session = Session {}
   loop {
     connection.mark_idle()  // A shutdown doesn't wait for a connection that is between requests.
     line = connection.read_line(max_line_size)
-    records = respond(line) catch e {
+    records = session.respond(line, connection.socket, tokens) catch e {
       reason = match e {
         Rejection(rejection) => rejection
         error.Error(failure) => {
@@ -51,10 +57,20 @@ pub fn send_goodbye(socket: net.Conn, reason: listener.EndReason) {
   }
 }
 
-fn respond(line: [u8]) -> List<Text> {
+fn Session.respond(edit self, line: [u8], socket: net.Conn, tokens: Tokens) -> List<Text> {
   match protocol.parse(line) {
+    :login(token) => {
+      match auth_throttle.verify_token_text(socket, token, tokens) {
+        :valid(_) => @is_logged_in = true
+        :invalid => fail Rejection.bad_token
+        :try_later => fail Rejection.busy
+      }
+
+      []
+    }
     :query(query) => queries.run(database.state(), query)
     :command(command) => {
+      if not @is_logged_in { fail Rejection.login_required }
       database.change(rules.no_caller(), (state, _) => commands.run(edit state, command))
     }
   }

@@ -7,7 +7,7 @@ import ./state { State }
 pub fn run(edit state: State, command: Command) -> List<Text> {
   match command {
     :run(seconds) => state.run(seconds)
-    :set_load(load) => state.site.load = load
+    :set_load(load) => state.site.fixed_load = load
   }
 
   []

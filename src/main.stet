@@ -1,4 +1,4 @@
-// meter --listen HOST:PORT [--data DIR] [--start TIME]
+// meter --listen HOST:PORT [--data DIR] [--start TIME] [--seed N]
 //
 // Plays an interval electricity meter. README.md describes its protocol. TOKENS holds the
 // tokens that may send commands, as name:token pairs with commas between them.
@@ -20,6 +20,7 @@ data Options is cli.Cli {
   listen: net.Address,  // where callers connect
   data: cli.File?,      // the folder that holds the meter's memory (data by default)
   start: Moment?,       // when a new meter's life begins (now by default)
+  seed: Int = 1,        // which household a new meter gets
 }
 
 // The exit code is 2 for a bad setting, 3 if the data is in use, 4 if it's damaged, and 1 for any
@@ -39,7 +40,7 @@ fn main() {
 
   with saved_state.Store = database.open_in(folder) {
     database.change(rules.no_caller(), (state, _) => if not state.is_installed {
-      state.install(start)
+      state.install(start, options.seed)
     })
 
     database.upkeep().run(() => serve(options.listen, tokens))

@@ -1,9 +1,9 @@
 // Parses a line into a request. README.md describes each one.
 import ./clock
 import ./energy { Watts }
+import ./household { Load }
 import ./intervals { IntervalNumber }
 import ./rejection { Rejection }
-import ./site { Load }
 
 // The most records that one reply holds.
 pub const max_page_size = 1_000
@@ -19,7 +19,7 @@ pub type Request = login(token: Text) | query(Query) | command(Command)
 pub type Query = totals | intervals(first: IntervalNumber, count: PageSize)
 
 // A request that changes the meter, or the world around it.
-pub type Command = run(Seconds) | set_load(Load)
+pub type Command = run(Seconds) | set_load(Load?)
 
 pub fn parse(line: [u8]) -> Request {
   text = line.utf8() else fail Rejection.unknown_command
@@ -50,6 +50,7 @@ fn parse_seconds(arguments: [Str]) -> Seconds? {
 }
 
 fn parse_load(arguments: [Str]) -> Request? {
+  if arguments is ["AUTO"] { return :command(:set_load(none)) }
   [use, solar] = arguments else return none
   :command(:set_load(Load { use: try parse_watts(use), solar: try parse_watts(solar) }))
 }

@@ -1,6 +1,7 @@
 expect parse("INTERVALS 7 1000") == :query(:intervals(7, 1000))
 expect parse("  INTERVALS   7 1 ") == :query(:intervals(7, 1))
 expect parse("RUN 2678400") == :command(:run(2_678_400))
+expect parse("LOAD AUTO") == :command(:set_load(none))
 expect parse("LOAD 100000 0") == :command(:set_load(Load { use: 100_000, solar: 0 }))
 
 test "a line that isn't a request is told apart from one with bad arguments" {

@@ -50,19 +50,23 @@ fn adds_up(before: State, after: State, tariff: Tariff, direction: Direction) ->
 // ## Running
 
 // Puts a new meter on the wall, with its clock right.
-pub fn State.install(edit self, now: Time) {
+pub fn State.install(edit self, now: Time, seed: Int) {
   require @meter == Meter(0)
 
   @is_installed = true
   @meter = Meter(now)
-  @site.now = now
+  @site = Site { now, seed }
 }
 
 // Lets that many seconds pass.
 pub fn State.run(edit self, seconds: Size) {
-  for _ in 0..seconds {
-    @record(@meter.tick(@site.flow()))
-    @site.now += 1
+  var left = seconds
+  while left > 0 {
+    stretch = min(left, @site.steady_seconds())
+    flow = @site.flow()
+    for _ in 0..stretch { @record(@meter.tick(flow)) }
+    @site.now += stretch
+    left -= stretch
   }
 }
 

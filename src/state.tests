@@ -1,5 +1,5 @@
 import ./energy { Energy }
-import ./site { Load }
+import ./household { Load }
 
 fn quarter_hour(start: Time) -> Interval { Interval { start, end: start + 900, tariff: :off_peak } }
 
@@ -15,7 +15,7 @@ test "intervals are read in pages, by number" {
 // Returns whether the rules allow this edit of a meter that has imported 1 kW for 20 minutes.
 fn is_allowed(make_edit: fn(edit State)) -> Bool {
   var before = State.new()
-  before.site.load = Load { use: 1_000, solar: 0 }
+  before.site.fixed_load = Load { use: 1_000, solar: 0 }
   before.run(1_200)
 
   var after = copy before, tx = saved_state.fake_tx("", Moment.epoch())
@@ -41,4 +41,17 @@ test "the rules refuse a total that goes down, even along with the open interval
     state.meter = Meter(0)
     for _ in 0..900 { _ = state.meter.tick(1_000) }
   })
+}
+
+test "the household's day comes out the same however it's cut into runs" {
+  var whole = State.new(), pieces = State.new()
+  whole.run(86_400)
+  for _ in 0..864 {
+    pieces.run(7)
+    pieces.run(93)
+  }
+
+  expect whole.meter.totals.shoulder.imported > 0 and whole.meter.totals.shoulder.exported > 0
+  expect pieces.meter == whole.meter
+  expect pieces.intervals_from(1, 100) == whole.intervals_from(1, 100)
 }

@@ -1,13 +1,20 @@
 // The requests that change something. Each one edits a draft of the State, which is discarded if
 // the command is rejected.
 import ./protocol { Command }
+import ./records
 import ./state { State }
 
 // Returns the reply's records.
 pub fn run(edit state: State, command: Command) -> List<Text> {
   match command {
+    :set_clock(to) => {
+      was = state.meter.now()
+      state.set_clock(to)
+      return [records.correction(was, to)]
+    }
     :run(seconds) => state.run(seconds)
     :set_load(load) => state.site.fixed_load = load
+    :set_drift(drift) => state.site.drift = drift
   }
 
   []

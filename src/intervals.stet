@@ -5,8 +5,24 @@ import ./energy { Direction, Energy, Tariff, WattHours }
 // Intervals are numbered from 1 in the order that they were recorded, whatever the clock showed.
 pub type IntervalNumber = Int where it >= 1
 
+// What happened during an interval, or at one of its ends.
+pub data Flags {
+  clock_forward: Bool = false,  // The clock was set forward.
+  clock_back: Bool = false,     // The clock was set back.
+}
+
+pub fn Flags.mark_correction(edit self, is_forward: Bool) {
+  if is_forward { @clock_forward = true } else { @clock_back = true }
+}
+
 // The energy that was counted while the clock ran from `start` up to `end`.
-pub data Interval { start: Time, end: Time, tariff: Tariff, energy: Energy = Energy {} }
+pub data Interval {
+  start: Time,
+  end: Time,
+  tariff: Tariff,
+  energy: Energy = Energy {},
+  flags: Flags = Flags {},
+}
 
 // Returns an interval in which no time has passed yet.
 pub fn starting_at(start: Time) -> Interval {
@@ -20,5 +36,9 @@ pub fn Interval.share_of(self, tariff: Tariff, direction: Direction) -> WattHour
 
 // Returns the names of all the ways in which the interval is irregular.
 pub fn Interval.flag_names(self) -> List<Str> {
-  if @end - @start != clock.interval_seconds { ["partial"] } else { [] }
+  var names = List<Str>()
+  if @end - @start != clock.interval_seconds { names.push("partial") }
+  if @flags.clock_forward { names.push("clock_forward") }
+  if @flags.clock_back { names.push("clock_back") }
+  names
 }

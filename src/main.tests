@@ -100,3 +100,22 @@ test "without TOKENS, nobody can log in" {
     expect send("reader", "TOTALS").starts_with("OK 4")
   })
 }
+
+test "a clock that has run fast is set back, and the intervals still add up" {
+  with_server(() => {
+    command(["DRIFT 10000", "LOAD 3600 0", "RUN 500"])
+    expect send("reader", "SITE")
+      == "OK 1\nsite time=2027-06-01T06:48:20Z drift_ppm=10000 use_w=3600 solar_w=0"
+    expect send("operator", "SETCLOCK 2027-06-01T06:48:20Z")
+      == "OK 1\nclock was=2027-06-01T06:48:25Z now=2027-06-01T06:48:20Z"
+
+    command(["DRIFT 0", "RUN 700"])
+    expect send("reader", "INTERVALS 1 10") == """
+      OK 3
+      interval number=1 start=2027-06-01T06:40:00Z end=2027-06-01T06:45:00Z tariff=off_peak import_wh=300 export_wh=0 flags=partial
+      interval number=2 start=2027-06-01T06:45:00Z end=2027-06-01T06:48:25Z tariff=off_peak import_wh=205 export_wh=0 flags=partial,clock_back
+      interval number=3 start=2027-06-01T06:48:20Z end=2027-06-01T07:00:00Z tariff=off_peak import_wh=700 export_wh=0 flags=partial,clock_back
+      """
+    expect send("reader", "TOTALS").contains("total tariff=off_peak import_wh=1205 export_wh=0")
+  })
+}

@@ -4,7 +4,7 @@
 // has to record it.
 import server/store
 import ./clock { Time }
-import ./energy { Direction, Flow, Remainder, Tariff, Totals }
+import ./energy { Direction, Energy, Flow, Remainder, Tariff, Totals }
 import ./intervals { Interval }
 
 pub type Meter {
@@ -16,6 +16,7 @@ pub type Meter {
   claim @open.start <= @open.end
   claim @open.start / clock.interval_seconds == @open.end / clock.interval_seconds
   claim @open.tariff == energy.tariff_at(@open.start)
+  claim if @open.start == @open.end { @open.energy == Energy {} }
 
 pub Meter is store.Row
 
@@ -61,4 +62,29 @@ pub fn Meter.tick(edit self, flow: Flow) -> Interval? {
   @open.end += 1
   if @open.end % clock.interval_seconds != 0 { return none }
   replace(edit @open, intervals.starting_at(@open.end))
+}
+
+// Sets the clock. No interval spans the jump, and those on both sides of it are flagged.
+pub fn Meter.set_clock(edit self, to: Time) -> Interval? {
+  claim settles(old self, self, result)
+  claim @now() == to
+
+  // **Corrections.** Setting the clock, even backward, neither adds energy nor removes any.
+  claim @totals == old @totals and @remainder == old @remainder
+
+  if to == @now() { return none }
+  is_forward = to > @now()
+  @open.flags.mark_correction(is_forward)
+  finished = @cut(to)
+  @open.flags.mark_correction(is_forward)
+  finished
+}
+
+// Ends the open interval early, and opens one at `next_start`. An interval in which no time has
+// passed isn't worth a record, so it passes its flags on instead.
+fn Meter.cut(edit self, next_start: Time) -> Interval? {
+  ended = replace(edit @open, intervals.starting_at(next_start))
+  if ended.start < ended.end { return ended }
+  @open.flags = ended.flags
+  none
 }

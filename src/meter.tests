@@ -1,5 +1,3 @@
-import ./energy { Energy }
-
 // Counts that many seconds of `flow`, and returns the intervals that finished.
 fn Meter.run(edit self, seconds: Int, flow: Flow) -> List<Interval> {
   var finished = List<Interval>()
@@ -41,4 +39,31 @@ test "an interval with equal imports and exports shows both" {
 test "a load too small for one interval to show is counted in a later one" {
   var meter = Meter(0)
   expect meter.run(3_600, 1).map(it => it.energy.imported) == [0, 0, 0, 1]
+}
+
+test "setting the clock back cuts the interval, and the energy stays under its old tariff" {
+  five = 17 * clock.hour
+  var meter = Meter(five)
+  expect meter.run(60, 3_600) == []
+  before = meter.set_clock(five - 30) else panic("a minute had passed")
+  expect (before.start, before.end, before.energy.imported) == (five, five + 60, 60)
+  expect before.flag_names() == ["partial", "clock_back"]
+
+  expect meter.run(930, 3_600).map(it => it.flag_names().join(",")) == ["partial,clock_back", ""]
+  expect meter.totals
+    == Totals { shoulder: Energy { imported: 30 }, peak: Energy { imported: 960 } }
+}
+
+test "a correction on the quarter-hour makes no empty interval, and still shows" {
+  var meter = Meter(900)
+  expect meter.set_clock(9_000) is none
+  expect meter.set_clock(1_800) is none
+  expect meter.run(900, 0).map(it => it.flag_names().join(",")) == ["clock_forward,clock_back"]
+}
+
+test "setting the clock to the time that it shows does nothing" {
+  var meter = Meter(0)
+  _ = meter.run(10, 500)
+  before = copy meter
+  expect meter.set_clock(10) is none and meter == before
 }

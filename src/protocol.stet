@@ -1,9 +1,11 @@
 // Parses a line into a request. README.md describes each one.
-import ./clock
+import time
+import ./clock { Time }
 import ./energy { Watts }
 import ./household { Load }
 import ./intervals { IntervalNumber }
 import ./rejection { Rejection }
+import ./site { Drift }
 
 // The most records that one reply holds.
 pub const max_page_size = 1_000
@@ -16,10 +18,10 @@ pub type Seconds = Int where 1 <= it <= 31 * clock.day
 pub type Request = login(token: Text) | query(Query) | command(Command)
 
 // A request that only reads.
-pub type Query = totals | intervals(first: IntervalNumber, count: PageSize)
+pub type Query = totals | site | intervals(first: IntervalNumber, count: PageSize)
 
 // A request that changes the meter, or the world around it.
-pub type Command = run(Seconds) | set_load(Load?)
+pub type Command = set_clock(Time) | run(Seconds) | set_load(Load?) | set_drift(Drift)
 
 pub fn parse(line: [u8]) -> Request {
   text = line.utf8() else fail Rejection.unknown_command
@@ -28,20 +30,33 @@ pub fn parse(line: [u8]) -> Request {
   arguments = words[1..]
   request: Request? = match verb {
     "LOGIN" => if arguments is [token] { :login(token) } else { none }
-    "TOTALS" => if arguments.is_empty() { :query(:totals) } else { none }
+    "TOTALS" => alone(:query(:totals), arguments)
+    "SITE" => alone(:query(:site), arguments)
     "INTERVALS" => parse_intervals(arguments)
+    "SETCLOCK" => parse_set_clock(arguments)
     "RUN" => parse_seconds(arguments).map(seconds => Request.command(:run(seconds)))
     "LOAD" => parse_load(arguments)
+    "DRIFT" => parse_drift(arguments)
     else => fail Rejection.unknown_command
   }
 
   request else fail Rejection.bad_arguments
 }
 
+// For a request that takes no arguments.
+fn alone(request: Request, arguments: [Str]) -> Request? {
+  if arguments.is_empty() { request } else { none }
+}
+
 fn parse_intervals(arguments: [Str]) -> Request? {
   [first, count] = arguments else return none
   number = try IntervalNumber.of(try first.to_int())
   :query(:intervals(number, try PageSize.of(try count.to_int())))
+}
+
+fn parse_set_clock(arguments: [Str]) -> Request? {
+  [to] = arguments else return none
+  :command(:set_clock(try clock.of_moment(try time.parse(to))))
 }
 
 fn parse_seconds(arguments: [Str]) -> Seconds? {
@@ -53,6 +68,11 @@ fn parse_load(arguments: [Str]) -> Request? {
   if arguments is ["AUTO"] { return :command(:set_load(none)) }
   [use, solar] = arguments else return none
   :command(:set_load(Load { use: try parse_watts(use), solar: try parse_watts(solar) }))
+}
+
+fn parse_drift(arguments: [Str]) -> Request? {
+  [drift] = arguments else return none
+  :command(:set_drift(try Drift.of(try drift.to_int())))
 }
 
 fn parse_watts(word: Str) -> Watts? { Watts.of(try word.to_int()) }

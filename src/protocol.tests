@@ -1,6 +1,8 @@
 expect parse("INTERVALS 7 1000") == :query(:intervals(7, 1000))
 expect parse("  INTERVALS   7 1 ") == :query(:intervals(7, 1))
 expect parse("RUN 2678400") == :command(:run(2_678_400))
+expect parse("DRIFT -10000") == :command(:set_drift(-10_000))
+expect parse("SETCLOCK 1970-01-01T02:00:01.9+01:00") == :command(:set_clock(3_601))
 expect parse("LOAD AUTO") == :command(:set_load(none))
 expect parse("LOAD 100000 0") == :command(:set_load(Load { use: 100_000, solar: 0 }))
 
@@ -17,9 +19,16 @@ test "a page has a first number and a size" {
 test "an argument that's missing, extra or out of range is rejected" {
   for line in [
     "LOGIN", "TOTALS 1", "RUN", "RUN 0", "RUN 2678401", "LOAD 5", "LOAD -1 0", "LOAD 0 100001",
+    "DRIFT 10001",
   ] {
     expect parse(line) fails :bad_arguments
   }
+}
+
+test "a clock can be set to a real time in the years 1970 to 2999" {
+  expect parse("SETCLOCK 2999-12-31T23:59:59Z") is :command(_)
+  to = each("1969-12-31T23:59:59Z", "3000-01-01T00:00:00Z", "2027-02-30T00:00:00Z", "noon")
+  expect parse("SETCLOCK {to}") fails :bad_arguments
 }
 
 test "no line makes the parser panic" (line: List<u8>) {

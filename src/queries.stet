@@ -10,6 +10,7 @@ pub fn run(state: State, query: Query) -> List<Text> {
       records.totals(state.meter.totals)
         + [records.open_interval(state.open_number(), state.meter.open)]
     }
+    :site => [records.surroundings(state.site)]
     :intervals(first, count) => {
       state.intervals_from(first, count).map(((number, row)) => records.interval(number, row))
     }

@@ -1,7 +1,8 @@
 // The lines that replies are made of. Each is a kind, followed by fields as name=value.
-import ./clock
+import ./clock { Time }
 import ./energy { Energy, Tariff, Totals }
 import ./intervals { Interval, IntervalNumber }
+import ./site { Site }
 
 pub fn interval(number: IntervalNumber, finished: Interval) -> Text {
   "interval {interval_fields(number, finished)}"
@@ -14,6 +15,15 @@ pub fn open_interval(number: IntervalNumber, open: Interval) -> Text {
 
 pub fn totals(readings: Totals) -> List<Text> {
   Tariff.all.map(tariff => "total tariff={tariff.name} {energy_fields(readings.under(tariff))}")
+}
+
+pub fn correction(was: Time, now: Time) -> Text {
+  "clock was={clock.format(was)} now={clock.format(now)}"
+}
+
+pub fn surroundings(place: Site) -> Text {
+  load = place.load()
+  "site time={clock.format(place.now)} drift_ppm={place.drift} use_w={load.use} solar_w={load.solar}"
 }
 
 fn interval_fields(number: IntervalNumber, row: Interval) -> Text {

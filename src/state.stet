@@ -64,11 +64,14 @@ pub fn State.run(edit self, seconds: Size) {
   while left > 0 {
     stretch = min(left, @site.steady_seconds())
     flow = @site.flow()
-    for _ in 0..stretch { @record(@meter.tick(flow)) }
-    @site.now += stretch
+    for _ in 0..@site.pass(stretch) { @record(@meter.tick(flow)) }
     left -= stretch
   }
 }
+
+// ## Commands
+
+pub fn State.set_clock(edit self, to: Time) { @record(@meter.set_clock(to)) }
 
 // ## History
 

@@ -14,10 +14,13 @@ pub type Time = Int where 0 <= it <= 253_402_300_799
 // A clock can't be set to the year 3000 or later, which leaves it plenty of time to run.
 const first_unsettable = 32_503_680_000
 
-// Returns none for a time that a clock can't be set to. Part of a second is dropped.
+pub fn settable(at: Time) -> Time? {
+  if at < first_unsettable { at } else { none }
+}
+
+// Part of a second is dropped.
 pub fn of_moment(moment: Moment) -> Time? {
-  if moment < Moment.epoch() or moment.seconds() >= first_unsettable { return none }
-  moment.seconds()
+  if moment < Moment.epoch() { none } else { Time.of(moment.seconds()) }
 }
 
 pub fn format(at: Time) -> Text { time.Timestamp.of(Moment.from_seconds(at)).format_fixed(0) }

@@ -9,6 +9,7 @@ pub type IntervalNumber = Int where it >= 1
 pub data Flags {
   clock_forward: Bool = false,  // The clock was set forward.
   clock_back: Bool = false,     // The clock was set back.
+  repeated: Bool = false,       // An earlier interval covers some of the same time.
 }
 
 pub fn Flags.mark_correction(edit self, is_forward: Bool) {
@@ -40,5 +41,6 @@ pub fn Interval.flag_names(self) -> List<Str> {
   if @end - @start != clock.interval_seconds { names.push("partial") }
   if @flags.clock_forward { names.push("clock_forward") }
   if @flags.clock_back { names.push("clock_back") }
+  if @flags.repeated { names.push("repeated") }
   names
 }

@@ -35,7 +35,7 @@ fn main() {
   }
 
   folder: Path = options.data?.path() else "data"
-  start = clock.of_moment(options.start else Clock.now())
+  start = starting_time(options.start else Clock.now())
     else fail cli.invalid("meter", "--start has to be in the years 1970 to 2999")
 
   with saved_state.Store = database.open_in(folder) {
@@ -46,6 +46,8 @@ fn main() {
     database.upkeep().run(() => serve(options.listen, tokens))
   }
 }
+
+fn starting_time(moment: Moment) -> clock.Time? { clock.settable(try clock.of_moment(moment)) }
 
 fn serve(address: net.Address, tokens: config.Tokens) {
   has_listened = listener.serve(

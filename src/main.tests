@@ -114,8 +114,24 @@ test "a clock that has run fast is set back, and the intervals still add up" {
       OK 3
       interval number=1 start=2027-06-01T06:40:00Z end=2027-06-01T06:45:00Z tariff=off_peak import_wh=300 export_wh=0 flags=partial
       interval number=2 start=2027-06-01T06:45:00Z end=2027-06-01T06:48:25Z tariff=off_peak import_wh=205 export_wh=0 flags=partial,clock_back
-      interval number=3 start=2027-06-01T06:48:20Z end=2027-06-01T07:00:00Z tariff=off_peak import_wh=700 export_wh=0 flags=partial,clock_back
+      interval number=3 start=2027-06-01T06:48:20Z end=2027-06-01T07:00:00Z tariff=off_peak import_wh=700 export_wh=0 flags=partial,clock_back,repeated
       """
     expect send("reader", "TOTALS").contains("total tariff=off_peak import_wh=1205 export_wh=0")
+  })
+}
+
+test "a range of times has both passes of a quarter-hour that was repeated" {
+  with_server(() => {
+    command(["LOAD 400 0", "RUN 2100"])
+    expect send("operator", "SETCLOCK 2027-06-01T06:45:00Z").starts_with("OK 1")
+    command(["LOAD 800 0", "RUN 1800"])
+    expect send("reader", "RANGE 2027-06-01T07:00:00Z 2027-06-01T07:15:00Z") == """
+      OK 2
+      interval number=3 start=2027-06-01T07:00:00Z end=2027-06-01T07:15:00Z tariff=shoulder import_wh=100 export_wh=0 flags=none
+      interval number=5 start=2027-06-01T07:00:00Z end=2027-06-01T07:15:00Z tariff=shoulder import_wh=200 export_wh=0 flags=repeated
+      """
+    expect send("reader", "RANGE 2027-06-01T07:00:00Z 2027-06-01T07:15:00Z 5") == "OK 0"
+    expect send("reader", "RANGE 2027-06-01T07:00:00Z 2027-06-01T07:15:00Z 6")
+      == "ERR no_such_interval"
   })
 }

@@ -18,7 +18,11 @@ pub type Seconds = Int where 1 <= it <= 31 * clock.day
 pub type Request = login(token: Text) | query(Query) | command(Command)
 
 // A request that only reads.
-pub type Query = totals | site | intervals(first: IntervalNumber, count: PageSize)
+pub type Query =
+  | totals
+  | site
+  | intervals(first: IntervalNumber, count: PageSize)
+  | range(from: Time, to: Time, after: IntervalNumber?)
 
 // A request that changes the meter, or the world around it.
 pub type Command = set_clock(Time) | run(Seconds) | set_load(Load?) | set_drift(Drift)
@@ -33,6 +37,7 @@ pub fn parse(line: [u8]) -> Request {
     "TOTALS" => alone(:query(:totals), arguments)
     "SITE" => alone(:query(:site), arguments)
     "INTERVALS" => parse_intervals(arguments)
+    "RANGE" => parse_range(arguments)
     "SETCLOCK" => parse_set_clock(arguments)
     "RUN" => parse_seconds(arguments).map(seconds => Request.command(:run(seconds)))
     "LOAD" => parse_load(arguments)
@@ -54,9 +59,21 @@ fn parse_intervals(arguments: [Str]) -> Request? {
   :query(:intervals(number, try PageSize.of(try count.to_int())))
 }
 
+fn parse_range(arguments: [Str]) -> Request? {
+  [first, second, ..] = arguments else return none
+  from = try parse_time(first)
+  to = try parse_time(second)
+  if to < from { return none }
+  match arguments[2..] {
+    [] => :query(:range(from, to, none))
+    [after] => :query(:range(from, to, try IntervalNumber.of(try after.to_int())))
+    else => none
+  }
+}
+
 fn parse_set_clock(arguments: [Str]) -> Request? {
   [to] = arguments else return none
-  :command(:set_clock(try clock.of_moment(try time.parse(to))))
+  :command(:set_clock(try clock.settable(try parse_time(to))))
 }
 
 fn parse_seconds(arguments: [Str]) -> Seconds? {
@@ -74,5 +91,7 @@ fn parse_drift(arguments: [Str]) -> Request? {
   [drift] = arguments else return none
   :command(:set_drift(try Drift.of(try drift.to_int())))
 }
+
+fn parse_time(word: Str) -> Time? { clock.of_moment(try time.parse(word)) }
 
 fn parse_watts(word: Str) -> Watts? { Watts.of(try word.to_int()) }

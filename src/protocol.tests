@@ -31,6 +31,14 @@ test "a clock can be set to a real time in the years 1970 to 2999" {
   expect parse("SETCLOCK {to}") fails :bad_arguments
 }
 
+test "a range has two times in order, and may go on after an interval" {
+  (early, late) = ("1970-01-01T00:00:05Z", "9999-12-31T23:59:59Z")
+  expect parse("RANGE {early} {late}") == :query(:range(5, 253_402_300_799, none))
+  expect parse("RANGE {early} {early} 7") == :query(:range(5, 5, 7))
+  arguments = each("{early}", "{late} {early}", "{early} {late} 0", "{early} {late} 1 1")
+  expect parse("RANGE {arguments}") fails :bad_arguments
+}
+
 test "no line makes the parser panic" (line: List<u8>) {
   _ = parse(line) catch _ {}
 }

@@ -1,4 +1,5 @@
 // The requests that only read.
+import ./history { Numbered }
 import ./protocol { Query }
 import ./records
 import ./state { State }
@@ -7,12 +8,17 @@ import ./state { State }
 pub fn run(state: State, query: Query) -> List<Text> {
   match query {
     :totals => {
+      open = state.history.flag_repeat(state.meter.open)
       records.totals(state.meter.totals)
-        + [records.open_interval(state.open_number(), state.meter.open)]
+        + [records.open_interval(state.history.next_number(), open)]
     }
     :site => [records.surroundings(state.site)]
-    :intervals(first, count) => {
-      state.intervals_from(first, count).map(((number, row)) => records.interval(number, row))
-    }
+    :intervals(first, count) => listing(state.history.from_number(first, count))
+    :range(from, to, after) =>
+      listing(state.history.between(from, to, after, protocol.max_page_size))
   }
+}
+
+fn listing(page: [Numbered]) -> List<Text> {
+  page.map(((number, interval)) => records.interval(number, interval))
 }

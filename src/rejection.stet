@@ -1,12 +1,13 @@
 // Why a request was rejected. The client gets "ERR" and the case's name.
 pub type Rejection =
-  | unknown_command  // The line isn't a request at all.
-  | bad_arguments    // An argument is missing, extra, malformed or out of range.
-  | bad_token        // LOGIN was given a token that isn't known.
-  | busy             // This address has tried too many tokens, and should try again later.
-  | login_required   // It's a command, and the connection hasn't logged in.
-  | not_saved        // The command couldn't be saved, and had no effect.
-  | maybe_saved      // The disk failed, and the command may or may not have taken effect.
+  | unknown_command   // The line isn't a request at all.
+  | bad_arguments     // An argument is missing, extra, malformed or out of range.
+  | bad_token         // LOGIN was given a token that isn't known.
+  | busy              // This address has tried too many tokens, and should try again later.
+  | login_required    // It's a command, and the connection hasn't logged in.
+  | no_such_interval  // RANGE was asked to go on after an interval that doesn't exist.
+  | not_saved         // The command couldn't be saved, and had no effect.
+  | maybe_saved       // The disk failed, and the command may or may not have taken effect.
 
 // The lines that follow one of these mustn't run. The client may be speaking another protocol, or
 // may have sent them counting on the command that failed.

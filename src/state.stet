@@ -3,7 +3,7 @@ import server/saved_state
 import server/store
 import ./clock { Time }
 import ./energy { Direction, Tariff }
-import ./intervals { Interval, IntervalNumber }
+import ./history { History }
 import ./meter { Meter }
 import ./site { Site }
 
@@ -11,7 +11,7 @@ pub type State {
   pub readonly is_installed: Bool = false,
   pub readonly meter: Meter = Meter(0),
   pub site: Site = Site {},
-  intervals: store.Table<IntervalNumber, Interval> = store.Table(),
+  pub readonly history: History = History(),
 }
 
 pub State is store.Tables
@@ -23,7 +23,7 @@ pub fn State.new() -> State { State {} }
 pub State is saved_state.Stored {
   // This runs after every change, and nothing is saved if a rule is broken.
   fn rules(before: State, after: State, edit tx: saved_state.Tx) {
-    intervals_are_fixed = after.intervals.all_old_rows(before.intervals, _ => false)
+    intervals_are_fixed = after.history.intervals.all_old_rows(before.history.intervals, _ => false)
     tx.guard_rule("a finished interval is never changed or removed", intervals_are_fixed)
 
     intervals_add_up = Tariff.all.all(
@@ -43,8 +43,10 @@ pub State is saved_state.Stored {
 
 // Whether one total changed by as much as its intervals did, counting the open one.
 fn adds_up(before: State, after: State, tariff: Tariff, direction: Direction) -> Bool {
-  after.intervals.total_change(before.intervals, interval => interval.share_of(tariff, direction))
-    == after.meter.settled(tariff, direction) - before.meter.settled(tariff, direction)
+  after.history.intervals.total_change(
+    before.history.intervals,
+    interval => interval.share_of(tariff, direction),
+  ) == after.meter.settled(tariff, direction) - before.meter.settled(tariff, direction)
 }
 
 // ## Running
@@ -64,29 +66,11 @@ pub fn State.run(edit self, seconds: Size) {
   while left > 0 {
     stretch = min(left, @site.steady_seconds())
     flow = @site.flow()
-    for _ in 0..@site.pass(stretch) { @record(@meter.tick(flow)) }
+    for _ in 0..@site.pass(stretch) { @history.record(@meter.tick(flow)) }
     left -= stretch
   }
 }
 
 // ## Commands
 
-pub fn State.set_clock(edit self, to: Time) { @record(@meter.set_clock(to)) }
-
-// ## History
-
-fn State.record(edit self, finished: Interval?) {
-  if finished is some(interval) { @intervals.insert(@open_number(), interval) }
-}
-
-// The number that the open interval will be recorded under.
-pub fn State.open_number(self) -> IntervalNumber { @intervals.size() + 1 }
-
-// Returns up to `count` finished intervals, starting with number `first`.
-pub fn State.intervals_from(
-  self,
-  first: IntervalNumber,
-  count: Size,
-) -> List<(IntervalNumber, Interval)> {
-  @intervals.all().from(first).limit(count).to_list()
-}
+pub fn State.set_clock(edit self, to: Time) { @history.record(@meter.set_clock(to)) }

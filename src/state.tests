@@ -1,16 +1,6 @@
 import ./energy { Energy }
 import ./household { Load }
-
-fn quarter_hour(start: Time) -> Interval { Interval { start, end: start + 900, tariff: :off_peak } }
-
-test "intervals are read in pages, by number" {
-  var state = State.new()
-  for number in 1..=5 { state.intervals.insert(number, quarter_hour(number * 900)) }
-
-  expect state.intervals_from(2, 2) == [(2, quarter_hour(1800)), (3, quarter_hour(2700))]
-  expect state.intervals_from(5, 2) == [(5, quarter_hour(4500))]
-  expect state.intervals_from(6, 2) == []
-}
+import ./intervals { Interval }
 
 // Returns whether the rules allow this edit of a meter that has imported 1 kW for 20 minutes.
 fn is_allowed(make_edit: fn(edit State)) -> Bool {
@@ -28,11 +18,18 @@ test "the rules refuse an interval that's lost, made up or edited" {
   expect is_allowed(state => state.run(900))
   expect not is_allowed(state => for _ in 0..900 { _ = state.meter.tick(1_000) })
   expect not is_allowed(state => {
-    state.record(Interval { ..quarter_hour(0), energy: Energy { exported: 1 } })
+    state.history.record(Interval {
+      start: 0,
+      end: 900,
+      tariff: :peak,
+      energy: Energy { exported: 1 },
+    })
   })
 
   expect not is_allowed(state => {
-    _ = state.intervals.update(1, it => { it.start += 1 })
+    (_, first) = state.history.from_number(1, 1)[0]
+    state.history = History()
+    state.history.record(Interval { ..first, start: 1 })
   })
 }
 
@@ -53,5 +50,5 @@ test "the household's day comes out the same however it's cut into runs" {
 
   expect whole.meter.totals.shoulder.imported > 0 and whole.meter.totals.shoulder.exported > 0
   expect pieces.meter == whole.meter
-  expect pieces.intervals_from(1, 100) == whole.intervals_from(1, 100)
+  expect pieces.history.from_number(1, 100) == whole.history.from_number(1, 100)
 }

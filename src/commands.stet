@@ -13,6 +13,7 @@ pub fn run(edit state: State, command: Command) -> List<Text> {
       return [records.correction(was, to)]
     }
     :run(seconds) => state.run(seconds)
+    :outage(seconds) => state.black_out(seconds)
     :set_load(load) => state.site.fixed_load = load
     :set_drift(drift) => state.site.drift = drift
   }

@@ -7,6 +7,7 @@ pub type IntervalNumber = Int where it >= 1
 
 // What happened during an interval, or at one of its ends.
 pub data Flags {
+  outage: Bool = false,         // The meter had no power for some or all of it.
   clock_forward: Bool = false,  // The clock was set forward.
   clock_back: Bool = false,     // The clock was set back.
   repeated: Bool = false,       // An earlier interval covers some of the same time.
@@ -39,6 +40,7 @@ pub fn Interval.share_of(self, tariff: Tariff, direction: Direction) -> WattHour
 pub fn Interval.flag_names(self) -> List<Str> {
   var names = List<Str>()
   if @end - @start != clock.interval_seconds { names.push("partial") }
+  if @flags.outage { names.push("outage") }
   if @flags.clock_forward { names.push("clock_forward") }
   if @flags.clock_back { names.push("clock_back") }
   if @flags.repeated { names.push("repeated") }

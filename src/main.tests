@@ -135,3 +135,16 @@ test "a range of times has both passes of a quarter-hour that was repeated" {
       == "ERR no_such_interval"
   })
 }
+
+test "an outage flags each interval that it touches, and leaves no gap" {
+  with_server(() => {
+    command(["LOAD 3600 0", "RUN 1100", "OUTAGE 1100", "RUN 1700"])
+    expect send("reader", "INTERVALS 2 10") == """
+      OK 4
+      interval number=2 start=2027-06-01T06:45:00Z end=2027-06-01T07:00:00Z tariff=off_peak import_wh=800 export_wh=0 flags=outage
+      interval number=3 start=2027-06-01T07:00:00Z end=2027-06-01T07:15:00Z tariff=shoulder import_wh=0 export_wh=0 flags=outage
+      interval number=4 start=2027-06-01T07:15:00Z end=2027-06-01T07:30:00Z tariff=shoulder import_wh=800 export_wh=0 flags=outage
+      interval number=5 start=2027-06-01T07:30:00Z end=2027-06-01T07:45:00Z tariff=shoulder import_wh=900 export_wh=0 flags=none
+      """
+  })
+}

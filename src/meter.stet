@@ -64,6 +64,15 @@ pub fn Meter.tick(edit self, flow: Flow) -> Interval? {
   replace(edit @open, intervals.starting_at(@open.end))
 }
 
+// Counts one second with no power. The clock runs on its battery.
+pub fn Meter.tick_unpowered(edit self) -> Interval? {
+  claim settles(old self, self, result)
+  claim @totals == old @totals and @remainder == old @remainder
+
+  @open.flags.outage = true
+  @tick(0)
+}
+
 // Sets the clock. No interval spans the jump, and those on both sides of it are flagged.
 pub fn Meter.set_clock(edit self, to: Time) -> Interval? {
   claim settles(old self, self, result)

@@ -67,3 +67,10 @@ test "setting the clock to the time that it shows does nothing" {
   before = copy meter
   expect meter.set_clock(10) is none and meter == before
 }
+
+test "an outage that ends on the quarter-hour doesn't flag the next interval" {
+  var meter = Meter(0)
+  _ = meter.run(899, 3_600)
+  expect meter.tick_unpowered()?.flags.outage == true
+  expect meter.run(900, 3_600).map(it => it.flag_names().size) == [0]
+}

@@ -25,7 +25,12 @@ pub type Query =
   | range(from: Time, to: Time, after: IntervalNumber?)
 
 // A request that changes the meter, or the world around it.
-pub type Command = set_clock(Time) | run(Seconds) | set_load(Load?) | set_drift(Drift)
+pub type Command =
+  | set_clock(Time)
+  | run(Seconds)
+  | outage(Seconds)
+  | set_load(Load?)
+  | set_drift(Drift)
 
 pub fn parse(line: [u8]) -> Request {
   text = line.utf8() else fail Rejection.unknown_command
@@ -40,6 +45,7 @@ pub fn parse(line: [u8]) -> Request {
     "RANGE" => parse_range(arguments)
     "SETCLOCK" => parse_set_clock(arguments)
     "RUN" => parse_seconds(arguments).map(seconds => Request.command(:run(seconds)))
+    "OUTAGE" => parse_seconds(arguments).map(seconds => Request.command(:outage(seconds)))
     "LOAD" => parse_load(arguments)
     "DRIFT" => parse_drift(arguments)
     else => fail Rejection.unknown_command

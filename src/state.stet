@@ -71,6 +71,11 @@ pub fn State.run(edit self, seconds: Size) {
   }
 }
 
+// Lets that many seconds pass with the grid down.
+pub fn State.black_out(edit self, seconds: Size) {
+  for _ in 0..@site.pass(seconds) { @history.record(@meter.tick_unpowered()) }
+}
+
 // ## Commands
 
 pub fn State.set_clock(edit self, to: Time) { @history.record(@meter.set_clock(to)) }

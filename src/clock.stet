@@ -8,6 +8,9 @@ pub const day = 24 * hour
 // Intervals end on the clock's quarter-hours.
 pub const interval_seconds = 15 * minute
 
+// The most time that passes in one change to the store, which other changes have to wait for.
+pub const max_step_seconds = 31 * day
+
 // Whole seconds since 1970 in UTC, up to the end of the year 9999.
 pub type Time = Int where 0 <= it <= 253_402_300_799
 

@@ -1,4 +1,4 @@
-// meter --listen HOST:PORT [--data DIR] [--start TIME] [--seed N]
+// meter --listen HOST:PORT [--data DIR] [--speed N] [--start TIME] [--seed N]
 //
 // Plays an interval electricity meter. README.md describes its protocol. TOKENS holds the
 // tokens that may send commands, as name:token pairs with commas between them.
@@ -10,15 +10,16 @@ import system
 import tasks
 import server/config
 import server/listener
-import server/rules
 import server/saved_state
-import ./clock
+import ./clock { Time }
+import ./pace { Speed }
 import ./state { database }
 import ./talk
 
 data Options is cli.Cli {
   listen: net.Address,  // where callers connect
   data: cli.File?,      // the folder that holds the meter's memory (data by default)
+  speed: Speed = 1,     // how many seconds pass in each real one, up to 3600
   start: Moment?,       // when a new meter's life begins (now by default)
   seed: Int = 1,        // which household a new meter gets
 }
@@ -35,21 +36,19 @@ fn main() {
   }
 
   folder: Path = options.data?.path() else "data"
-  start = starting_time(options.start else Clock.now())
-    else fail cli.invalid("meter", "--start has to be in the years 1970 to 2999")
-
+  start: Time? = if options.start is some(moment) { starting_time(moment) } else { none }
   with saved_state.Store = database.open_in(folder) {
-    database.change(rules.no_caller(), (state, _) => if not state.is_installed {
-      state.install(start, options.seed)
-    })
-
-    database.upkeep().run(() => serve(options.listen, tokens))
+    pace.power_up(start, options.seed, options.speed)
+    database.upkeep().run(() => serve(options.listen, tokens, options.speed))
   }
 }
 
-fn starting_time(moment: Moment) -> clock.Time? { clock.settable(try clock.of_moment(moment)) }
+fn starting_time(moment: Moment) -> Time {
+  if clock.of_moment(moment) is some(at) and clock.settable(at) is not none { return at }
+  fail cli.invalid("meter", "--start has to be in the years 1970 to 2999")
+}
 
-fn serve(address: net.Address, tokens: config.Tokens) {
+fn serve(address: net.Address, tokens: config.Tokens, speed: Speed) {
   has_listened = listener.serve(
     address.host,
     address.port,
@@ -57,6 +56,7 @@ fn serve(address: net.Address, tokens: config.Tokens) {
     port => Console.line("listening on {address.line_with_port(port)}"),
     connection => talk.handle_connection(edit connection, tokens),
     talk.send_goodbye,
+    background: () => pace.keep_running(speed),
   )
   if not has_listened { tasks.quit(1) }
 }

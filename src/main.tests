@@ -1,17 +1,24 @@
 // These tests run the real main on a simulated network, disk and clock.
-import server/scenarios { power_loss, set_disk_fault, start, write_bytes }
+import server/scenarios { power_loss, set_disk_fault, start, wait, write_bytes }
 
 with scenarios
 
 const token = "0123456789abcdef"
 
+// Runs a scenario in which only commands move time.
+fn with_server(scenario: fn()) { with_speed("0", scenario) }
+
 // Starts a meter at 06:40, and logs the connection "operator" in.
-fn with_server(scenario: fn()) {
+fn with_speed(speed: Str, scenario: fn()) {
   settings: List<Str> = ["--listen", "127.0.0.1:8090", "--start", "2027-06-01T06:40:00Z"]
-  scenarios.run(main, settings: settings + ["TOKENS=utility:0123456789abcdef"], () => {
-    log_in("operator")
-    scenario()
-  })
+  scenarios.run(
+    main,
+    settings: settings + ["--speed", speed, "TOKENS=utility:0123456789abcdef"],
+    () => {
+      log_in("operator")
+      scenario()
+    },
+  )
 }
 
 fn log_in(connection: Str) { expect send(connection, "LOGIN {token}") == "OK 0" }
@@ -69,6 +76,9 @@ test "what was confirmed survives a power loss" {
     start([])
     expect send("after", "INTERVALS 1 10") == history
     expect send("after", "TOTALS").contains("total tariff=shoulder import_wh=33 export_wh=0")
+    expect send("after", "TOTALS").ends_with(
+      "end=2027-06-01T07:01:41Z tariff=shoulder import_wh=33 export_wh=0 flags=partial,outage"
+    )
   })
 }
 
@@ -146,5 +156,33 @@ test "an outage flags each interval that it touches, and leaves no gap" {
       interval number=4 start=2027-06-01T07:15:00Z end=2027-06-01T07:30:00Z tariff=shoulder import_wh=800 export_wh=0 flags=outage
       interval number=5 start=2027-06-01T07:30:00Z end=2027-06-01T07:45:00Z tariff=shoulder import_wh=900 export_wh=0 flags=none
       """
+  })
+}
+
+test "the meter runs by itself, and the time that the server is down is an outage" {
+  with_speed("60", () => {
+    command(["LOAD 3600 0"])
+    wait(21s)
+    expect send("reader", "INTERVALS 2 10").ends_with("import_wh=900 export_wh=0 flags=none")
+
+    power_loss()
+    wait(40m)
+    start([])
+    wait(20s)
+    flags = send("later", "INTERVALS 2 5").lines()[1..].map(line => line.cut_last('=').1 else "")
+    expect flags == ["none", "outage", "outage", "outage", "none"]
+  })
+}
+
+test "the meter catches up after the disk has been full for a while" {
+  with_speed("1", () => {
+    command(["LOAD 3600 0"])
+    set_disk_fault(:full)
+    wait(2m)
+    expect send("reader", "SITE").contains("time=2027-06-01T06:40:0")
+    set_disk_fault(:ok)
+    wait(2s)
+    expect send("reader", "SITE").contains("time=2027-06-01T06:42:0")
+    expect send("reader", "TOTALS").ends_with("flags=partial,outage")
   })
 }

@@ -12,8 +12,8 @@ pub const max_page_size = 1_000
 
 pub type PageSize = Int where 1 <= it <= max_page_size
 
-// How much time one command can let pass. It's all one change, which other changes wait for.
-pub type Seconds = Int where 1 <= it <= 31 * clock.day
+// How much time one command can let pass.
+pub type Seconds = Int where 1 <= it <= clock.max_step_seconds
 
 pub type Request = login(token: Text) | query(Query) | command(Command)
 

@@ -9,6 +9,7 @@ import ./site { Site }
 
 pub type State {
   pub readonly is_installed: Bool = false,
+  pub synced_at: Int = 0,  // the second, on this machine's clock, that has been accounted for
   pub readonly meter: Meter = Meter(0),
   pub site: Site = Site {},
   pub readonly history: History = History(),

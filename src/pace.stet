@@ -1,0 +1,75 @@
+// Keeps the meter's time in step with this machine's. Time that the server spends stopped is an
+// outage for the meter.
+import tasks
+import server/rules
+import ./clock { Time }
+import ./state { database, State }
+
+// How many of the site's seconds pass in each real one. At 0, only commands move time.
+pub type Speed = Int where 0 <= it <= 3_600
+
+// A server that falls further behind than this was suspended, or couldn't save.
+const max_lag_seconds = 60
+
+// Installs a new meter, or records the outage that an old one has just been through.
+pub fn power_up(start: Time?, seed: Int, speed: Speed) {
+  if not database.state().is_installed {
+    return database.change(rules.no_caller(), (state, tx) => {
+      state.install(start else Time(tx.now.seconds()), seed)
+      state.synced_at = tx.now.seconds()
+    })
+  }
+
+  loop {
+    is_done = database.change(rules.no_caller(), (state, tx) => {
+      if speed == 0 { state.synced_at = tx.now.seconds() }
+      count_downtime(edit state, tx.now.seconds())
+    })
+
+    if is_done { return }
+  }
+}
+
+// Moves time on as each real second begins, until it's canceled.
+pub fn keep_running(speed: Speed) {
+  if speed == 0 { return }
+  var is_failing = false
+  while tasks.sleep(1s - Duration.from_ms(Clock.now().ms().floor_mod(1_000))) is :woke {
+    database.change(
+      rules.no_caller(),
+      (state, tx) => catch_up(edit state, tx.now.seconds(), speed),
+    ) catch e {
+      if not is_failing and not tasks.is_canceled() {
+        Log.line("the meter can't save, so it has stopped: {e}")
+      }
+
+      is_failing = true
+      continue
+    }
+
+    is_failing = false
+  }
+}
+
+// Accounts for the real time up to `now`.
+fn catch_up(edit state: State, now: Int, speed: Speed) {
+  lag = now - state.synced_at
+  if lag > max_lag_seconds {
+    _ = count_downtime(edit state, now)
+  } else if lag > 0 {
+    state.run(lag * speed)
+    state.synced_at = now
+  } else if lag < -max_lag_seconds {
+    // This machine's clock was set back, by too much to wait for it.
+    state.synced_at = now
+  }
+}
+
+// Records the real time up to `now` as an outage, which is never shorter than a second. Returns
+// false if that was too much for one change, and some is left.
+fn count_downtime(edit state: State, now: Int) -> Bool {
+  seconds = (now - state.synced_at).clamp(1, clock.max_step_seconds)
+  state.black_out(seconds)
+  state.synced_at += seconds
+  state.synced_at >= now
+}

@@ -64,12 +64,14 @@ pub fn Meter.tick(edit self, flow: Flow) -> Interval? {
   replace(edit @open, intervals.starting_at(@open.end))
 }
 
+pub fn Meter.flag_outage(edit self) { @open.flags.outage = true }
+
 // Counts one second with no power. The clock runs on its battery.
 pub fn Meter.tick_unpowered(edit self) -> Interval? {
   claim settles(old self, self, result)
   claim @totals == old @totals and @remainder == old @remainder
 
-  @open.flags.outage = true
+  @flag_outage()
   @tick(0)
 }
 

@@ -74,6 +74,7 @@ pub fn State.run(edit self, seconds: Size) {
 
 // Lets that many seconds pass with the grid down.
 pub fn State.black_out(edit self, seconds: Size) {
+  @meter.flag_outage()  // A slow clock may not tick at all in a short outage.
   for _ in 0..@site.pass(seconds) { @history.record(@meter.tick_unpowered()) }
 }
 

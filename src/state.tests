@@ -52,3 +52,10 @@ test "the household's day comes out the same however it's cut into runs" {
   expect pieces.meter == whole.meter
   expect pieces.history.from_number(1, 100) == whole.history.from_number(1, 100)
 }
+
+test "an outage is flagged even if a slow clock doesn't tick during it" {
+  var state = State.new()
+  state.site = Site { drift: -1, phase: 0 }
+  state.black_out(1)
+  expect state.meter.now() == 0 and state.meter.open.flags.outage
+}

@@ -186,3 +186,14 @@ test "the meter catches up after the disk has been full for a while" {
     expect send("reader", "TOTALS").ends_with("flags=partial,outage")
   })
 }
+
+test "the peak outlasts an outage, which empties the window" {
+  with_server(() => {
+    expect send("reader", "STATUS").ends_with("demand_w=0 peak_w=0 peak_at=none")
+    command(["LOAD 6000 0", "RUN 600", "OUTAGE 900", "LOAD 900 0", "RUN 100", "LOAD 200 700"])
+    expect send("reader", "STATUS") == """
+      OK 1
+      meter clock=2027-06-01T07:06:40Z tariff=shoulder import_w=0 export_w=500 demand_w=100 peak_w=4000 peak_at=2027-06-01T06:50:00Z
+      """
+  })
+}

@@ -4,6 +4,7 @@
 // has to record it.
 import server/store
 import ./clock { Time }
+import ./demand { Demand }
 import ./energy { Direction, Energy, Flow, Remainder, Tariff, Totals }
 import ./intervals { Interval }
 
@@ -11,6 +12,7 @@ pub type Meter {
   pub readonly open: Interval,  // the interval in progress, which ends at the clock's time
   pub readonly totals: Totals = Totals {},
   pub readonly remainder: Remainder = Remainder {},
+  pub readonly demand: Demand = Demand(),
 }
   // The open interval is inside one quarter-hour, and is counted under that time's tariff.
   claim @open.start <= @open.end
@@ -60,6 +62,7 @@ pub fn Meter.tick(edit self, flow: Flow) -> Interval? {
   @totals.add(@open.tariff, counted)
   @open.energy.add(counted)
   @open.end += 1
+  @demand.add_second(max(flow, 0), @open.end)
   if @open.end % clock.interval_seconds != 0 { return none }
   replace(edit @open, intervals.starting_at(@open.end))
 }
@@ -82,6 +85,7 @@ pub fn Meter.set_clock(edit self, to: Time) -> Interval? {
 
   // **Corrections.** Setting the clock, even backward, neither adds energy nor removes any.
   claim @totals == old @totals and @remainder == old @remainder
+  claim @demand == old @demand
 
   if to == @now() { return none }
   is_forward = to > @now()

@@ -74,3 +74,15 @@ test "an outage that ends on the quarter-hour doesn't flag the next interval" {
   expect meter.tick_unpowered()?.flags.outage == true
   expect meter.run(900, 3_600).map(it => it.flag_names().size) == [0]
 }
+
+test "demand ignores exports and corrections of the clock" {
+  var meter = Meter(9_000)
+  _ = meter.run(450, 4_000)
+  _ = meter.run(450, -4_000)
+  for _ in 0..3 {
+    _ = meter.set_clock(9_000)
+    _ = meter.run(900, 1_500)
+  }
+
+  expect demand.average_watts(meter.demand.peak.joules) == 2_000
+}

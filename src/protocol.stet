@@ -19,6 +19,7 @@ pub type Request = login(token: Text) | query(Query) | command(Command)
 
 // A request that only reads.
 pub type Query =
+  | status
   | totals
   | site
   | intervals(first: IntervalNumber, count: PageSize)
@@ -39,6 +40,7 @@ pub fn parse(line: [u8]) -> Request {
   arguments = words[1..]
   request: Request? = match verb {
     "LOGIN" => if arguments is [token] { :login(token) } else { none }
+    "STATUS" => alone(:query(:status), arguments)
     "TOTALS" => alone(:query(:totals), arguments)
     "SITE" => alone(:query(:site), arguments)
     "INTERVALS" => parse_intervals(arguments)

@@ -7,6 +7,7 @@ import ./state { State }
 // Returns the reply's records.
 pub fn run(state: State, query: Query) -> List<Text> {
   match query {
+    :status => [records.status(state.meter, state.site.flow())]
     :totals => {
       open = state.history.flag_repeat(state.meter.open)
       records.totals(state.meter.totals)

@@ -1,7 +1,9 @@
 // The lines that replies are made of. Each is a kind, followed by fields as name=value.
 import ./clock { Time }
-import ./energy { Energy, Tariff, Totals }
+import ./demand { Peak }
+import ./energy { Energy, Flow, Tariff, Totals }
 import ./intervals { Interval, IntervalNumber }
+import ./meter { Meter }
 import ./site { Site }
 
 pub fn interval(number: IntervalNumber, finished: Interval) -> Text {
@@ -15,6 +17,14 @@ pub fn open_interval(number: IntervalNumber, open: Interval) -> Text {
 
 pub fn totals(readings: Totals) -> List<Text> {
   Tariff.all.map(tariff => "total tariff={tariff.name} {energy_fields(readings.under(tariff))}")
+}
+
+pub fn status(device: Meter, flow: Flow) -> Text {
+  [
+    "meter clock={clock.format(device.now())} tariff={device.open.tariff.name}",
+    "import_w={max(flow, 0)} export_w={max(-flow, 0)}",
+    "demand_w={demand.average_watts(device.demand.joules)} {peak_fields(device.demand.peak)}",
+  ].join(" ")
 }
 
 pub fn correction(was: Time, now: Time) -> Text {
@@ -32,6 +42,11 @@ fn interval_fields(number: IntervalNumber, row: Interval) -> Text {
   span = "start={clock.format(row.start)} end={clock.format(row.end)}"
   counted = "tariff={row.tariff.name} {energy_fields(row.energy)}"
   "number={number} {span} {counted} flags={flags}"
+}
+
+fn peak_fields(peak: Peak) -> Text {
+  at = peak.at.map(time => clock.format(time)) else "none"
+  "peak_w={demand.average_watts(peak.joules)} peak_at={at}"
 }
 
 fn energy_fields(amount: Energy) -> Text {

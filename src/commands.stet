@@ -12,6 +12,10 @@ pub fn run(edit state: State, command: Command) -> List<Text> {
       state.set_clock(to)
       return [records.correction(was, to)]
     }
+    :close_period(period) => {
+      state.close_period(period)
+      return records.bill(period, state.billing.bill(period))
+    }
     :run(seconds) => state.run(seconds)
     :outage(seconds) => state.black_out(seconds)
     :set_load(load) => state.site.fixed_load = load

@@ -11,6 +11,7 @@ pub data Flags {
   clock_forward: Bool = false,  // The clock was set forward.
   clock_back: Bool = false,     // The clock was set back.
   repeated: Bool = false,       // An earlier interval covers some of the same time.
+  billing: Bool = false,        // The end of a billing period cut its quarter-hour in two.
 }
 
 pub fn Flags.mark_correction(edit self, is_forward: Bool) {
@@ -44,5 +45,6 @@ pub fn Interval.flag_names(self) -> List<Str> {
   if @flags.clock_forward { names.push("clock_forward") }
   if @flags.clock_back { names.push("clock_back") }
   if @flags.repeated { names.push("repeated") }
+  if @flags.billing { names.push("billing") }
   names
 }

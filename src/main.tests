@@ -1,4 +1,5 @@
 // These tests run the real main on a simulated network, disk and clock.
+import tasks
 import server/scenarios { power_loss, set_disk_fault, start, wait, write_bytes }
 
 with scenarios
@@ -32,6 +33,12 @@ fn send(connection: Str, request: Str) -> Text {
 // Sends commands whose replies have no records.
 fn command(requests: [Str]) {
   for request in requests { expect send("operator", request) == "OK 0" }
+}
+
+// Returns the flags of each interval in the reply.
+fn flags_of(request: Str) -> List<Text> {
+  reply = send("auditor", request)
+  reply.lines()[1..].map(line => "{line.cut_text(" flags=").1 else "missing"}")
 }
 
 test "a new meter has no intervals, and bad arguments leave the connection open" {
@@ -169,8 +176,7 @@ test "the meter runs by itself, and the time that the server is down is an outag
     wait(40m)
     start([])
     wait(20s)
-    flags = send("later", "INTERVALS 2 5").lines()[1..].map(line => line.cut_last('=').1 else "")
-    expect flags == ["none", "outage", "outage", "outage", "none"]
+    expect flags_of("INTERVALS 2 5") == ["none", "outage", "outage", "outage", "none"]
   })
 }
 
@@ -193,7 +199,50 @@ test "the peak outlasts an outage, which empties the window" {
     command(["LOAD 6000 0", "RUN 600", "OUTAGE 900", "LOAD 900 0", "RUN 100", "LOAD 200 700"])
     expect send("reader", "STATUS") == """
       OK 1
-      meter clock=2027-06-01T07:06:40Z tariff=shoulder import_w=0 export_w=500 demand_w=100 peak_w=4000 peak_at=2027-06-01T06:50:00Z
+      meter clock=2027-06-01T07:06:40Z tariff=shoulder period=1 import_w=0 export_w=500 demand_w=100 peak_w=4000 peak_at=2027-06-01T06:50:00Z
       """
+  })
+}
+
+test "closing a period splits the interval, and the next period starts with no peak" {
+  with_server(() => {
+    command(["LOAD 3600 0", "RUN 1260"])
+    first_bill = send("operator", "CLOSE 1")
+    expect first_bill == """
+      OK 4
+      bill period=1 start=2027-06-01T06:40:00Z end=2027-06-01T07:01:00Z first_interval=1 intervals=3 peak_w=3600 peak_at=2027-06-01T06:55:00Z
+      usage tariff=off_peak import_wh=1200 export_wh=0
+      usage tariff=shoulder import_wh=60 export_wh=0
+      usage tariff=peak import_wh=0 export_wh=0
+      """
+
+    command(["LOAD 900 0", "RUN 440", "LOAD 0 900", "RUN 400"])
+    expect send("operator", "CLOSE 2") == """
+      OK 4
+      bill period=2 start=2027-06-01T07:01:00Z end=2027-06-01T07:15:00Z first_interval=4 intervals=1 peak_w=440 peak_at=2027-06-01T07:08:20Z
+      usage tariff=off_peak import_wh=0 export_wh=0
+      usage tariff=shoulder import_wh=110 export_wh=100
+      usage tariff=peak import_wh=0 export_wh=0
+      """
+    expect send("reader", "BILL 1") == first_bill
+
+    // The second period ended on a quarter-hour, so it cut nothing.
+    command(["RUN 900"])
+    expect flags_of("INTERVALS 3 9") == ["partial,billing", "partial,billing", "none"]
+  })
+}
+
+test "callers that close the same period at once, or again, all get the one bill" {
+  with_server(() => {
+    command(["LOAD 3600 0", "RUN 100"])
+    for i in 0..3 { log_in("collector-{i}") }
+    bills = simulate(only: [], () => tasks.map_index(3, i => send("collector-{i}", "CLOSE 1")))
+    expect bills[0].contains("import_wh=100") and bills.all(bill => bill == bills[0])
+
+    command(["RUN 100"])
+    expect send("operator", "CLOSE 1") == bills[0]
+    expect send("operator", "CLOSE 3") == "ERR no_such_period"
+    expect send("reader", "BILL 2") == "ERR no_such_period"
+    expect send("reader", "STATUS").contains(" period=2 ")
   })
 }

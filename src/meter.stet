@@ -95,6 +95,20 @@ pub fn Meter.set_clock(edit self, to: Time) -> Interval? {
   finished
 }
 
+// Ends a billing period, so that no interval and no window of demand belongs to two of them.
+pub fn Meter.end_period(edit self) -> Interval? {
+  claim settles(old self, self, result)
+  claim @totals == old @totals and @remainder == old @remainder and @now() == old @now()
+  claim @open.energy == Energy {} and @demand.joules == 0 and @demand.peak.joules == 0
+
+  @demand = Demand()
+  if @open.start == @open.end { return none }
+  @open.flags.billing = true
+  finished = @cut(@now())
+  @open.flags.billing = true
+  finished
+}
+
 // Ends the open interval early, and opens one at `next_start`. An interval in which no time has
 // passed isn't worth a record, so it passes its flags on instead.
 fn Meter.cut(edit self, next_start: Time) -> Interval? {

@@ -1,5 +1,6 @@
 // Parses a line into a request. README.md describes each one.
 import time
+import ./billing { PeriodNumber }
 import ./clock { Time }
 import ./energy { Watts }
 import ./household { Load }
@@ -21,6 +22,7 @@ pub type Request = login(token: Text) | query(Query) | command(Command)
 pub type Query =
   | status
   | totals
+  | bill(PeriodNumber)
   | site
   | intervals(first: IntervalNumber, count: PageSize)
   | range(from: Time, to: Time, after: IntervalNumber?)
@@ -28,6 +30,7 @@ pub type Query =
 // A request that changes the meter, or the world around it.
 pub type Command =
   | set_clock(Time)
+  | close_period(PeriodNumber)
   | run(Seconds)
   | outage(Seconds)
   | set_load(Load?)
@@ -45,6 +48,8 @@ pub fn parse(line: [u8]) -> Request {
     "SITE" => alone(:query(:site), arguments)
     "INTERVALS" => parse_intervals(arguments)
     "RANGE" => parse_range(arguments)
+    "BILL" => parse_period(arguments).map(period => Request.query(:bill(period)))
+    "CLOSE" => parse_period(arguments).map(period => Request.command(:close_period(period)))
     "SETCLOCK" => parse_set_clock(arguments)
     "RUN" => parse_seconds(arguments).map(seconds => Request.command(:run(seconds)))
     "OUTAGE" => parse_seconds(arguments).map(seconds => Request.command(:outage(seconds)))
@@ -77,6 +82,11 @@ fn parse_range(arguments: [Str]) -> Request? {
     [after] => :query(:range(from, to, try IntervalNumber.of(try after.to_int())))
     else => none
   }
+}
+
+fn parse_period(arguments: [Str]) -> PeriodNumber? {
+  [period] = arguments else return none
+  PeriodNumber.of(try period.to_int())
 }
 
 fn parse_set_clock(arguments: [Str]) -> Request? {

@@ -7,12 +7,13 @@ import ./state { State }
 // Returns the reply's records.
 pub fn run(state: State, query: Query) -> List<Text> {
   match query {
-    :status => [records.status(state.meter, state.site.flow())]
+    :status => [records.status(state.meter, state.site.flow(), state.billing.open_period())]
     :totals => {
       open = state.history.flag_repeat(state.meter.open)
       records.totals(state.meter.totals)
         + [records.open_interval(state.history.next_number(), open)]
     }
+    :bill(period) => records.bill(period, state.billing.bill(period))
     :site => [records.surroundings(state.site)]
     :intervals(first, count) => listing(state.history.from_number(first, count))
     :range(from, to, after) =>

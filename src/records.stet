@@ -1,4 +1,5 @@
 // The lines that replies are made of. Each is a kind, followed by fields as name=value.
+import ./billing { Bill, PeriodNumber }
 import ./clock { Time }
 import ./demand { Peak }
 import ./energy { Energy, Flow, Tariff, Totals }
@@ -19,12 +20,23 @@ pub fn totals(readings: Totals) -> List<Text> {
   Tariff.all.map(tariff => "total tariff={tariff.name} {energy_fields(readings.under(tariff))}")
 }
 
-pub fn status(device: Meter, flow: Flow) -> Text {
+pub fn status(device: Meter, flow: Flow, period: PeriodNumber) -> Text {
   [
-    "meter clock={clock.format(device.now())} tariff={device.open.tariff.name}",
+    "meter clock={clock.format(device.now())} tariff={device.open.tariff.name} period={period}",
     "import_w={max(flow, 0)} export_w={max(-flow, 0)}",
     "demand_w={demand.average_watts(device.demand.joules)} {peak_fields(device.demand.peak)}",
   ].join(" ")
+}
+
+pub fn bill(period: PeriodNumber, closed: Bill) -> List<Text> {
+  Bill { opening, closing, peak } = closed
+  heading = [
+    "bill period={period} start={clock.format(opening.at)} end={clock.format(closing.at)}",
+    "first_interval={opening.next_interval}",
+    "intervals={closing.next_interval - opening.next_interval} {peak_fields(peak)}",
+  ].join(" ")
+  [heading]
+    + Tariff.all.map(tariff => "usage tariff={tariff.name} {energy_fields(closed.usage(tariff))}")
 }
 
 pub fn correction(was: Time, now: Time) -> Text {

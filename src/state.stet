@@ -1,6 +1,7 @@
 // The stored data, and the rules that every change to it has to follow.
 import server/saved_state
 import server/store
+import ./billing { Billing, PeriodNumber, Reading }
 import ./clock { Time }
 import ./energy { Direction, Tariff }
 import ./history { History }
@@ -13,6 +14,7 @@ pub type State {
   pub readonly meter: Meter = Meter(0),
   pub site: Site = Site {},
   pub readonly history: History = History(),
+  pub readonly billing: Billing = Billing(),
 }
 
 pub State is store.Tables
@@ -26,6 +28,9 @@ pub State is saved_state.Stored {
   fn rules(before: State, after: State, edit tx: saved_state.Tx) {
     intervals_are_fixed = after.history.intervals.all_old_rows(before.history.intervals, _ => false)
     tx.guard_rule("a finished interval is never changed or removed", intervals_are_fixed)
+
+    bills_are_fixed = after.billing.bills.all_old_rows(before.billing.bills, _ => false)
+    tx.guard_rule("a bill is never changed or removed", bills_are_fixed)
 
     intervals_add_up = Tariff.all.all(
       tariff => Direction.all.all(direction => adds_up(before, after, tariff, direction))
@@ -58,6 +63,7 @@ pub fn State.install(edit self, now: Time, seed: Int) {
 
   @is_installed = true
   @meter = Meter(now)
+  @billing.begin(now)
   @site = Site { now, seed }
 }
 
@@ -81,3 +87,17 @@ pub fn State.black_out(edit self, seconds: Size) {
 // ## Commands
 
 pub fn State.set_clock(edit self, to: Time) { @history.record(@meter.set_clock(to)) }
+
+// Closes the period if it's the open one. Naming it makes the request safe to repeat.
+pub fn State.close_period(edit self, period: PeriodNumber) {
+  if period != @billing.open_period() { return }
+  peak = @meter.demand.peak
+  @history.record(@meter.end_period())
+  closing = Reading {
+    at: @meter.now(),
+    totals: @meter.totals,
+    next_interval: @history.next_number(),
+  }
+
+  @billing.close(closing, peak)
+}

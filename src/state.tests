@@ -2,11 +2,14 @@ import ./energy { Energy }
 import ./household { Load }
 import ./intervals { Interval }
 
-// Returns whether the rules allow this edit of a meter that has imported 1 kW for 20 minutes.
+// Returns whether the rules allow this edit of a meter that has imported 1 kW for 20 minutes,
+// and closed a period after 10.
 fn is_allowed(make_edit: fn(edit State)) -> Bool {
   var before = State.new()
   before.site.fixed_load = Load { use: 1_000, solar: 0 }
-  before.run(1_200)
+  before.run(600)
+  before.close_period(1)
+  before.run(600)
 
   var after = copy before, tx = saved_state.fake_tx("", Moment.epoch())
   make_edit(edit after)
@@ -27,9 +30,9 @@ test "the rules refuse an interval that's lost, made up or edited" {
   })
 
   expect not is_allowed(state => {
-    (_, first) = state.history.from_number(1, 1)[0]
+    recorded = state.history.from_number(1, 9)
     state.history = History()
-    state.history.record(Interval { ..first, start: 1 })
+    for (_, interval) in recorded { state.history.record(Interval { ..interval, start: 1 }) }
   })
 }
 
@@ -38,6 +41,11 @@ test "the rules refuse a total that goes down, even along with the open interval
     state.meter = Meter(0)
     for _ in 0..900 { _ = state.meter.tick(1_000) }
   })
+}
+
+test "the rules refuse to lose a bill" {
+  expect is_allowed(state => state.close_period(2))
+  expect not is_allowed(state => { state.billing = Billing() })
 }
 
 test "the household's day comes out the same however it's cut into runs" {

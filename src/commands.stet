@@ -16,10 +16,13 @@ pub fn run(edit state: State, command: Command) -> List<Text> {
       state.close_period(period)
       return records.bill(period, state.billing.bill(period))
     }
+    :disconnect => state.disconnect()
+    :reconnect => state.reconnect()
     :run(seconds) => state.run(seconds)
     :outage(seconds) => state.black_out(seconds)
     :set_load(load) => state.site.fixed_load = load
     :set_drift(drift) => state.site.drift = drift
+    :set_generator(is_on) => state.site.is_generator_on = is_on
   }
 
   []

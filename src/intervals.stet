@@ -8,6 +8,7 @@ pub type IntervalNumber = Int where it >= 1
 // What happened during an interval, or at one of its ends.
 pub data Flags {
   outage: Bool = false,         // The meter had no power for some or all of it.
+  disconnected: Bool = false,   // The supply switch was open for some or all of it.
   clock_forward: Bool = false,  // The clock was set forward.
   clock_back: Bool = false,     // The clock was set back.
   repeated: Bool = false,       // An earlier interval covers some of the same time.
@@ -42,6 +43,7 @@ pub fn Interval.flag_names(self) -> List<Str> {
   var names = List<Str>()
   if @end - @start != clock.interval_seconds { names.push("partial") }
   if @flags.outage { names.push("outage") }
+  if @flags.disconnected { names.push("disconnected") }
   if @flags.clock_forward { names.push("clock_forward") }
   if @flags.clock_back { names.push("clock_back") }
   if @flags.repeated { names.push("repeated") }

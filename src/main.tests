@@ -122,7 +122,7 @@ test "a clock that has run fast is set back, and the intervals still add up" {
   with_server(() => {
     command(["DRIFT 10000", "LOAD 3600 0", "RUN 500"])
     expect send("reader", "SITE")
-      == "OK 1\nsite time=2027-06-01T06:48:20Z drift_ppm=10000 use_w=3600 solar_w=0"
+      == "OK 1\nsite time=2027-06-01T06:48:20Z drift_ppm=10000 use_w=3600 solar_w=0 generator=off"
     expect send("operator", "SETCLOCK 2027-06-01T06:48:20Z")
       == "OK 1\nclock was=2027-06-01T06:48:25Z now=2027-06-01T06:48:20Z"
 
@@ -199,7 +199,7 @@ test "the peak outlasts an outage, which empties the window" {
     command(["LOAD 6000 0", "RUN 600", "OUTAGE 900", "LOAD 900 0", "RUN 100", "LOAD 200 700"])
     expect send("reader", "STATUS") == """
       OK 1
-      meter clock=2027-06-01T07:06:40Z tariff=shoulder period=1 import_w=0 export_w=500 demand_w=100 peak_w=4000 peak_at=2027-06-01T06:50:00Z
+      meter clock=2027-06-01T07:06:40Z tariff=shoulder period=1 supply=connected customer_voltage=present import_w=0 export_w=500 demand_w=100 peak_w=4000 peak_at=2027-06-01T06:50:00Z
       """
   })
 }
@@ -244,5 +244,49 @@ test "callers that close the same period at once, or again, all get the one bill
     expect send("operator", "CLOSE 3") == "ERR no_such_period"
     expect send("reader", "BILL 2") == "ERR no_such_period"
     expect send("reader", "STATUS").contains(" period=2 ")
+  })
+}
+
+test "nothing flows while the supply is off, and it stays off while the generator runs" {
+  with_server(() => {
+    command(["LOAD 3600 0", "RUN 300", "DISCONNECT", "RUN 900", "LOAD 0 3600", "RUN 900"])
+    expect send("reader", "STATUS")
+      .contains("disconnected customer_voltage=absent import_w=0 export_w=0")
+
+    command(["GENERATOR ON"])
+    expect send("operator", "RECONNECT") == "ERR voltage_present"
+    expect send("reader", "STATUS").contains("supply=disconnected customer_voltage=present")
+
+    command(["GENERATOR OFF", "RECONNECT", "RUN 900"])
+    expect flags_of("INTERVALS 1 9") == ["partial", "disconnected", "disconnected", "none"]
+    expect send("reader", "TOTALS").contains("off_peak import_wh=300 export_wh=0")
+    expect send("reader", "TOTALS").contains("shoulder import_wh=0 export_wh=900")
+
+    // A repeat of a request that worked isn't a reconnection.
+    command(["GENERATOR ON", "RECONNECT"])
+  })
+}
+
+test "the switch stays open through a restart, and the refusal still holds" {
+  with_server(() => {
+    command(["DISCONNECT", "GENERATOR ON"])
+    power_loss()
+    start([])
+    log_in("after")
+    expect send("after", "RECONNECT") == "ERR voltage_present"
+  })
+}
+
+test "when a reconnection races the generator, its reply agrees with the switch" {
+  with_server(() => {
+    command(["DISCONNECT"])
+    log_in("customer")
+    (reply, started) = simulate(only: [], () => {
+      tasks.all(() => send("operator", "RECONNECT"), () => send("customer", "GENERATOR ON"))
+    })
+
+    expect started == "OK 0"
+    is_connected = send("reader", "STATUS").contains("supply=connected")
+    expect reply == if is_connected { "OK 0" } else { "ERR voltage_present" }
   })
 }

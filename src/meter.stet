@@ -7,12 +7,14 @@ import ./clock { Time }
 import ./demand { Demand }
 import ./energy { Direction, Energy, Flow, Remainder, Tariff, Totals }
 import ./intervals { Interval }
+import ./rejection { Rejection }
 
 pub type Meter {
   pub readonly open: Interval,  // the interval in progress, which ends at the clock's time
   pub readonly totals: Totals = Totals {},
   pub readonly remainder: Remainder = Remainder {},
   pub readonly demand: Demand = Demand(),
+  pub readonly is_connected: Bool = true,  // whether the supply switch is closed
 }
   // The open interval is inside one quarter-hour, and is counted under that time's tariff.
   claim @open.start <= @open.end
@@ -50,14 +52,22 @@ pub spec fn Meter.joules(self, direction: Direction) -> Int {
   watt_hours * 3_600 + spare
 }
 
-// Counts one second of `flow`.
-pub fn Meter.tick(edit self, flow: Flow) -> Interval? {
+// Returns what gets through the supply switch.
+pub fn Meter.flow(self, wanted: Flow) -> Flow {
+  if @is_connected { wanted } else { 0 }
+}
+
+// Counts one second in which the customer would draw `wanted`.
+pub fn Meter.tick(edit self, wanted: Flow) -> Interval? {
   claim settles(old self, self, result)
 
   // **No netting.** Each joule is counted once in its own direction, and leaves the other alone.
-  claim @joules(:imported) == (old self).joules(:imported) + max(flow, 0)
-  claim @joules(:exported) == (old self).joules(:exported) + max(-flow, 0)
+  spec supplied = if old @is_connected { wanted } else { 0 }
+  claim @joules(:imported) == (old self).joules(:imported) + max(supplied, 0)
+  claim @joules(:exported) == (old self).joules(:exported) + max(-supplied, 0)
 
+  if not @is_connected { @open.flags.disconnected = true }
+  flow = @flow(wanted)
   counted = @remainder.count_second(flow)
   @totals.add(@open.tariff, counted)
   @open.energy.add(counted)
@@ -116,4 +126,23 @@ fn Meter.cut(edit self, next_start: Time) -> Interval? {
   if ended.start < ended.end { return ended }
   @open.flags = ended.flags
   none
+}
+
+// ## The supply switch
+
+pub fn Meter.disconnect(edit self) {
+  claim not @is_connected
+
+  @is_connected = false
+  @open.flags.disconnected = true
+}
+
+// `is_back_fed` says whether a source of the customer's own is putting voltage on their side.
+pub fn Meter.reconnect(edit self, is_back_fed: Bool) {
+  // **Safety.** An open switch closes exactly when the customer's side is dead.
+  claim succeeds == (old @is_connected or not is_back_fed)
+  claim @is_connected == succeeds
+
+  if not @is_connected and is_back_fed { fail Rejection.voltage_present }
+  @is_connected = true
 }

@@ -31,10 +31,13 @@ pub type Query =
 pub type Command =
   | set_clock(Time)
   | close_period(PeriodNumber)
+  | disconnect
+  | reconnect
   | run(Seconds)
   | outage(Seconds)
   | set_load(Load?)
   | set_drift(Drift)
+  | set_generator(is_on: Bool)
 
 pub fn parse(line: [u8]) -> Request {
   text = line.utf8() else fail Rejection.unknown_command
@@ -51,10 +54,13 @@ pub fn parse(line: [u8]) -> Request {
     "BILL" => parse_period(arguments).map(period => Request.query(:bill(period)))
     "CLOSE" => parse_period(arguments).map(period => Request.command(:close_period(period)))
     "SETCLOCK" => parse_set_clock(arguments)
+    "DISCONNECT" => alone(:command(:disconnect), arguments)
+    "RECONNECT" => alone(:command(:reconnect), arguments)
     "RUN" => parse_seconds(arguments).map(seconds => Request.command(:run(seconds)))
     "OUTAGE" => parse_seconds(arguments).map(seconds => Request.command(:outage(seconds)))
     "LOAD" => parse_load(arguments)
     "DRIFT" => parse_drift(arguments)
+    "GENERATOR" => parse_generator(arguments)
     else => fail Rejection.unknown_command
   }
 
@@ -108,6 +114,14 @@ fn parse_load(arguments: [Str]) -> Request? {
 fn parse_drift(arguments: [Str]) -> Request? {
   [drift] = arguments else return none
   :command(:set_drift(try Drift.of(try drift.to_int())))
+}
+
+fn parse_generator(arguments: [Str]) -> Request? {
+  match arguments {
+    ["ON"] => :command(:set_generator(true))
+    ["OFF"] => :command(:set_generator(false))
+    else => none
+  }
 }
 
 fn parse_time(word: Str) -> Time? { clock.of_moment(try time.parse(word)) }

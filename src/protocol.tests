@@ -18,8 +18,8 @@ test "a page has a first number and a size" {
 
 test "an argument that's missing, extra or out of range is rejected" {
   for line in [
-    "LOGIN", "TOTALS 1", "CLOSE", "BILL 0", "RUN", "RUN 0", "RUN 2678401", "LOAD 5", "LOAD -1 0",
-    "LOAD 0 100001", "DRIFT 10001",
+    "LOGIN", "TOTALS 1", "CLOSE", "RECONNECT NOW", "GENERATOR 1", "BILL 0", "RUN", "RUN 0",
+    "RUN 2678401", "LOAD 5", "LOAD -1 0", "LOAD 0 100001", "DRIFT 10001",
   ] {
     expect parse(line) fails :bad_arguments
   }

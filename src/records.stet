@@ -2,7 +2,7 @@
 import ./billing { Bill, PeriodNumber }
 import ./clock { Time }
 import ./demand { Peak }
-import ./energy { Energy, Flow, Tariff, Totals }
+import ./energy { Energy, Tariff, Totals }
 import ./intervals { Interval, IntervalNumber }
 import ./meter { Meter }
 import ./site { Site }
@@ -20,9 +20,13 @@ pub fn totals(readings: Totals) -> List<Text> {
   Tariff.all.map(tariff => "total tariff={tariff.name} {energy_fields(readings.under(tariff))}")
 }
 
-pub fn status(device: Meter, flow: Flow, period: PeriodNumber) -> Text {
+pub fn status(device: Meter, place: Site, period: PeriodNumber) -> Text {
+  flow = device.flow(place.flow())
+  supply = if device.is_connected { "connected" } else { "disconnected" }
+  voltage = if device.is_connected or place.is_generator_on { "present" } else { "absent" }
   [
     "meter clock={clock.format(device.now())} tariff={device.open.tariff.name} period={period}",
+    "supply={supply} customer_voltage={voltage}",
     "import_w={max(flow, 0)} export_w={max(-flow, 0)}",
     "demand_w={demand.average_watts(device.demand.joules)} {peak_fields(device.demand.peak)}",
   ].join(" ")
@@ -45,7 +49,9 @@ pub fn correction(was: Time, now: Time) -> Text {
 
 pub fn surroundings(place: Site) -> Text {
   load = place.load()
-  "site time={clock.format(place.now)} drift_ppm={place.drift} use_w={load.use} solar_w={load.solar}"
+  generator = if place.is_generator_on { "on" } else { "off" }
+  power = "use_w={load.use} solar_w={load.solar} generator={generator}"
+  "site time={clock.format(place.now)} drift_ppm={place.drift} {power}"
 }
 
 fn interval_fields(number: IntervalNumber, row: Interval) -> Text {

@@ -13,7 +13,10 @@ type Microseconds = Int where 0 <= it < million
 pub data Site {
   now: Time = 0,  // the true time, which the meter's clock may not show
   seed: Int = 0,
-  fixed_load: Load? = none,           // a steady load that takes the household's place
+  fixed_load: Load? = none,  // a steady load that takes the household's place
+  // The solar inverter stops without the grid, so only the backup generator can put voltage on the
+  // customer's side of an open switch. It stands idle while the supply is connected.
+  is_generator_on: Bool = false,
   drift: Drift = 25,                  // about two seconds a day
   phase: Microseconds = million / 2,  // how far the meter's clock is into its current second
 }

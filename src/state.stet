@@ -44,6 +44,10 @@ pub State is saved_state.Stored {
     })
 
     tx.guard_rule("no total goes down", totals_only_rise)
+
+    was_reconnected = after.meter.is_connected and not before.meter.is_connected
+    was_live = before.site.is_generator_on or after.site.is_generator_on
+    tx.guard_rule("the switch never closes onto a live side", not (was_reconnected and was_live))
   }
 }
 
@@ -87,6 +91,10 @@ pub fn State.black_out(edit self, seconds: Size) {
 // ## Commands
 
 pub fn State.set_clock(edit self, to: Time) { @history.record(@meter.set_clock(to)) }
+
+pub fn State.disconnect(edit self) { @meter.disconnect() }
+
+pub fn State.reconnect(edit self) { @meter.reconnect(@site.is_generator_on) }
 
 // Closes the period if it's the open one. Naming it makes the request safe to repeat.
 pub fn State.close_period(edit self, period: PeriodNumber) {

@@ -67,3 +67,14 @@ test "an outage is flagged even if a slow clock doesn't tick during it" {
   state.black_out(1)
   expect state.meter.now() == 0 and state.meter.open.flags.outage
 }
+
+test "the rules refuse to close the switch while the generator is on" {
+  var before = State.new()
+  before.disconnect()
+  before.site.is_generator_on = each(false, true)
+
+  var after = copy before, tx = saved_state.fake_tx("", Moment.epoch())
+  after.meter.reconnect(false)
+  saved_state.run_rules(before, after, edit tx)
+  expect (tx.broken_rule is not none) == before.site.is_generator_on
+}

@@ -290,3 +290,71 @@ test "when a reconnection races the generator, its reply agrees with the switch"
     expect reply == if is_connected { "OK 0" } else { "ERR voltage_present" }
   })
 }
+
+// Adds up a field, such as "import_wh", over the records of the given kinds.
+fn sum_of(records: Str, kinds: [Str], field: Str) -> Int {
+  var sum = 0
+  for record in records.lines() {
+    if not kinds.any(kind => record.starts_with("{kind} ")) { continue }
+    word = record.words().first_where(word => word.starts_with("{field}=")) else panic("no field")
+    sum += word.trim_prefix("{field}=").to_int() else panic("not a number")
+  }
+
+  sum
+}
+
+// Checks that the intervals add up to the totals, and returns the total import.
+fn audit() -> Int {
+  records = send("auditor", "INTERVALS 1 1000") + "\n" + send("auditor", "TOTALS")
+  for field in ["import_wh", "export_wh"] {
+    expect sum_of(records, ["interval", "open"], field) == sum_of(records, ["total"], field)
+  }
+
+  sum_of(records, ["total"], "import_wh")
+}
+
+// This runs many times, each with a different fault inside `simulate`: a crash, a power loss, a
+// full disk or a failed sync, at each write and sync in turn.
+test "whatever fails, time passes whole or not at all, and the intervals add up" {
+  with_server(() => {
+    command(["LOAD 0 3600", "RUN 50", "LOAD 3600 0", "RUN 100"])
+    reply = simulate(() => send("operator", "RUN 1000"))
+    match reply {
+      "OK 0" => expect audit() == 1_100
+      "ERR not_saved" => expect audit() == 100
+      else => expect audit() is 100 | 1_100
+    }
+  })
+}
+
+test "whatever fails, a correction and a close lose nothing, and a retry makes one bill" {
+  with_server(() => {
+    command(["LOAD 3600 0", "RUN 400"])
+    reply = simulate(() => {
+      _ = send("operator", "SETCLOCK 2027-06-01T06:00:00Z")
+      send("operator", "CLOSE 1")
+    })
+
+    log_in("retrier")
+    bill = send("retrier", "CLOSE 1")
+    if reply.starts_with("OK") { expect bill == reply }
+    expect sum_of(bill, ["usage"], "import_wh") == 400 and audit() == 400
+    expect send("retrier", "STATUS").contains(" period=2 ")
+  })
+}
+
+test "whatever fails while it runs by itself, an interval that was read stays as it was" {
+  with_speed("900", () => {
+    wait(1s)
+    seen = simulate(() => {
+      wait(1s)
+      send("reader", "INTERVALS 1 1000")
+    })
+
+    later = send("auditor", "INTERVALS 1 1000")
+    expect later.starts_with("OK ")
+    for record in seen.lines().filter(line => line.starts_with("interval ")) {
+      expect later.contains(record)
+    }
+  })
+}

@@ -77,3 +77,10 @@ pub fn Totals.add(edit self, tariff: Tariff, more: Energy) {
     :peak => @peak.add(more)
   }
 }
+
+pub fn Totals.is_at_least(self, earlier: Totals) -> Bool {
+  Tariff.all.all(tariff => {
+    (now, was) = (@under(tariff), earlier.under(tariff))
+    now.imported >= was.imported and now.exported >= was.exported
+  })
+}

@@ -5,6 +5,7 @@ import ./billing { Billing, PeriodNumber, Reading }
 import ./clock { Time }
 import ./energy { Direction, Tariff }
 import ./history { History }
+import ./intervals { IntervalNumber }
 import ./meter { Meter }
 import ./site { Site }
 
@@ -27,36 +28,66 @@ pub State is saved_state.Stored {
   // This runs after every change, and nothing is saved if a rule is broken.
   fn rules(before: State, after: State, edit tx: saved_state.Tx) {
     intervals_are_fixed = after.history.intervals.all_old_rows(before.history.intervals, _ => false)
-    tx.guard_rule("a finished interval is never changed or removed", intervals_are_fixed)
+    kept_intervals = tx.keeps_rule("a finished interval never changes", intervals_are_fixed)
+    proved require kept_intervals
 
     bills_are_fixed = after.billing.bills.all_old_rows(before.billing.bills, _ => false)
-    tx.guard_rule("a bill is never changed or removed", bills_are_fixed)
+    kept_bills = tx.keeps_rule("a bill never changes", bills_are_fixed)
+    proved require kept_bills
 
-    intervals_add_up = Tariff.all.all(
-      tariff => Direction.all.all(direction => adds_up(before, after, tariff, direction))
-    )
-    tx.guard_rule("the intervals add up to the change in the totals", intervals_add_up)
+    kept_sums =
+      tx.keeps_rule("the intervals add up to the change in the totals", adds_up(before, after))
+    proved require kept_sums
 
-    totals_only_rise = Tariff.all.all(tariff => {
-      was = before.meter.totals.under(tariff)
-      now = after.meter.totals.under(tariff)
-      now.imported >= was.imported and now.exported >= was.exported
-    })
-
-    tx.guard_rule("no total goes down", totals_only_rise)
+    kept_totals =
+      tx.keeps_rule("no total goes down", after.meter.totals.is_at_least(before.meter.totals))
+    proved require kept_totals
 
     was_reconnected = after.meter.is_connected and not before.meter.is_connected
     was_live = before.site.is_generator_on or after.site.is_generator_on
-    tx.guard_rule("the switch never closes onto a live side", not (was_reconnected and was_live))
+    kept_safe =
+      tx.keeps_rule("the switch never closes onto a live side", not (was_reconnected and was_live))
+    proved require kept_safe
   }
 }
 
-// Whether one total changed by as much as its intervals did, counting the open one.
-fn adds_up(before: State, after: State, tariff: Tariff, direction: Direction) -> Bool {
+// Whether each total changed by as much as its intervals did, counting the open one.
+fn adds_up(before: State, after: State) -> Bool {
+  Tariff.all.all(tariff => {
+    total_adds_up(before, after, tariff, :imported)
+      and total_adds_up(before, after, tariff, :exported)
+  })
+}
+
+fn total_adds_up(before: State, after: State, tariff: Tariff, direction: Direction) -> Bool {
+  claim if is_balanced(before, after, tariff, direction) { result }
+
   after.history.intervals.total_change(
     before.history.intervals,
     interval => interval.share_of(tariff, direction),
   ) == after.meter.settled(tariff, direction) - before.meter.settled(tariff, direction)
+}
+
+// The same, in the terms that a proof can follow through a loop.
+spec fn is_balanced(before: State, after: State, tariff: Tariff, direction: Direction) -> Bool {
+  after.history.intervals.sum_change(
+    before.history.intervals,
+    interval => interval.share_of(tariff, direction),
+  ) == after.meter.settled(tariff, direction) - before.meter.settled(tariff, direction)
+}
+
+// What the rules need to know of a stretch of time passing.
+spec fn only_counted(before: State, after: State) -> Bool {
+  after.meter.is_connected == before.meter.is_connected
+    and after.meter.totals.is_at_least(before.meter.totals)
+    and (every number: IntervalNumber {
+      if before.history.intervals.row(number) is some(row) {
+        after.history.intervals.row(number) == row
+      }
+    })
+    and every tariff: Tariff {
+      every direction: Direction { is_balanced(before, after, tariff, direction) }
+    }
 }
 
 // ## Running
@@ -73,19 +104,34 @@ pub fn State.install(edit self, now: Time, seed: Int) {
 
 // Lets that many seconds pass.
 pub fn State.run(edit self, seconds: Size) {
+  claim only_counted(old self, self)
+
   var left = seconds
   while left > 0 {
+    invariant only_counted(old self, self)
+
     stretch = min(left, @site.steady_seconds())
     flow = @site.flow()
-    for _ in 0..@site.pass(stretch) { @history.record(@meter.tick(flow)) }
+    for _ in 0..@site.pass(stretch) {
+      invariant only_counted(old self, self)
+
+      @history.record(@meter.tick(flow))
+    }
+
     left -= stretch
   }
 }
 
 // Lets that many seconds pass with the grid down.
 pub fn State.black_out(edit self, seconds: Size) {
+  claim only_counted(old self, self)
+
   @meter.flag_outage()  // A slow clock may not tick at all in a short outage.
-  for _ in 0..@site.pass(seconds) { @history.record(@meter.tick_unpowered()) }
+  for _ in 0..@site.pass(seconds) {
+    invariant only_counted(old self, self)
+
+    @history.record(@meter.tick_unpowered())
+  }
 }
 
 // ## Commands

@@ -34,6 +34,9 @@ pub fn Demand.add_second(edit self, imported: Watts, now: Time) {
   claim @window().size == 900 and @joules == @window().sum()
   claim @peak.joules == max(old @peak.joules, @joules)
 
+  // A second with no import never sets a new peak.
+  claim if imported == 0 { @peak == old @peak }
+
   @joules = @joules - @ring[@oldest] + imported
   @ring[@oldest] = imported
   @oldest = (@oldest + 1) % window_seconds

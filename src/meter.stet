@@ -66,6 +66,17 @@ pub fn Meter.tick(edit self, wanted: Flow) -> Interval? {
   claim @joules(:imported) == (old self).joules(:imported) + max(supplied, 0)
   claim @joules(:exported) == (old self).joules(:exported) + max(-supplied, 0)
 
+  // It goes to the tariff that the clock showed, and only an import counts as demand.
+  claim @now() == old @now() + 1
+  claim every tariff: Tariff {
+    if tariff != energy.tariff_at(old @now()) {
+      @totals.under(tariff) == (old @totals).under(tariff)
+    }
+  }
+
+  claim @demand.window() == (old @demand).window()[1..] + [max(supplied, 0)]
+  claim @demand.peak.joules == max(old @demand.peak.joules, @demand.window().sum())
+
   if not @is_connected { @open.flags.disconnected = true }
   flow = @flow(wanted)
   counted = @remainder.count_second(flow)
@@ -83,6 +94,7 @@ pub fn Meter.flag_outage(edit self) { @open.flags.outage = true }
 pub fn Meter.tick_unpowered(edit self) -> Interval? {
   claim settles(old self, self, result)
   claim @totals == old @totals and @remainder == old @remainder
+  claim @demand.peak == old @demand.peak
 
   @flag_outage()
   @tick(0)

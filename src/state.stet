@@ -144,6 +144,21 @@ pub fn State.reconnect(edit self) { @meter.reconnect(@site.is_generator_on) }
 
 // Closes the period if it's the open one. Naming it makes the request safe to repeat.
 pub fn State.close_period(edit self, period: PeriodNumber) {
+  // **Retries.** Any other number changes nothing, and the same one won't be open again.
+  spec is_open = period == (old @billing).open_period()
+  claim if not is_open { identical(self, old self) }
+  claim if is_open { @billing.open_period() == period + 1 }
+
+  // **No gap or overlap.** The bill runs from the last reading to the one that opens the next
+  // period.
+  claim if is_open {
+    @billing.bills.row(period) is some(bill)
+      and bill.opening == old @billing.opening
+      and bill.closing == @billing.opening
+      and bill.closing.totals == old @meter.totals
+      and bill.peak == old @meter.demand.peak
+  }
+
   if period != @billing.open_period() { return }
   peak = @meter.demand.peak
   @history.record(@meter.end_period())

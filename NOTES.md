@@ -23,3 +23,22 @@ SPEC.md is a short brief, so these were decided here. Each is the owner's to cha
    outage can't raise it or erase it.
 7. **Nothing is billed twice or left out.** Each period begins with the readings that the last one
    ended on, and a repeated request doesn't close a second period.
+
+## Other rules that a user would notice
+- The household uses its own solar power first, so at any one instant power flows only one way.
+- Part of a watt-hour is carried, in its own direction, to the interval and tariff in which it
+  becomes a whole one.
+- A correction of any size ends the open interval. Time that the clock skips gets no intervals,
+  but an outage gets one for each quarter-hour.
+- An interval in which no time passed isn't recorded, and its flags go to the next one. Setting the
+  clock to the time that it shows does nothing, and closing a period on a quarter-hour flags nothing.
+- A period's demand starts from an empty window, so no load counts toward two periods' peaks. Demand
+  is rounded down to a watt, `peak_at` is when the window ended, and the first of equal peaks stays.
+- The clock keeps running through an outage, and the switch stays as it was.
+- A restart is an outage as long as the real time since the meter last ran by itself or started,
+  whatever the speed, and of at least a second. At speed 0 it's always one second. A stall of over
+  a minute, as from a full disk, is an outage too.
+- If the server can't save that outage as it starts, it exits.
+- `DISCONNECT` or `RECONNECT` succeeds if the switch is already that way. Solar panels put no voltage
+  on a disconnected house, since their inverter stops without the grid.
+- Parts of a second in a request's time are dropped.

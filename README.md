@@ -1,3 +1,89 @@
 # Interval electricity meter
 
-A TCP server that plays an electricity meter. SPEC.md says what it's for, and NOTES.md has its rules.
+A TCP server that plays an electricity meter, for trying collection software against. It's fed by a made-up household with solar panels, and its clock drifts. It keeps 15-minute intervals, time-of-day totals, peak demand and bills on disk, through outages, clock corrections and disconnection.
+
+## Running it
+
+    stet build
+    TOKENS=utility:0123456789abcdef tmp/main --listen 127.0.0.1:4059 --speed 0 --start 2027-06-01T06:45:00Z
+
+| Setting | Meaning |
+|-|-|
+| `--listen HOST:PORT` | Where callers connect. There's no TLS, so tokens travel in the clear. |
+| `--data DIR` | The meter's memory, `data` by default. History is never dropped, and takes about 2 MB of RAM for each year. |
+| `--speed N` | How many seconds pass in each real one: 1 by default, and up to 3600. At 0, only commands move time. |
+| `--start TIME`, `--seed N` | When a new meter's life begins, and which household it gets. An existing meter ignores them. |
+| `TOKENS` | Who may send commands, as `name:token` pairs with commas between them. Without it, callers can only read. |
+
+Then, from another bash shell, run for 20 minutes, set the clock back by two, and run on:
+
+    exec 3<> /dev/tcp/127.0.0.1/4059
+    printf '%s\n' 'LOGIN 0123456789abcdef' 'LOAD 1200 0' 'RUN 1200' \
+      'SETCLOCK 2027-06-01T07:03:00Z' 'LOAD 300 2100' 'RUN 720' 'INTERVALS 1 10' >&3
+    head -n 11 <&3 | tail -n 4
+
+That prints:
+
+    OK 3
+    interval number=1 start=2027-06-01T06:45:00Z end=2027-06-01T07:00:00Z tariff=off_peak import_wh=300 export_wh=0 flags=none
+    interval number=2 start=2027-06-01T07:00:00Z end=2027-06-01T07:05:00Z tariff=shoulder import_wh=100 export_wh=0 flags=partial,clock_back
+    interval number=3 start=2027-06-01T07:03:00Z end=2027-06-01T07:15:00Z tariff=shoulder import_wh=0 export_wh=360 flags=partial,clock_back,repeated
+
+## The protocol
+A request is one line of words. The reply is `ERR reason`, or `OK n` followed by n records. A record is one line, with a kind and then `name=value` fields. Times are RFC 3339, and replies give them in UTC.
+
+Anyone who can connect may read:
+
+| Request | Records |
+|-|-|
+| `STATUS` | `meter`: the clock, tariff, open period, switch, customer-side voltage, power, rolling demand and its peak |
+| `TOTALS` | A `total` for each tariff, and the `open` interval. That and the intervals numbered below it add up to those totals. |
+| `INTERVALS first count` | Up to `count` (at most 1000) of the finished intervals, in the order that they were recorded. They're numbered from 1. |
+| `RANGE from to [after]` | Up to 1000 intervals that start at or after `from` and before `to`, by start and then by number. For the next page, pass the last one's number as `after`. |
+| `BILL period` | `bill`: a closed period's span, intervals and peak. Then a `usage` for each tariff. |
+| `SITE` | `site`: what a real meter wouldn't tell you, which is the true time, the drift, the household's use and solar power, and the generator |
+
+Commands need `LOGIN token` on the same connection, and are answered once they're on disk:
+
+| Command | Effect |
+|-|-|
+| `SETCLOCK time` | Corrects the clock, to a time in the years 1970 to 2999. A `clock` record says what it showed before. |
+| `CLOSE period` | Closes the open billing period and returns its bill. A period that's already closed just returns its bill, so it's safe to retry. |
+| `DISCONNECT`, `RECONNECT` | Operate the supply switch. Reconnection gets `ERR voltage_present` while the customer's generator is on. |
+
+These commands control the world around the meter:
+
+| Command | Effect |
+|-|-|
+| `RUN seconds`, `OUTAGE seconds` | Let up to 31 days pass at once, with the grid up or down. |
+| `LOAD use solar`, `LOAD AUTO` | Replace the household with steady watts (up to 100000 each), or bring it back. |
+| `DRIFT ppm` | Sets how fast the clock runs, from -10000 to 10000. It starts at 25, or about two seconds a day. |
+| `GENERATOR ON`, `GENERATOR OFF` | The customer's backup generator, which puts voltage on their side of an open switch. |
+
+src/rejection.stet explains the reasons. The server closes the connection after `unknown_command`, `bad_token`, `busy`, `not_saved`, `maybe_saved` and `too_long` (a line of over 1,024 bytes), and after 20 idle minutes. After `maybe_saved` or no reply, a command may or may not have happened.
+
+**Tariffs** go by the meter's clock, every day: `peak` is 17:00 to 21:00, `off_peak` is 22:00 to 07:00, and the rest is `shoulder`. **Demand** is the average import over the last 900 seconds that the meter counted.
+
+| Flag | Meaning |
+|-|-|
+| `partial` | The interval isn't a whole quarter-hour. |
+| `outage` | The meter lost power during it. Stopping the server counts. |
+| `disconnected` | The supply switch was open during it. |
+| `clock_forward`, `clock_back` | A correction cut it short, or came just before it. |
+| `repeated` | An earlier interval covers some of the same clock time. |
+| `billing` | The end of a billing period cut its quarter-hour in two. |
+
+## What's proved
+These hold for every change that's saved, taking the storage library's word for what it does. They're also checked as each change is saved.
+- For each tariff and direction, the intervals, with the open one, grow by exactly as much as the total. No total goes down.
+- A finished interval or a bill is never changed or removed.
+- An open switch never closes while the generator is on.
+
+These are about the meter's own operations:
+- Each second's energy is counted to the joule in its own direction, and leaves the other direction alone. None is counted while the switch is open. It goes to the tariff of the time on the clock, though the tariffs' hours are only tested.
+- Setting the clock leaves the totals and the demand as they were, and a second without power leaves the totals and the peak.
+- After each second, the peak is the higher of what it was and the import in the last 900 seconds. Closing a period empties both.
+- Reconnection is refused only when there's voltage on the customer's side of an open switch.
+- A bill runs from the reading that opened its period to the one that opens the next, with the meter's totals and peak at that moment. Closing any period but the open one changes nothing.
+
+The rest is only tested: the flags, finding and printing records, that each request calls the right operation, logins, the household, drift, keeping pace with real time, and surviving crashes and bad disks. One test compares the replies with a model that logs every second, and test/run.py drives the built server through a year. Overflow is checked at run time.

@@ -19,7 +19,7 @@ import ./talk
 data Options is cli.Cli {
   listen: net.Address,  // where callers connect
   data: cli.File?,      // the folder that holds the meter's memory (data by default)
-  speed: Speed = 1,     // how many seconds pass in each real one, up to 3600
+  speed: Speed = 1,     // how many seconds pass in each real one
   start: Moment?,       // when a new meter's life begins (now by default)
   seed: Int = 1,        // which household a new meter gets
 }

@@ -1,6 +1,8 @@
 // These tests run the real main on a simulated network, disk and clock.
 import tasks
-import server/scenarios { power_loss, set_disk_fault, start, wait, write_bytes }
+import server/scenarios {
+  checkpoint, count_writes_containing, power_loss, set_disk_fault, start, wait, write_bytes,
+}
 
 with scenarios
 
@@ -108,6 +110,54 @@ test "a command needs a login on its own connection, and a wrong token closes th
     expect reply.bytes() == "ERR bad_token\n"
     expect reply.is_closed()
     expect send("reader", "TOTALS") == totals
+  })
+}
+
+// Returns all that a reader can see of a meter that has closed no period.
+fn everything() -> List<Text> {
+  ["STATUS", "TOTALS", "SITE", "INTERVALS 1 1000", "BILL 1"].map(query => send("reader", query))
+}
+
+test "no command does anything without a login, and each one does with it" {
+  with_server(() => {
+    for request in [
+      "LOAD 500 0",
+      "DRIFT 0",
+      "RUN 100",
+      "OUTAGE 100",
+      "SETCLOCK 2027-06-01T06:00:00Z",
+      "DISCONNECT",
+      "RECONNECT",
+      "GENERATOR ON",
+      "GENERATOR OFF",
+      "LOAD AUTO",
+      "CLOSE 1",
+    ] {
+      before = everything()
+      expect send("stranger", request) == "ERR login_required"
+      expect everything() == before
+      expect send("operator", request).starts_with("OK ")
+      expect everything() != before
+    }
+  })
+}
+
+test "what a stranger is told doesn't depend on the token, and the token isn't logged or saved" {
+  with_server(() => {
+    for round, secret in ["0123456789abcdef", "fedcba9876543210fedcba"] {
+      began = checkpoint()
+      start(["TOKENS=utility:{secret}"])
+      expect send("owner-{round}", "LOGIN {secret}") == "OK 0"
+      expect send("owner-{round}", "DRIFT 0") == "OK 0"
+
+      expect send("stranger-{round}", "DISCONNECT") == "ERR login_required"
+      expect send("stranger-{round}", "LOGIN") == "ERR bad_arguments"
+      for guess in ["utility", "0123456789abcde", "0123456789abcdef0"] {
+        expect send("{guess}-{round}", "LOGIN {guess}") == "ERR bad_token"
+      }
+
+      expect began.places_reached(secret) == [] and count_writes_containing(secret) == 0
+    }
   })
 }
 

@@ -6,6 +6,7 @@ import server/auth_throttle
 import server/config { Tokens }
 import server/listener
 import server/rules
+import server/saved_state
 import ./commands
 import ./protocol
 import ./queries
@@ -25,9 +26,16 @@ pub const options: listener.Options = listener.Options {
 // Tokens are fixed until the server restarts, so a login lasts as long as its connection.
 type Session { is_logged_in: Bool = false }
 
+spec fn has_sent_valid_token() -> Bool { auth_throttle.verify_token_text returned :valid(_) }
+
 pub fn handle_connection(edit connection: listener.Connection, tokens: Tokens) {
+  // **Logins.** A connection changes nothing until a token that it sent has been accepted.
+  claim before saved_state.Database.change(_, _, _) { has_sent_valid_token() }
+
   var session = Session {}
   loop {
+    invariant if session.is_logged_in { has_sent_valid_token() }
+
     connection.mark_idle()  // A shutdown doesn't wait for a connection that is between requests.
     line = connection.read_line(max_line_size)
     records = session.respond(line, connection.socket, tokens) catch e {

@@ -1,7 +1,9 @@
 // These tests run the real main on a simulated network, disk and clock.
 import tasks
+import ./household
 import server/scenarios {
-  checkpoint, count_writes_containing, power_loss, set_disk_fault, start, wait, write_bytes,
+  DiskFault, checkpoint, count_writes_containing, power_loss, set_disk_fault, start, wait,
+  write_bytes,
 }
 
 with scenarios
@@ -101,6 +103,16 @@ test "a command that can't be saved changes nothing, and reads go on" {
   })
 }
 
+test "when a command may not have been saved, the connection closes and the next line isn't run" {
+  (fault, reason) = each((DiskFault.full, "not_saved"), (DiskFault.error, "maybe_saved"))
+  with_server(() => {
+    set_disk_fault(fault)
+    reply = write_bytes("operator", "RUN 900\nSTATUS\n", 10s)
+    expect reply.bytes().utf8() == "ERR {reason}\n"
+    expect reply.is_closed()
+  })
+}
+
 test "a command needs a login on its own connection, and a wrong token closes that" {
   with_server(() => {
     totals = send("reader", "TOTALS")
@@ -161,10 +173,64 @@ test "what a stranger is told doesn't depend on the token, and the token isn't l
   })
 }
 
+test "a connection outlasts a quiet interval, and is closed after 20 idle minutes" {
+  with_server(() => {
+    wait(19m)
+    command(["RUN 1"])
+    wait(21m)
+    expect write_bytes("operator", "", 1s).is_closed()
+  })
+}
+
 test "without TOKENS, nobody can log in" {
   scenarios.run(main, settings: ["--listen", "127.0.0.1:8090"], () => {
     expect send("operator", "LOGIN {token}") == "ERR bad_token"
     expect send("reader", "TOTALS").starts_with("OK 4")
+  })
+}
+
+// Starts the server with a seed, and a time for a new meter's life to begin.
+fn start_with(seed: Int, begins: Time) {
+  start([
+    "--listen",
+    "127.0.0.1:8090",
+    "--speed",
+    "0",
+    "--seed",
+    "{seed}",
+    "--start",
+    clock.format(begins),
+    "TOKENS=utility:{token}",
+  ])
+}
+
+// Runs for a day, and checks each hour that the load is that of the seed's household. One reading
+// wouldn't do, since households often agree.
+fn expect_household(seed: Int, from: Time) {
+  connection = "operator-{from}"
+  log_in(connection)
+  for at in from..from + clock.day by clock.hour {
+    load = household.load_at(seed, at)
+    expect send(connection, "SITE")
+      .contains("time={clock.format(at)} drift_ppm=25 use_w={load.use} solar_w={load.solar} ")
+    expect send(connection, "RUN 3600") == "OK 0"
+  }
+}
+
+test "a new meter gets the household of its seed, and an old one ignores --seed and --start" {
+  (seed, midsummer) = (each(7, 8), 1_813_536_000)
+  scenarios.run(main, autostart: false, () => {
+    start_with(seed, midsummer)
+    expect_household(seed, midsummer)
+    start_with(1, 0)
+    expect_household(seed, midsummer + clock.day + 1)
+  })
+}
+
+test "a --start that the clock can't be set to is a bad setting" {
+  begins = each("1969-12-31T23:59:59Z", "3000-01-01T00:00:00Z")
+  scenarios.run(main, autostart: false, () => {
+    expect scenarios.run_command("--listen 127.0.0.1:8090 --start {begins}").exit_code == 2
   })
 }
 
@@ -227,6 +293,18 @@ test "the meter runs by itself, and the time that the server is down is an outag
     start([])
     wait(20s)
     expect flags_of("INTERVALS 2 5") == ["none", "outage", "outage", "outage", "none"]
+  })
+}
+
+test "a restart is an outage of its real length, but of one second at speed 0" {
+  (speed, shown) = each(("0", "06:40:01"), ("1", "07:20:00"), ("3600", "07:20:00"))
+  with_speed(speed, () => {
+    power_loss()
+    wait(40m)
+    start([])
+    expect send("reader", "SITE").contains("time=2027-06-01T{shown}Z")
+    expect send("reader", "STATUS").contains("clock=2027-06-01T{shown}Z")
+    expect send("reader", "TOTALS").ends_with("import_wh=0 export_wh=0 flags=partial,outage")
   })
 }
 

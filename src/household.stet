@@ -28,7 +28,13 @@ table Appliance | watts: Int | minutes: Int | from: Int | until: Int | days_a_we
 }
 
 pub fn load_at(seed: Int, at: Time) -> Load {
-  Load { use: use_at(seed, at), solar: solar_at(seed, at) }
+  load_in_minute(seed, at - at % clock.minute)
+    else panic("the panels make no more than their rating")
+}
+
+// The load in the minute that begins at `start`. Claims use this, since it can't panic.
+pub fn load_in_minute(seed: Int, start: Time) -> Load? {
+  Load { use: use_at(seed, start), solar: try solar_at(seed, start) }
 }
 
 fn use_at(seed: Int, at: Time) -> Watts {
@@ -46,13 +52,13 @@ fn use_at(seed: Int, at: Time) -> Watts {
   watts
 }
 
-fn solar_at(seed: Int, at: Time) -> Watts {
+fn solar_at(seed: Int, at: Time) -> Watts? {
   var weather = dice(seed, :weather, at / clock.day)
   var clouds = dice(seed, :clouds, at / (5 * clock.minute))
   cloud_cover = weather.float()
   clearness = if clouds.chance(cloud_cover) { 0.1 + 0.3 * clouds.float() } else { 1.0 }
   watts = panel_watts * max(sun_height(at), 0.0) * clearness
-  watts.to_int(0, energy.max_watts) else panic("the panels make no more than their rating")
+  watts.to_int(0, energy.max_watts)
 }
 
 // Returns the sine of the sun's angle above the horizon.

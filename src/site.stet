@@ -1,6 +1,6 @@
 // The made-up world around the meter, which the meter only knows by what it measures.
 import ./clock { Time }
-import ./energy { Flow }
+import ./energy { Direction, Flow }
 import ./household { Load }
 
 const million = 1_000_000
@@ -34,8 +34,65 @@ pub fn Site.steady_seconds(self) -> Size { clock.minute - @now % clock.minute }
 
 // Lets true time pass, and returns how many seconds the meter counts in that time.
 pub fn Site.pass(edit self, seconds: Size) -> Size {
+  claim result == (old self).ticks_in(seconds) and @is_later_by(old self, seconds)
+
   counted = @phase + seconds * (million + @drift)
   @now += seconds
   @phase = counted % million
   counted / million
+}
+
+// ## What the meter ought to count
+
+// How many times the meter's clock ticks in the next `seconds` of true time.
+pub spec fn Site.ticks_in(self, seconds: Int) -> Int {
+  opaque
+  (@phase + seconds * (1_000_000 + @drift)) / 1_000_000
+}
+
+// Whether this is the site `earlier`, after that many seconds have passed.
+pub spec fn Site.is_later_by(self, earlier: Site, seconds: Int) -> Bool {
+  @now == earlier.now + seconds
+    and @phase + 1_000_000 * earlier.ticks_in(seconds)
+      == earlier.phase + seconds * (1_000_000 + earlier.drift)
+    and self == Site { ..earlier, now: @now, phase: @phase }
+}
+
+// The watts that the customer would import or export at the true time `at`.
+pub spec fn Site.watts_at(self, at: Int, direction: Direction) -> Int {
+  opaque
+  minute = Time.of(at - at % 60) else return 0
+  known: Load? = @fixed_load else household.load_in_minute(@seed, minute)
+  load = known else return 0
+  match direction {
+    :imported => max(load.use - load.solar, 0)
+    :exported => max(load.solar - load.use, 0)
+  }
+}
+
+// The energy of the next `seconds` of true time. Each tick of the clock is worth one second of the
+// power at that moment.
+pub spec fn Site.joules_in(self, seconds: Int, direction: Direction) -> Int {
+  if seconds <= 0 { return 0 }
+  ticks = @ticks_in(seconds) - @ticks_in(seconds - 1)
+  @joules_in(seconds - 1, direction) + ticks * @watts_at(@now + seconds - 1, direction)
+}
+
+// Within a minute, the power is steady.
+pub proof fn steady_stretch(site: Site, done: Int, stretch: Int, direction: Direction) {
+  require done >= 0 and 0 <= stretch <= 60 - (site.now + done) % 60
+  decreases stretch
+  claim site.joules_in(done + stretch, direction)
+    == site.joules_in(done, direction)
+      + (site.ticks_in(done + stretch) - site.ticks_in(done)) * site.watts_at(
+        site.now + done,
+        direction,
+      )
+
+  if stretch > 0 {
+    steady_stretch(site, done, stretch - 1, direction)
+    last = site.now + done + stretch - 1
+    prove last - last % 60 == site.now + done - (site.now + done) % 60
+    prove site.watts_at(last, direction) == site.watts_at(site.now + done, direction)
+  }
 }

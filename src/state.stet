@@ -3,7 +3,7 @@ import server/saved_state
 import server/store
 import ./billing { Billing, PeriodNumber, Reading }
 import ./clock { Time }
-import ./energy { Direction, Tariff }
+import ./energy { Direction, Flow, Tariff }
 import ./history { History }
 import ./intervals { IntervalNumber }
 import ./meter { Meter }
@@ -106,19 +106,39 @@ pub fn State.install(edit self, now: Time, seed: Int) {
 pub fn State.run(edit self, seconds: Size) {
   claim only_counted(old self, self)
 
+  // **Nothing is missed.** The clock moves on at its own rate, and unless the switch is open, the
+  // totals gain all that the customer drew and exported, to the joule.
+  claim has_run(old self, self, seconds)
+
   var left = seconds
   while left > 0 {
     invariant only_counted(old self, self)
+    invariant has_run(old self, self, seconds - left)
 
     stretch = min(left, @site.steady_seconds())
     flow = @site.flow()
-    for _ in 0..@site.pass(stretch) {
-      invariant only_counted(old self, self)
-
-      @history.record(@meter.tick(flow))
-    }
-
+    spec done = seconds - left
+    prove (old @site).watts_at(@site.now, :imported) == max(flow, 0)
+    prove (old @site).watts_at(@site.now, :exported) == max(-flow, 0)
+    proof site.steady_stretch(old @site, done, stretch, :imported)
+    proof site.steady_stretch(old @site, done, stretch, :exported)
+    ticks = @site.pass(stretch)
+    prove ticks == (old @site).ticks_in(done + stretch) - (old @site).ticks_in(done)
+    @count(ticks, flow)
     left -= stretch
+  }
+}
+
+// Counts that many of the meter's own seconds, in which the customer would draw `flow`.
+fn State.count(edit self, ticks: Size, flow: Flow) {
+  claim only_counted(old self, self)
+  claim has_counted(old @meter, @meter, ticks, flow)
+
+  for done in 0..ticks {
+    invariant only_counted(old self, self)
+    invariant has_counted(old @meter, @meter, done, flow)
+
+    @history.record(@meter.tick(flow))
   }
 }
 
@@ -126,12 +146,35 @@ pub fn State.run(edit self, seconds: Size) {
 pub fn State.black_out(edit self, seconds: Size) {
   claim only_counted(old self, self)
 
+  // The clock keeps running, and no energy is counted.
+  claim @site.is_later_by(old @site, seconds)
+  claim has_counted(old @meter, @meter, (old @site).ticks_in(seconds), 0)
+
   @meter.flag_outage()  // A slow clock may not tick at all in a short outage.
-  for _ in 0..@site.pass(seconds) {
+  for done in 0..@site.pass(seconds) {
     invariant only_counted(old self, self)
+    invariant has_counted(old @meter, @meter, done, 0)
 
     @history.record(@meter.tick_unpowered())
   }
+}
+
+// Whether the meter has counted just that many of its seconds, with the customer drawing `flow`.
+spec fn has_counted(before: Meter, after: Meter, ticks: Int, flow: Int) -> Bool {
+  supplied = if before.is_connected { flow } else { 0 }
+  after.now() == before.now() + ticks
+    and after.joules(:imported) == before.joules(:imported) + ticks * max(supplied, 0)
+    and after.joules(:exported) == before.joules(:exported) + ticks * max(-supplied, 0)
+}
+
+// Whether just that many true seconds have passed, with the grid up.
+spec fn has_run(before: State, after: State, seconds: Int) -> Bool {
+  after.site.is_later_by(before.site, seconds)
+    and after.meter.now() == before.meter.now() + before.site.ticks_in(seconds)
+    and every direction: Direction {
+      after.meter.joules(direction) - before.meter.joules(direction)
+        == if before.meter.is_connected { before.site.joules_in(seconds, direction) } else { 0 }
+    }
 }
 
 // ## Commands

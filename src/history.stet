@@ -1,7 +1,7 @@
 // The finished intervals, which can be found by number or by the clock's time.
 import server/store
 import ./clock { Time }
-import ./intervals { Interval, IntervalNumber }
+import ./intervals { Flags, Interval, IntervalNumber }
 import ./rejection { Rejection }
 
 pub type Numbered = (IntervalNumber, Interval)
@@ -27,18 +27,88 @@ pub fn History.new() -> History { History {} }
 // The number that the open interval will be recorded under.
 pub fn History.next_number(self) -> IntervalNumber { @intervals.size() + 1 }
 
+// What's true of every history that a meter can record.
+pub spec fn History.is_sound(self) -> Bool {
+  every number: IntervalNumber {
+    if @intervals.row(number) is some(row) {
+      number < @next_number()
+        and row.is_in_one_quarter_hour()
+        and (row.flags.repeated or not @covers_before(number, row))
+    } else {
+      number >= @next_number()
+    }
+  }
+}
+
+// Whether an interval that's numbered below `number` has any of the same time as `interval`.
+pub spec fn History.covers_before(self, number: Int, interval: Interval) -> Bool {
+  any earlier: IntervalNumber {
+    earlier < number and @intervals.row(earlier) is some(row) and row.overlaps(interval)
+  }
+}
+
+// **An interval with no flags** is one whole quarter-hour, and no earlier one has any of its time.
+pub proof fn unflagged_is_whole_and_first(history: History, number: IntervalNumber) {
+  require history.is_sound()
+  claim if history.intervals.row(number) is some(row) and row.flag_names().is_empty() {
+    row.start % 900 == 0 and row.end == row.start + 900 and not history.covers_before(number, row)
+  }
+}
+
 // Records the interval that the meter has just finished, if there is one.
 pub fn History.record(edit self, finished: Interval?) {
+  claim if (old self).is_sound() and (finished?.is_in_one_quarter_hour() else true) { @is_sound() }
+
   if finished is some(interval) { @intervals.insert(@next_number(), @flag_repeat(interval)) }
 }
 
 // Returns an interval that isn't recorded yet, flagged if one that is covers some of the same time.
 pub fn History.flag_repeat(self, take interval: Interval) -> Interval {
+  claim if @is_sound() {
+    result.flags.repeated == @covers_before(@next_number(), old interval)
+  }
+
+  claim result == Interval {
+    ..old interval,
+    flags: Flags { ..old interval.flags, repeated: result.flags.repeated },
+  }
+
   // No interval crosses a quarter-hour, so only those in the same one can overlap.
   quarter_hour = interval.start - interval.start % clock.interval_seconds
   neighbors = @intervals.all_by(it => it.by_start).from(quarter_hour).before(interval.end)
-  interval.flags.repeated =
-    (take neighbors).any(row => min(row.value().end, interval.end) > interval.start)
+  prove every number: IntervalNumber {
+    if @intervals.row(number) is some(row) and quarter_hour <= row.start < interval.end {
+      neighbors.rows_left().get(number) == row
+    }
+  }
+
+  prove every number: IntervalNumber {
+    if neighbors.rows_left().get(number) is some(row) { @intervals.row(number) == row }
+  }
+
+  for neighbor in take neighbors {
+    invariant interval == old interval
+    invariant every number: IntervalNumber {
+      if _rest.rows_left().get(number) is some(row) { @intervals.row(number) == row }
+    }
+
+    invariant every number: IntervalNumber {
+      if @intervals.row(number) is some(row)
+          and row.start >= quarter_hour
+          and row.overlaps(interval) {
+        _rest.rows_left().has(number)
+      }
+    }
+
+    row = neighbor.value()
+    if max(row.start, interval.start) < min(row.end, interval.end) {
+      prove @intervals.row(neighbor.key()) == row
+      interval.flags.repeated = true
+      return interval
+    }
+  }
+
+  interval.flags.repeated = false
   interval
 }
 

@@ -38,8 +38,20 @@ pub fn Interval.share_of(self, tariff: Tariff, direction: Direction) -> WattHour
   if @tariff == tariff { @energy.get(direction) } else { 0 }
 }
 
+// Whether it's inside one of the clock's quarter-hours, and has some time in it.
+pub spec fn Interval.is_in_one_quarter_hour(self) -> Bool {
+  @start < @end and @end <= @start - @start % 900 + 900
+}
+
+// Whether the two have a second of clock time in common.
+pub spec fn Interval.overlaps(self, other: Interval) -> Bool {
+  max(@start, other.start) < min(@end, other.end)
+}
+
 // Returns the names of all the ways in which the interval is irregular.
 pub fn Interval.flag_names(self) -> List<Str> {
+  claim result.is_empty() == (@end - @start == 900 and @flags == Flags {})
+
   var names = List<Str>()
   if @end - @start != clock.interval_seconds { names.push("partial") }
   if @flags.outage { names.push("outage") }

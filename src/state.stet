@@ -48,8 +48,18 @@ pub State is saved_state.Stored {
     kept_safe =
       tx.keeps_rule("the switch never closes onto a live side", not (was_reconnected and was_live))
     proved require kept_safe
+
+    // This reads every row, so it's only proved. Tests break the rules on purpose, and skip it.
+    if not tx.skips_proof {
+      proved require if before.is_sound() { after.is_sound() }
+    }
   }
 }
+
+// What's true of a new meter, and stays true through every change.
+pub spec fn State.is_sound(self) -> Bool { @history.is_sound() }
+
+pub proof fn new_state_is_sound() { claim State.new().is_sound() }
 
 // Whether each total changed by as much as its intervals did, counting the open one.
 fn adds_up(before: State, after: State) -> Bool {
@@ -76,9 +86,10 @@ spec fn is_balanced(before: State, after: State, tariff: Tariff, direction: Dire
   ) == after.meter.settled(tariff, direction) - before.meter.settled(tariff, direction)
 }
 
-// What the rules need to know of a stretch of time passing.
+// What the rules need to know of an operation that may finish intervals.
 spec fn only_counted(before: State, after: State) -> Bool {
   after.meter.is_connected == before.meter.is_connected
+    and (if before.is_sound() { after.is_sound() })
     and after.meter.totals.is_at_least(before.meter.totals)
     and (every number: IntervalNumber {
       if before.history.intervals.row(number) is some(row) {
@@ -179,7 +190,11 @@ spec fn has_run(before: State, after: State, seconds: Int) -> Bool {
 
 // ## Commands
 
-pub fn State.set_clock(edit self, to: Time) { @history.record(@meter.set_clock(to)) }
+pub fn State.set_clock(edit self, to: Time) {
+  claim only_counted(old self, self)
+
+  @history.record(@meter.set_clock(to))
+}
 
 pub fn State.disconnect(edit self) { @meter.disconnect() }
 
@@ -187,6 +202,8 @@ pub fn State.reconnect(edit self) { @meter.reconnect(@site.is_generator_on) }
 
 // Closes the period if it's the open one. Naming it makes the request safe to repeat.
 pub fn State.close_period(edit self, period: PeriodNumber) {
+  claim only_counted(old self, self)
+
   // **Retries.** Any other number changes nothing, and the same one won't be open again.
   spec is_open = period == (old @billing).open_period()
   claim if not is_open { identical(self, old self) }

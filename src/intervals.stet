@@ -33,6 +33,8 @@ pub fn starting_at(start: Time) -> Interval {
   Interval { start, end: start, tariff: energy.tariff_at(start) }
 }
 
+pub fn Interval.seconds(self) -> Int { @end - @start }
+
 // Returns what the interval adds to one of the totals.
 pub fn Interval.share_of(self, tariff: Tariff, direction: Direction) -> WattHours {
   if @tariff == tariff { @energy.get(direction) } else { 0 }

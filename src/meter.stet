@@ -6,7 +6,7 @@ import server/store
 import ./clock { Time }
 import ./demand { Demand }
 import ./energy { Direction, Energy, Flow, Remainder, Tariff, Totals }
-import ./intervals { Interval }
+import ./intervals { Flags, Interval }
 import ./rejection { Rejection }
 
 pub type Meter {
@@ -73,6 +73,12 @@ pub fn Meter.tick(edit self, wanted: Flow) -> Interval? {
       @totals.under(tariff) == (old @totals).under(tariff)
     }
   }
+
+  // The interval that gets this second gains a flag only if the switch is open. The next has none.
+  spec was = old @open.flags
+  claim (result else @open).flags
+    == Flags { ..was, disconnected: was.disconnected or not @is_connected }
+  claim if result is not none { @open.flags == Flags {} }
 
   claim @demand.window() == (old @demand).window()[1..] + [max(supplied, 0)]
   claim @demand.peak.joules == max(old @demand.peak.joules, @demand.window().sum())

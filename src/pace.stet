@@ -2,6 +2,7 @@
 // outage for the meter.
 import tasks
 import server/rules
+import ./audit
 import ./clock { Time }
 import ./state { database, State }
 
@@ -68,6 +69,8 @@ fn catch_up(edit state: State, now: Int, speed: Speed) {
 // Records the real time up to `now` as an outage, which is never shorter than a second. Returns
 // false if that was too much for one change, and some is left.
 fn count_downtime(edit state: State, now: Int) -> Bool {
+  claim audit.is_all_outage(old state, state) and state.site.now > old state.site.now
+
   seconds = (now - state.synced_at).clamp(1, clock.max_step_seconds)
   state.black_out(seconds)
   state.synced_at += seconds

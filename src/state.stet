@@ -1,6 +1,7 @@
 // The stored data, and the rules that every change to it has to follow.
 import server/saved_state
 import server/store
+import ./audit
 import ./billing { Billing, PeriodNumber, Reading }
 import ./clock { Time }
 import ./energy { Direction, Flow, Tariff }
@@ -49,6 +50,9 @@ pub State is saved_state.Stored {
       tx.keeps_rule("the switch never closes onto a live side", not (was_reconnected and was_live))
     proved require kept_safe
 
+    kept_flags = tx.keeps_rule("no flag is lost or left off", audit.flags_are_fair(before, after))
+    proved require kept_flags
+
     // This reads every row, so it's only proved. Tests break the rules on purpose, and skip it.
     if not tx.skips_proof {
       proved require if before.is_sound() { after.is_sound() }
@@ -90,6 +94,7 @@ spec fn is_balanced(before: State, after: State, tariff: Tariff, direction: Dire
 spec fn only_counted(before: State, after: State) -> Bool {
   after.meter.is_connected == before.meter.is_connected
     and (if before.is_sound() { after.is_sound() })
+    and audit.keeps_flags_fair(before, after)
     and after.meter.totals.is_at_least(before.meter.totals)
     and (every number: IntervalNumber {
       if before.history.intervals.row(number) is some(row) {
@@ -143,11 +148,11 @@ pub fn State.run(edit self, seconds: Size) {
 // Counts that many of the meter's own seconds, in which the customer would draw `flow`.
 fn State.count(edit self, ticks: Size, flow: Flow) {
   claim only_counted(old self, self)
-  claim has_counted(old @meter, @meter, ticks, flow)
+  claim has_counted(old self, self, ticks, flow)
 
   for done in 0..ticks {
     invariant only_counted(old self, self)
-    invariant has_counted(old @meter, @meter, done, flow)
+    invariant has_counted(old self, self, done, flow)
 
     @history.record(@meter.tick(flow))
   }
@@ -159,29 +164,40 @@ pub fn State.black_out(edit self, seconds: Size) {
 
   // The clock keeps running, and no energy is counted.
   claim @site.is_later_by(old @site, seconds)
-  claim has_counted(old @meter, @meter, (old @site).ticks_in(seconds), 0)
+  claim has_counted(old self, self, (old @site).ticks_in(seconds), 0)
+
+  // **Outages show.** Each interval that gains a second is flagged.
+  claim audit.is_all_outage(old self, self)
 
   @meter.flag_outage()  // A slow clock may not tick at all in a short outage.
   for done in 0..@site.pass(seconds) {
     invariant only_counted(old self, self)
-    invariant has_counted(old @meter, @meter, done, 0)
+    invariant has_counted(old self, self, done, 0)
+    invariant audit.is_all_outage(old self, self)
 
     @history.record(@meter.tick_unpowered())
   }
 }
 
 // Whether the meter has counted just that many of its seconds, with the customer drawing `flow`.
-spec fn has_counted(before: Meter, after: Meter, ticks: Int, flow: Int) -> Bool {
-  supplied = if before.is_connected { flow } else { 0 }
-  after.now() == before.now() + ticks
-    and after.joules(:imported) == before.joules(:imported) + ticks * max(supplied, 0)
-    and after.joules(:exported) == before.joules(:exported) + ticks * max(-supplied, 0)
+spec fn has_counted(before: State, after: State, ticks: Int, flow: Int) -> Bool {
+  supplied = if before.meter.is_connected { flow } else { 0 }
+  has_ticked(before, after, ticks)
+    and after.meter.joules(:imported) == before.meter.joules(:imported) + ticks * max(supplied, 0)
+    and after.meter.joules(:exported) == before.meter.joules(:exported) + ticks * max(-supplied, 0)
+}
+
+// Whether the clock has moved on by that many seconds, and the intervals have gained as many.
+spec fn has_ticked(before: State, after: State, ticks: Int) -> Bool {
+  after.meter.now() == before.meter.now() + ticks
+    and after.history.intervals.sum_change(before.history.intervals, it => it.seconds())
+      == ticks + before.meter.open.seconds() - after.meter.open.seconds()
 }
 
 // Whether just that many true seconds have passed, with the grid up.
 spec fn has_run(before: State, after: State, seconds: Int) -> Bool {
   after.site.is_later_by(before.site, seconds)
-    and after.meter.now() == before.meter.now() + before.site.ticks_in(seconds)
+    and has_ticked(before, after, before.site.ticks_in(seconds))
     and every direction: Direction {
       after.meter.joules(direction) - before.meter.joules(direction)
         == if before.meter.is_connected { before.site.joules_in(seconds, direction) } else { 0 }

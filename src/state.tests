@@ -10,11 +10,15 @@ fn is_allowed(make_edit: fn(edit State)) -> Bool {
   before.run(600)
   before.close_period(1)
   before.run(600)
+  broken_rule(before, make_edit) is none
+}
 
+// Returns the name of the first rule that the edit breaks.
+fn broken_rule(before: State, make_edit: fn(edit State)) -> Text? {
   var after = copy before, tx = saved_state.fake_tx("", Moment.epoch())
   make_edit(edit after)
   saved_state.run_rules(before, after, edit tx)
-  tx.broken_rule is none
+  tx.broken_rule.map(failure => "{failure.text()}")
 }
 
 test "the rules refuse an interval that's lost, made up or edited" {
@@ -77,4 +81,31 @@ test "the rules refuse to close the switch while the generator is on" {
   after.meter.reconnect(false)
   saved_state.run_rules(before, after, edit tx)
   expect (tx.broken_rule is not none) == before.site.is_generator_on
+}
+
+test "the rules refuse to lose a flag" {
+  expect is_allowed(state => state.black_out(2_000))
+
+  // The period's end flagged the open interval, and the new meter's is the same but for that.
+  var before = State.new()
+  before.site.fixed_load = Load { use: 0, solar: 0 }
+  before.run(100)
+  before.close_period(1)
+  seconds = each(0, 900)  // It's still open, or has finished.
+  expect "no flag is lost or left off" == broken_rule(before, state => {
+    state.meter = Meter(100)
+    state.run(seconds)
+  })
+}
+
+test "the rules refuse unflagged time in a change that begins with the switch open" {
+  var before = State.new()
+  before.disconnect()
+  before.run(900)
+  seconds = each(1, 900)
+  expect broken_rule(before, state => state.run(seconds)) is none
+  expect "no flag is lost or left off" == broken_rule(before, state => {
+    state.reconnect()
+    state.run(seconds)
+  })
 }

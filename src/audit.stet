@@ -1,0 +1,64 @@
+// What the rules in state.stet ask of each change, about flags, peaks and bills. These only compare
+// the data before and after, and call none of the code that changes it.
+import ./intervals { Flags, Interval, IntervalNumber }
+import ./state { State }
+
+// ## Flags
+
+// Whether the interval that was open keeps its flags, and all time with the switch open is flagged.
+// This can't see when in a change the switch moved, so one that moves it shouldn't count time too.
+pub fn flags_are_fair(before: State, after: State) -> Bool {
+  is_flagged_fairly(before, after, after.history.next_number(), after.meter.open)
+    and after.history.intervals.all_changes(before.history.intervals, (number, _, row) => {
+      if row is some(interval) { is_flagged_fairly(before, after, number, interval) } else { true }
+    })
+}
+
+// The same, in the terms that a proof can follow through a loop.
+pub spec fn keeps_flags_fair(before: State, after: State) -> Bool {
+  every_new_interval(before, after, (number, it) => is_flagged_fairly(before, after, number, it))
+}
+
+// Whether every interval that has gained a second since `before` is flagged as an outage.
+pub spec fn is_all_outage(before: State, after: State) -> Bool {
+  every_new_interval(before, after, (number, it) => {
+    it.flags.outage or not has_gained_time(before, number, it)
+  })
+}
+
+// Whether `holds` is true of each interval that has finished since `before`, and of the open one.
+spec fn every_new_interval(
+  before: State,
+  after: State,
+  holds: pure fn(IntervalNumber, Interval) -> Bool,
+) -> Bool {
+  before.history.next_number() <= after.history.next_number()
+    and holds(after.history.next_number(), after.meter.open)
+    and every number: IntervalNumber {
+      if after.history.intervals.row(number) is some(row)
+          and before.history.intervals.row(number) is none {
+        before.history.next_number() <= number < after.history.next_number() and holds(number, row)
+      }
+    }
+}
+
+fn is_flagged_fairly(before: State, after: State, number: IntervalNumber, it: Interval) -> Bool {
+  was_open = number == before.history.next_number()
+  if was_open and not has_all(it.flags, before.meter.open.flags) { return false }
+  was_supplied = before.meter.is_connected and after.meter.is_connected
+  was_supplied or it.flags.disconnected or not has_gained_time(before, number, it)
+}
+
+fn has_gained_time(before: State, number: IntervalNumber, interval: Interval) -> Bool {
+  had = if number == before.history.next_number() { before.meter.open.seconds() } else { 0 }
+  interval.seconds() > had
+}
+
+// This leaves out `repeated`, which is worked out from the history when an interval is recorded.
+fn has_all(flags: Flags, earlier: Flags) -> Bool {
+  (flags.outage or not earlier.outage)
+    and (flags.disconnected or not earlier.disconnected)
+    and (flags.clock_forward or not earlier.clock_forward)
+    and (flags.clock_back or not earlier.clock_back)
+    and (flags.billing or not earlier.billing)
+}

@@ -1,5 +1,6 @@
 // What the rules in state.stet ask of each change, about flags, peaks and bills. These only compare
 // the data before and after, and call none of the code that changes it.
+import ./billing { Reading }
 import ./intervals { Flags, Interval, IntervalNumber }
 import ./state { State }
 
@@ -61,4 +62,26 @@ fn has_all(flags: Flags, earlier: Flags) -> Bool {
     and (flags.clock_forward or not earlier.clock_forward)
     and (flags.clock_back or not earlier.clock_back)
     and (flags.billing or not earlier.billing)
+}
+
+// ## Bills
+
+// Whether the open period either goes on from the same reading, or has become a bill that runs from
+// that reading to what the meter shows now.
+pub fn periods_join_up(before: State, after: State) -> Bool {
+  (period, was) = (before.billing.open_period(), before.billing.opening)
+  opening = after.billing.opening
+  if after.billing.open_period() == period {
+    // Installing a meter dates its first period.
+    return opening == if before.is_installed { was } else { Reading { ..was, at: opening.at } }
+  }
+
+  after.billing.open_period() == period + 1
+    and after.billing.bills.get(period) is some(bill)
+    and bill.opening == was
+    and bill.closing == opening
+    and opening.at == after.meter.now()
+    and opening.totals == after.meter.totals
+    and opening.next_interval == after.history.next_number()
+    and after.meter.open.seconds() == 0
 }

@@ -6,6 +6,10 @@ import ./state { State }
 
 // Returns the reply's records.
 pub fn run(edit state: State, command: Command) -> List<Text> {
+  // **Retries.** A period is closed only by a request that names the open one.
+  spec open = (old state).billing.open_period()
+  claim state.billing.open_period() == if command == :close_period(open) { open + 1 } else { open }
+
   match command {
     :set_clock(to) => {
       was = state.meter.now()

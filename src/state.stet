@@ -53,6 +53,10 @@ pub State is saved_state.Stored {
     kept_flags = tx.keeps_rule("no flag is lost or left off", audit.flags_are_fair(before, after))
     proved require kept_flags
 
+    kept_periods =
+      tx.keeps_rule("each period begins where the last ended", audit.periods_join_up(before, after))
+    proved require kept_periods
+
     // This reads every row, so it's only proved. Tests break the rules on purpose, and skip it.
     if not tx.skips_proof {
       proved require if before.is_sound() { after.is_sound() }
@@ -110,7 +114,7 @@ spec fn only_counted(before: State, after: State) -> Bool {
 
 // Puts a new meter on the wall, with its clock right.
 pub fn State.install(edit self, now: Time, seed: Int) {
-  require @meter == Meter(0)
+  require not @is_installed and @meter == Meter(0) and @billing.open_period() == 1
 
   @is_installed = true
   @meter = Meter(now)

@@ -1,4 +1,4 @@
-import ./energy { Energy }
+import ./energy { Energy, Totals }
 import ./household { Load }
 import ./intervals { Interval }
 
@@ -108,4 +108,44 @@ test "the rules refuse unflagged time in a change that begins with the switch op
     state.reconnect()
     state.run(seconds)
   })
+}
+
+// An installed meter that has imported 1 kW for 10 minutes.
+fn ten_minutes_in() -> State {
+  var state = State.new()
+  state.install(0, 1)
+  state.site.fixed_load = Load { use: 1_000, solar: 0 }
+  state.run(600)
+  state
+}
+
+test "the rules refuse a period that doesn't begin with the meter's readings" {
+  before = ten_minutes_in()
+  expect broken_rule(before, state => state.close_period(1)) is none
+
+  rule = "each period begins where the last ended"
+  expect broken_rule(before, state => state.billing.begin(5)) == rule
+  expect rule == broken_rule(before, state => {
+    state.close_period(1)
+    state.close_period(2)
+  })
+
+  fair = Reading { at: 600, totals: before.meter.totals, next_interval: 2 }
+  for closing in [
+    fair,
+    Reading { ..fair, at: 599 },
+    Reading { ..fair, totals: Totals {} },
+    Reading { ..fair, next_interval: 1 },
+  ] {
+    broken = broken_rule(before, state => {
+      state.history.record(state.meter.end_period())
+      state.billing.close(closing, before.meter.demand.peak)
+    })
+
+    if closing == fair { expect broken is none } else { expect broken == rule }
+  }
+
+  // The open interval's energy would be on this bill, and the interval itself on the next.
+  uncut = Reading { ..fair, next_interval: 1 }
+  expect broken_rule(before, state => state.billing.close(uncut, before.meter.demand.peak)) == rule
 }

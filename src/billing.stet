@@ -3,6 +3,7 @@ import server/store
 import ./clock { Time }
 import ./demand { Peak }
 import ./energy { Energy, Tariff, Totals }
+import ./history { History }
 import ./intervals { IntervalNumber }
 import ./rejection { Rejection }
 
@@ -42,4 +43,51 @@ pub fn Billing.bill(self, period: PeriodNumber) -> Bill {
 pub fn Billing.close(edit self, closing: Reading, peak: Peak) {
   @bills.insert(@open_period(), Bill { opening: @opening, closing, peak })
   @opening = closing
+}
+
+// ## What's true of every meter's bills
+
+pub spec fn Billing.is_sound(self, recorded: History) -> Bool {
+  recorded.adds_up_to(@opening.next_interval, @opening.totals)
+    and @opening_of(1)?.next_interval == 1
+    and every period: PeriodNumber {
+      if @bills.row(period) is some(bill) {
+        period < @open_period()
+          and @opening_of(period + 1) == bill.closing
+          and bill.opening.next_interval <= bill.closing.next_interval
+          and recorded.adds_up_to(bill.opening.next_interval, bill.opening.totals)
+          and recorded.adds_up_to(bill.closing.next_interval, bill.closing.totals)
+      } else {
+        period >= @open_period()
+      }
+    }
+}
+
+// The reading that a period began with, if it has begun.
+pub spec fn Billing.opening_of(self, period: PeriodNumber) -> Reading? {
+  if period == @open_period() { @opening } else { @bills.row(period)?.opening }
+}
+
+// **A bill's usage** is the sum of the intervals that it names, and the next period starts with the
+// interval after those.
+pub proof fn bill_is_its_intervals(
+  billing: Billing,
+  recorded: History,
+  period: PeriodNumber,
+  tariff: Tariff,
+) {
+  require billing.is_sound(recorded)
+  claim if billing.bills.row(period) is some(bill) {
+    (first, end) = (bill.opening.next_interval, bill.closing.next_interval)
+    bill.usage(tariff) returns _
+      and bill.usage(tariff).imported == recorded.energy_of(first, end, tariff, :imported)
+      and bill.usage(tariff).exported == recorded.energy_of(first, end, tariff, :exported)
+      and billing.opening_of(period + 1) == bill.closing
+  }
+
+  if billing.bills.row(period) is some(bill) {
+    (first, end) = (bill.opening.next_interval, bill.closing.next_interval)
+    history.energy_splits(recorded, first, end, tariff, :imported)
+    history.energy_splits(recorded, first, end, tariff, :exported)
+  }
 }

@@ -1,6 +1,7 @@
 // The finished intervals, which can be found by number or by the clock's time.
 import server/store
 import ./clock { Time }
+import ./energy { Direction, Tariff, Totals }
 import ./intervals { Flags, Interval, IntervalNumber }
 import ./rejection { Rejection }
 
@@ -55,9 +56,90 @@ pub proof fn unflagged_is_whole_and_first(history: History, number: IntervalNumb
   }
 }
 
+// The watt-hours of one tariff and direction in the intervals from `first` up to `end`.
+pub spec fn History.energy_of(
+  self,
+  first: Int,
+  end: Int,
+  tariff: Tariff,
+  direction: Direction,
+) -> Int {
+  decreases end - first
+  claim result >= 0
+
+  if end <= first { return 0 }
+  @energy_of(first, end - 1, tariff, direction) + @share_of(end - 1, tariff, direction)
+}
+
+spec fn History.share_of(self, number: Int, tariff: Tariff, direction: Direction) -> Int {
+  key = IntervalNumber.of(number) else return 0
+  @intervals.row(key)?.share_of(tariff, direction) else 0
+}
+
+// Whether the intervals that are numbered below `end` add up to `totals`.
+pub spec fn History.adds_up_to(self, end: IntervalNumber, totals: Totals) -> Bool {
+  end <= @next_number() and every tariff: Tariff {
+    every direction: Direction {
+      @energy_of(1, end, tariff, direction) == totals.under(tariff).get(direction)
+    }
+  }
+}
+
+pub proof fn energy_splits(
+  history: History,
+  middle: Int,
+  end: Int,
+  tariff: Tariff,
+  direction: Direction,
+) {
+  require 1 <= middle <= end
+  decreases end - middle
+  claim history.energy_of(1, end, tariff, direction)
+    == history.energy_of(1, middle, tariff, direction)
+      + history.energy_of(middle, end, tariff, direction)
+
+  if middle < end { energy_splits(history, middle, end - 1, tariff, direction) }
+}
+
+proof fn same_rows_same_energy(
+  a: History,
+  b: History,
+  end: Int,
+  tariff: Tariff,
+  direction: Direction,
+) {
+  require every number: IntervalNumber {
+    if number < end { a.intervals.row(number) == b.intervals.row(number) }
+  }
+
+  decreases end
+  claim a.energy_of(1, end, tariff, direction) == b.energy_of(1, end, tariff, direction)
+
+  if end > 1 { same_rows_same_energy(a, b, end - 1, tariff, direction) }
+}
+
 // Records the interval that the meter has just finished, if there is one.
 pub fn History.record(edit self, finished: Interval?) {
   claim if (old self).is_sound() and (finished?.is_in_one_quarter_hour() else true) { @is_sound() }
+  claim every end: IntervalNumber {
+    every tariff: Tariff {
+      every direction: Direction {
+        if end <= (old self).next_number() {
+          @energy_of(1, end, tariff, direction) == (old self).energy_of(1, end, tariff, direction)
+        }
+      }
+    }
+  } by {
+    same_rows_same_energy(self, old self, end, tariff, direction)
+  }
+
+  claim every tariff: Tariff {
+    every direction: Direction {
+      @energy_of(1, @next_number(), tariff, direction)
+        == (old self).energy_of(1, (old self).next_number(), tariff, direction)
+          + (finished?.share_of(tariff, direction) else 0)
+    }
+  }
 
   if finished is some(interval) { @intervals.insert(@next_number(), @flag_repeat(interval)) }
 }

@@ -65,7 +65,14 @@ pub State is saved_state.Stored {
 }
 
 // What's true of a new meter, and stays true through every change.
-pub spec fn State.is_sound(self) -> Bool { @history.is_sound() }
+pub spec fn State.is_sound(self) -> Bool {
+  @history.is_sound() and @billing.is_sound(@history) and every tariff: Tariff {
+    every direction: Direction {
+      @history.energy_of(1, @history.next_number(), tariff, direction)
+        == @meter.settled(tariff, direction)
+    }
+  }
+}
 
 pub proof fn new_state_is_sound() { claim State.new().is_sound() }
 

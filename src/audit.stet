@@ -1,7 +1,10 @@
 // What the rules in state.stet ask of each change, about flags, peaks and bills. These only compare
 // the data before and after, and call none of the code that changes it.
 import ./billing { Reading }
+import ./demand { Peak }
+import ./energy { Totals }
 import ./intervals { Flags, Interval, IntervalNumber }
+import ./meter { Meter }
 import ./state { State }
 
 // ## Flags
@@ -62,6 +65,32 @@ fn has_all(flags: Flags, earlier: Flags) -> Bool {
     and (flags.clock_forward or not earlier.clock_forward)
     and (flags.clock_back or not earlier.clock_back)
     and (flags.billing or not earlier.billing)
+}
+
+// ## The peak
+
+// Whether the peak has either gone on from what it was, or moved to a new bill and started again.
+pub fn peak_is_fair(before: State, after: State) -> Bool {
+  period = before.billing.open_period()
+  if after.billing.open_period() == period { return peak_goes_on(before.meter, after.meter) }
+  after.billing.bills.get(period)?.peak == before.meter.demand.peak
+    and after.meter.demand.peak == Peak {}
+    and imported_joules(after.meter) == imported_joules(before.meter)
+}
+
+// Whether the peak is the same, or has risen to no more than the window held before plus what has
+// been imported since. So with no import, it's the same.
+pub fn peak_goes_on(before: Meter, after: Meter) -> Bool {
+  drawn = imported_joules(after) - imported_joules(before)
+  most = i128(before.demand.joules) + drawn
+  (was, now) = (before.demand.peak, after.demand.peak)
+  drawn >= 0 and after.demand.joules <= most and (now == was or was.joules < now.joules <= most)
+}
+
+fn imported_joules(device: Meter) -> i128 {
+  Totals { off_peak, shoulder, peak } = device.totals
+  watt_hours = i128(off_peak.imported) + i128(shoulder.imported) + i128(peak.imported)
+  watt_hours * 3_600 + i128(device.remainder.imported)
 }
 
 // ## Bills

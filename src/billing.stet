@@ -22,6 +22,12 @@ pub fn Bill.usage(self, tariff: Tariff) -> Energy {
   }
 }
 
+// Whether the peak's window holds no more than the period imported. Part of a watt-hour may have
+// been carried to the next period.
+spec fn Bill.covers_its_peak(self) -> Bool {
+  @peak.joules < 3_600 * (@closing.totals.sum(:imported) - @opening.totals.sum(:imported) + 1)
+}
+
 pub type Billing {
   pub readonly opening: Reading = Reading { at: 0 },  // where the open period began
   pub readonly bills: store.Table<PeriodNumber, Bill> = store.Table(),
@@ -57,6 +63,7 @@ pub spec fn Billing.is_sound(self, recorded: History) -> Bool {
           and bill.opening.next_interval <= bill.closing.next_interval
           and recorded.adds_up_to(bill.opening.next_interval, bill.opening.totals)
           and recorded.adds_up_to(bill.closing.next_interval, bill.closing.totals)
+          and bill.covers_its_peak()
       } else {
         period >= @open_period()
       }

@@ -1,11 +1,16 @@
 // The requests that change something. Each one edits a draft of the State, which is discarded if
 // the command is rejected.
+import ./audit
 import ./protocol { Command }
 import ./records
 import ./state { State }
 
 // Returns the reply's records.
 pub fn run(edit state: State, command: Command) -> List<Text> {
+  // These spare the proof of the store's rules from going through each command.
+  claim audit.keeps_flags_fair(old state, state)
+  claim if (old state).is_sound() { state.is_sound() }
+
   // **Retries.** A period is closed only by a request that names the open one.
   spec open = (old state).billing.open_period()
   claim state.billing.open_period() == if command == :close_period(open) { open + 1 } else { open }

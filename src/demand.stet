@@ -34,6 +34,9 @@ pub fn Demand.add_second(edit self, imported: Watts, now: Time) {
   claim @window().size == 900 and @joules == @window().sum()
   claim @peak.joules == max(old @peak.joules, @joules)
 
+  // The first of equal peaks stays, and a new one is dated by the end of its window.
+  claim if @joules > old @peak.joules { @peak.at == now } else { @peak == old @peak }
+
   // A second with no import never sets a new peak.
   claim if imported == 0 { @peak == old @peak }
 

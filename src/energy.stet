@@ -70,6 +70,11 @@ pub fn Totals.under(self, tariff: Tariff) -> Energy {
   }
 }
 
+// The watt-hours in one direction, under all the tariffs.
+pub spec fn Totals.sum(self, direction: Direction) -> Int {
+  @off_peak.get(direction) + @shoulder.get(direction) + @peak.get(direction)
+}
+
 pub fn Totals.add(edit self, tariff: Tariff, more: Energy) {
   match tariff {
     :off_peak => @off_peak.add(more)

@@ -46,10 +46,8 @@ pub spec fn settles(before: Meter, after: Meter, finished: Interval?) -> Bool {
 
 // All that has ever flowed in one direction, to the joule.
 pub spec fn Meter.joules(self, direction: Direction) -> Int {
-  watt_hours =
-    @totals.off_peak.get(direction) + @totals.shoulder.get(direction) + @totals.peak.get(direction)
   spare = if direction is :imported { @remainder.imported } else { @remainder.exported }
-  watt_hours * 3_600 + spare
+  @totals.sum(direction) * 3_600 + spare
 }
 
 // Returns what gets through the supply switch.

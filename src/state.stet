@@ -57,6 +57,9 @@ pub State is saved_state.Stored {
       tx.keeps_rule("each period begins where the last ended", audit.periods_join_up(before, after))
     proved require kept_periods
 
+    kept_peak = tx.keeps_rule("no peak is made up or lost", audit.peak_is_fair(before, after))
+    proved require kept_peak
+
     // This reads every row, so it's only proved. Tests break the rules on purpose, and skip it.
     if not tx.skips_proof {
       proved require if before.is_sound() { after.is_sound() }
@@ -66,12 +69,17 @@ pub State is saved_state.Stored {
 
 // What's true of a new meter, and stays true through every change.
 pub spec fn State.is_sound(self) -> Bool {
-  @history.is_sound() and @billing.is_sound(@history) and every tariff: Tariff {
-    every direction: Direction {
-      @history.energy_of(1, @history.next_number(), tariff, direction)
-        == @meter.settled(tariff, direction)
+  opaque
+  @history.is_sound()
+    and @billing.is_sound(@history)
+    and @meter.demand.peak.joules
+      <= @meter.joules(:imported) - 3_600 * @billing.opening.totals.sum(:imported)
+    and every tariff: Tariff {
+      every direction: Direction {
+        @history.energy_of(1, @history.next_number(), tariff, direction)
+          == @meter.settled(tariff, direction)
+      }
     }
-  }
 }
 
 pub proof fn new_state_is_sound() { claim State.new().is_sound() }
@@ -101,8 +109,13 @@ spec fn is_balanced(before: State, after: State, tariff: Tariff, direction: Dire
   ) == after.meter.settled(tariff, direction) - before.meter.settled(tariff, direction)
 }
 
-// What the rules need to know of an operation that may finish intervals.
+// What the rules need to know of an operation that stays within a billing period.
 spec fn only_counted(before: State, after: State) -> Bool {
+  keeps_records(before, after) and audit.peak_goes_on(before.meter, after.meter)
+}
+
+// What they need to know of any operation that may finish intervals.
+spec fn keeps_records(before: State, after: State) -> Bool {
   after.meter.is_connected == before.meter.is_connected
     and (if before.is_sound() { after.is_sound() })
     and audit.keeps_flags_fair(before, after)
@@ -229,7 +242,8 @@ pub fn State.reconnect(edit self) { @meter.reconnect(@site.is_generator_on) }
 
 // Closes the period if it's the open one. Naming it makes the request safe to repeat.
 pub fn State.close_period(edit self, period: PeriodNumber) {
-  claim only_counted(old self, self)
+  claim keeps_records(old self, self)
+  claim audit.peak_is_fair(old self, self)
 
   // **Retries.** Any other number changes nothing, and the same one won't be open again.
   spec is_open = period == (old @billing).open_period()

@@ -1,16 +1,17 @@
+import ./demand { Peak }
 import ./energy { Energy, Totals }
 import ./household { Load }
 import ./intervals { Interval }
 
-// Returns whether the rules allow this edit of a meter that has imported 1 kW for 20 minutes,
-// and closed a period after 10.
-fn is_allowed(make_edit: fn(edit State)) -> Bool {
+// Returns the first rule that's broken by this edit of a meter that has imported 1 kW for 20
+// minutes, and closed a period after 10.
+fn refusal(make_edit: fn(edit State)) -> Text? {
   var before = State.new()
   before.site.fixed_load = Load { use: 1_000, solar: 0 }
   before.run(600)
   before.close_period(1)
   before.run(600)
-  broken_rule(before, make_edit) is none
+  broken_rule(before, make_edit)
 }
 
 // Returns the name of the first rule that the edit breaks.
@@ -22,9 +23,10 @@ fn broken_rule(before: State, make_edit: fn(edit State)) -> Text? {
 }
 
 test "the rules refuse an interval that's lost, made up or edited" {
-  expect is_allowed(state => state.run(900))
-  expect not is_allowed(state => for _ in 0..900 { _ = state.meter.tick(1_000) })
-  expect not is_allowed(state => {
+  rule = "the intervals add up to the change in the totals"
+  expect refusal(state => state.run(900)) is none
+  expect refusal(state => for _ in 0..900 { _ = state.meter.tick(1_000) }) == rule
+  expect rule == refusal(state => {
     state.history.record(Interval {
       start: 0,
       end: 900,
@@ -33,7 +35,7 @@ test "the rules refuse an interval that's lost, made up or edited" {
     })
   })
 
-  expect not is_allowed(state => {
+  expect "a finished interval never changes" == refusal(state => {
     recorded = state.history.from_number(1, 9)
     state.history = History()
     for (_, interval) in recorded { state.history.record(Interval { ..interval, start: 1 }) }
@@ -41,15 +43,15 @@ test "the rules refuse an interval that's lost, made up or edited" {
 }
 
 test "the rules refuse a total that goes down, even along with the open interval" {
-  expect not is_allowed(state => {
+  expect "no total goes down" == refusal(state => {
     state.meter = Meter(0)
     for _ in 0..900 { _ = state.meter.tick(1_000) }
   })
 }
 
 test "the rules refuse to lose a bill" {
-  expect is_allowed(state => state.close_period(2))
-  expect not is_allowed(state => { state.billing = Billing() })
+  expect refusal(state => state.close_period(2)) is none
+  expect refusal(state => { state.billing = Billing() }) == "a bill never changes"
 }
 
 test "the household's day comes out the same however it's cut into runs" {
@@ -84,7 +86,7 @@ test "the rules refuse to close the switch while the generator is on" {
 }
 
 test "the rules refuse to lose a flag" {
-  expect is_allowed(state => state.black_out(2_000))
+  expect refusal(state => state.black_out(2_000)) is none
 
   // The period's end flagged the open interval, and the new meter's is the same but for that.
   var before = State.new()
@@ -148,4 +150,38 @@ test "the rules refuse a period that doesn't begin with the meter's readings" {
   // The open interval's energy would be on this bill, and the interval itself on the next.
   uncut = Reading { ..fair, next_interval: 1 }
   expect broken_rule(before, state => state.billing.close(uncut, before.meter.demand.peak)) == rule
+}
+
+test "the rules refuse a peak that's erased, or that isn't the one on the bill" {
+  before = ten_minutes_in()
+  rule = "no peak is made up or lost"
+  expect broken_rule(before, state => state.history.record(state.meter.end_period())) == rule
+
+  closing = Reading { at: 600, totals: before.meter.totals, next_interval: 2 }
+  peak = before.meter.demand.peak
+  billed = each(Peak {}, Peak { ..peak, joules: peak.joules + 1 }, Peak { ..peak, at: 1 })
+  expect rule == broken_rule(before, state => {
+    state.history.record(state.meter.end_period())
+    state.billing.close(closing, billed)
+  })
+}
+
+test "the rules refuse a peak that goes on into the next period" {
+  var before = ten_minutes_in()
+  before.run(300)
+  closing = Reading { at: 900, totals: before.meter.totals, next_interval: 2 }
+  expect broken_rule(before, state => state.billing.close(closing, before.meter.demand.peak))
+    == "no peak is made up or lost"
+}
+
+test "the rules refuse a peak that rises with no import" {
+  // The same energy, drawn over two windows or over one.
+  var before = State.new(), sharper = Meter(0)
+  before.site.fixed_load = Load { use: 1_000, solar: 0 }
+  before.run(1_800)
+  for second in 0..1_800 {
+    _ = sharper.tick(if second < 900 { 0 } else { 2_000 })
+  }
+
+  expect broken_rule(before, state => { state.meter = sharper }) == "no peak is made up or lost"
 }

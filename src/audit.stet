@@ -1,11 +1,27 @@
-// What the rules in state.stet ask of each change, about flags, peaks and bills. These only compare
-// the data before and after, and call none of the code that changes it.
+// What the rules in state.stet ask of each change, beyond its sums. These only compare the data
+// before and after, and call none of the code that changes it.
 import ./billing { Reading }
 import ./demand { Peak }
-import ./energy { Totals }
+import ./energy { Direction, Totals }
 import ./intervals { Flags, Interval, IntervalNumber }
 import ./meter { Meter }
 import ./state { State }
+
+// ## Parts of a watt-hour
+
+// Whether neither direction has lost a joule, counting what's carried toward the next watt-hour.
+pub fn keeps_every_joule(before: Meter, after: Meter) -> Bool {
+  joules(after, :imported) >= joules(before, :imported)
+    and joules(after, :exported) >= joules(before, :exported)
+}
+
+fn joules(device: Meter, direction: Direction) -> i128 {
+  Totals { off_peak, shoulder, peak } = device.totals
+  watt_hours =
+    i128(off_peak.get(direction)) + i128(shoulder.get(direction)) + i128(peak.get(direction))
+  spare = if direction is :imported { device.remainder.imported } else { device.remainder.exported }
+  watt_hours * 3_600 + i128(spare)
+}
 
 // ## Flags
 
@@ -75,22 +91,16 @@ pub fn peak_is_fair(before: State, after: State) -> Bool {
   if after.billing.open_period() == period { return peak_goes_on(before.meter, after.meter) }
   after.billing.bills.get(period)?.peak == before.meter.demand.peak
     and after.meter.demand.peak == Peak {}
-    and imported_joules(after.meter) == imported_joules(before.meter)
+    and joules(after.meter, :imported) == joules(before.meter, :imported)
 }
 
 // Whether the peak is the same, or has risen to no more than the window held before plus what has
 // been imported since. So with no import, it's the same.
 pub fn peak_goes_on(before: Meter, after: Meter) -> Bool {
-  drawn = imported_joules(after) - imported_joules(before)
+  drawn = joules(after, :imported) - joules(before, :imported)
   most = i128(before.demand.joules) + drawn
   (was, now) = (before.demand.peak, after.demand.peak)
-  drawn >= 0 and after.demand.joules <= most and (now == was or was.joules < now.joules <= most)
-}
-
-fn imported_joules(device: Meter) -> i128 {
-  Totals { off_peak, shoulder, peak } = device.totals
-  watt_hours = i128(off_peak.imported) + i128(shoulder.imported) + i128(peak.imported)
-  watt_hours * 3_600 + i128(device.remainder.imported)
+  after.demand.joules <= most and (now == was or was.joules < now.joules <= most)
 }
 
 // ## Bills

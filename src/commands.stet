@@ -3,13 +3,19 @@
 import ./audit
 import ./protocol { Command }
 import ./records
-import ./state { State }
+import ./state { has_run, State }
 
 // Returns the reply's records.
 pub fn run(edit state: State, command: Command) -> List<Text> {
   // These spare the proof of the store's rules from going through each command.
   claim audit.keeps_flags_fair(old state, state)
   claim if (old state).is_sound() { state.is_sound() }
+
+  // Time passes for as long as was asked, with the grid up or down.
+  claim if command is :run(seconds) { has_run(old state, state, seconds) }
+  claim if command is :outage(seconds) {
+    state.site.now == old state.site.now + seconds and audit.is_all_outage(old state, state)
+  }
 
   // **Retries.** A period is closed only by a request that names the open one.
   spec open = (old state).billing.open_period()

@@ -44,6 +44,10 @@ pub State is saved_state.Stored {
       tx.keeps_rule("no total goes down", after.meter.totals.is_at_least(before.meter.totals))
     proved require kept_totals
 
+    kept_joules =
+      tx.keeps_rule("no joule is canceled", audit.keeps_every_joule(before.meter, after.meter))
+    proved require kept_joules
+
     was_reconnected = after.meter.is_connected and not before.meter.is_connected
     was_live = before.site.is_generator_on or after.site.is_generator_on
     kept_safe =
@@ -118,6 +122,7 @@ spec fn only_counted(before: State, after: State) -> Bool {
 spec fn keeps_records(before: State, after: State) -> Bool {
   after.meter.is_connected == before.meter.is_connected
     and (if before.is_sound() { after.is_sound() })
+    and audit.keeps_every_joule(before.meter, after.meter)
     and audit.keeps_flags_fair(before, after)
     and after.meter.totals.is_at_least(before.meter.totals)
     and (every number: IntervalNumber {
@@ -178,8 +183,27 @@ fn State.count(edit self, ticks: Size, flow: Flow) {
     invariant only_counted(old self, self)
     invariant has_counted(old self, self, done, flow)
 
-    @history.record(@meter.tick(flow))
+    @tick(flow)
   }
+}
+
+fn State.tick(edit self, flow: Flow) {
+  claim only_counted(old self, self)
+  claim has_counted(old self, self, 1, flow)
+
+  finished = @meter.tick(flow)
+  prove audit.keeps_every_joule(old @meter, @meter)
+  prove audit.peak_goes_on(old @meter, @meter)
+  prove @meter.totals.is_at_least(old @meter.totals)
+  @history.record(finished)
+  prove audit.keeps_flags_fair(old self, self)
+  prove every tariff: Tariff {
+    every direction: Direction { is_balanced(old self, self, tariff, direction) }
+  }
+
+  prove if (old self).is_sound() { @history.is_sound() }
+  prove if (old self).is_sound() { @billing.is_sound(@history) }
+  prove if (old self).is_sound() { @is_sound() }
 }
 
 // Lets that many seconds pass with the grid down.
@@ -199,8 +223,16 @@ pub fn State.black_out(edit self, seconds: Size) {
     invariant has_counted(old self, self, done, 0)
     invariant audit.is_all_outage(old self, self)
 
-    @history.record(@meter.tick_unpowered())
+    @tick_unpowered()
   }
+}
+
+fn State.tick_unpowered(edit self) {
+  claim only_counted(old self, self)
+  claim has_counted(old self, self, 1, 0)
+  claim audit.is_all_outage(old self, self)
+
+  @history.record(@meter.tick_unpowered())
 }
 
 // Whether the meter has counted just that many of its seconds, with the customer drawing `flow`.
@@ -219,7 +251,7 @@ spec fn has_ticked(before: State, after: State, ticks: Int) -> Bool {
 }
 
 // Whether just that many true seconds have passed, with the grid up.
-spec fn has_run(before: State, after: State, seconds: Int) -> Bool {
+pub spec fn has_run(before: State, after: State, seconds: Int) -> Bool {
   after.site.is_later_by(before.site, seconds)
     and has_ticked(before, after, before.site.ticks_in(seconds))
     and every direction: Direction {

@@ -185,3 +185,11 @@ test "the rules refuse a peak that rises with no import" {
 
   expect broken_rule(before, state => { state.meter = sharper }) == "no peak is made up or lost"
 }
+
+test "the rules refuse to cancel part of a watt-hour" {
+  var before = State.new(), netted = Meter(0)
+  flow = each(1, -1)
+  for watts in [flow, -flow] { _ = before.meter.tick(watts) }
+  for watts in [flow, 0] { _ = netted.tick(watts) }
+  expect broken_rule(before, state => { state.meter = netted }) == "no joule is canceled"
+}

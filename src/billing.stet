@@ -94,7 +94,9 @@ pub proof fn bill_is_its_intervals(
 
   if billing.bills.row(period) is some(bill) {
     (first, end) = (bill.opening.next_interval, bill.closing.next_interval)
+
+    // Each reading is the sum of all the intervals before it, so two differ by those between them.
     history.energy_splits(recorded, first, end, tariff, :imported)
-    history.energy_splits(recorded, first, end, tariff, :exported)
+    history.energy_splits(recorded, first, end, tariff, :exported)  // Likewise.
   }
 }

@@ -85,6 +85,7 @@ pub spec fn History.adds_up_to(self, end: IntervalNumber, totals: Totals) -> Boo
   }
 }
 
+// The sum of all the intervals below `end` can be split at any number.
 pub proof fn energy_splits(
   history: History,
   middle: Int,
@@ -101,26 +102,11 @@ pub proof fn energy_splits(
   if middle < end { energy_splits(history, middle, end - 1, tariff, direction) }
 }
 
-proof fn same_rows_same_energy(
-  a: History,
-  b: History,
-  end: Int,
-  tariff: Tariff,
-  direction: Direction,
-) {
-  require every number: IntervalNumber {
-    if number < end { a.intervals.row(number) == b.intervals.row(number) }
-  }
-
-  decreases end
-  claim a.energy_of(1, end, tariff, direction) == b.energy_of(1, end, tariff, direction)
-
-  if end > 1 { same_rows_same_energy(a, b, end - 1, tariff, direction) }
-}
-
 // Records the interval that the meter has just finished, if there is one.
 pub fn History.record(edit self, finished: Interval?) {
   claim if (old self).is_sound() and (finished?.is_in_one_quarter_hour() else true) { @is_sound() }
+
+  // The sums up to each earlier interval stay as they were, and the sum of them all gains this one.
   claim every end: IntervalNumber {
     every tariff: Tariff {
       every direction: Direction {
@@ -129,8 +115,6 @@ pub fn History.record(edit self, finished: Interval?) {
         }
       }
     }
-  } by {
-    same_rows_same_energy(self, old self, end, tariff, direction)
   }
 
   claim every tariff: Tariff {

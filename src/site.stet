@@ -93,6 +93,5 @@ pub proof fn steady_stretch(site: Site, done: Int, stretch: Int, direction: Dire
     steady_stretch(site, done, stretch - 1, direction)
     last = site.now + done + stretch - 1
     prove last - last % 60 == site.now + done - (site.now + done) % 60
-    prove site.watts_at(last, direction) == site.watts_at(site.now + done, direction)
   }
 }

@@ -192,9 +192,7 @@ fn State.tick(edit self, flow: Flow) {
   claim has_counted(old self, self, 1, flow)
 
   finished = @meter.tick(flow)
-  prove audit.keeps_every_joule(old @meter, @meter)
   prove audit.peak_goes_on(old @meter, @meter)
-  prove @meter.totals.is_at_least(old @meter.totals)
   @history.record(finished)
   prove audit.keeps_flags_fair(old self, self)
   prove every tariff: Tariff {

@@ -34,6 +34,7 @@ pub fn handle_connection(edit connection: listener.Connection, tokens: Tokens) {
 
   var session = Session {}
   loop {
+    // Only an accepted token sets the flag that commands test.
     invariant if session.is_logged_in { has_sent_valid_token() }
 
     connection.mark_idle()  // A shutdown doesn't wait for a connection that is between requests.

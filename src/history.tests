@@ -42,3 +42,8 @@ test "an interval is repeated only if it shares a second with an earlier one" {
   history = history_of([(1_000, 1_100), (start, end)])
   expect history.from_number(1, 2).map(((_, it)) => it.flags.repeated) == [false, is_repeated]
 }
+
+test "a quarter-hour's last second is repeated, though the earlier interval began long before" {
+  history = history_of([(900, 1_800), (1_799, 1_800)])
+  expect history.from_number(1, 2).map(((_, it)) => it.flags.repeated) == [false, true]
+}

@@ -21,6 +21,11 @@ pub fn run(edit state: State, command: Command) -> List<Text> {
   spec open = (old state).billing.open_period()
   claim state.billing.open_period() == if command == :close_period(open) { open + 1 } else { open }
 
+  // Nothing is refused but a reconnection, or the closing of a period that isn't open.
+  claim if fails {
+    command is :reconnect or (command is :close_period(period) and period != open)
+  }
+
   match command {
     :set_clock(to) => {
       was = state.meter.now()

@@ -34,7 +34,7 @@ pub spec fn History.is_sound(self) -> Bool {
     if @intervals.row(number) is some(row) {
       number < @next_number()
         and row.is_in_one_quarter_hour()
-        and (row.flags.repeated or not @covers_before(number, row))
+        and row.flags.repeated == @covers_before(number, row)
     } else {
       number >= @next_number()
     }

@@ -9,6 +9,13 @@ SPEC.md is a short brief, so these were decided here. Each is the owner's to cha
   correction never moves energy that is already counted, and the flags show where to look.
 - **Is history ever overwritten?** No. A real meter's is, but then the intervals would stop adding
   up to the totals.
+- **Should drift change how much energy is counted?** It does. Each tick of the meter's clock counts
+  one second of power, so a clock that's 1% fast bills 1% more, and a slow one less. A burst that's
+  shorter than the window counts toward the peak in the same way, so rule 6 holds only to within the
+  drift and one tick.
+- **Should less than a second be flagged?** The meter works in its own whole seconds. An outage or a
+  disconnection always flags the interval in which it began. But if it ends just after a quarter-hour,
+  before the clock's next tick, the new interval isn't flagged. So rule 5 holds to the second.
 
 ## Rules that must always hold
 1. **The intervals add up.** The watt-hours in the intervals equal the change in the totals, for

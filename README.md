@@ -74,16 +74,39 @@ src/rejection.stet explains the reasons. The server closes the connection after 
 | `billing` | The end of a billing period cut its quarter-hour in two. |
 
 ## What's proved
-These hold for every change that's saved, taking the storage library's word for what it does. They're also checked as each change is saved.
-- For each tariff and direction, the intervals, with the open one, grow by exactly as much as the total. No total goes down.
+The proofs take the word of the libraries that store rows and check tokens. Overflow is checked at run time.
+
+**Of every change that's saved.** These are also checked as each change is saved.
+- For each tariff and direction, the intervals, with the open one, grow by exactly as much as the total.
+- No total goes down, and neither direction loses even part of a watt-hour.
 - A finished interval or a bill is never changed or removed.
 - An open switch never closes while the generator is on.
+- The open interval keeps its flags until it's recorded, except that `repeated` is worked out afresh. If the switch is open before or after a change, each interval that gains a second in it is flagged `disconnected`.
+- Within a period, the peak never falls. It rises to no more than the window held before plus what the change imported, so a change with no import leaves it alone.
+- A change closes at most one period. The bill gets the meter's peak, and runs from the reading that opened the period to the meter's reading now. The next period starts from that reading, with no peak and an empty interval.
 
-These are about the meter's own operations:
-- Each second's energy is counted to the joule in its own direction, and leaves the other direction alone. None is counted while the switch is open. It goes to the tariff of the time on the clock, though the tariffs' hours are only tested.
-- Setting the clock leaves the totals and the demand as they were, and a second without power leaves the totals and the peak.
-- After each second, the peak is the higher of what it was and the import in the last 900 seconds. Closing a period empties both.
+**Of all the saved data.** These hold for a new meter, and every change keeps them true. Nothing checks them at run time, or of data that an earlier version saved.
+- An interval with no flags is one whole quarter-hour of the clock, and no earlier interval covers any of its time.
+- A finished interval is flagged `repeated` exactly when an earlier one covers some of its time.
+- All the intervals, with the open one, add up to the totals.
+- A bill's usage is the sum of the intervals that it names, for each tariff and direction. The first period starts at interval 1, and each later one with the reading and the interval where the last one stopped.
+- The energy in a bill's peak window is less than what the bill imported, plus the one watt-hour that may have been carried.
+
+**Of the meter's operations.**
+- `RUN` lets just that many true seconds pass. The clock ticks as often as its drift says, and the intervals gain that many seconds. For each tick the totals gain one second of the customer's power at that moment, to the joule and in its own direction, or nothing if the switch is open.
+- Each second's energy goes to the tariff of the time on the clock, though the tariffs' hours are only tested.
+- An outage keeps the clock running, counts no energy, leaves the peak alone, and flags each interval that gains a second in it. That a restart or a stall starts one, and for how long, is only tested.
+- Setting the clock leaves the totals and the demand as they were.
+- After each second, the peak is the higher of what it was and the import in the last 900 seconds. The first of equal peaks stays. Closing a period empties both.
 - Reconnection is refused only when there's voltage on the customer's side of an open switch.
-- A bill runs from the reading that opened its period to the one that opens the next, with the meter's totals and peak at that moment. Closing any period but the open one changes nothing.
+- No command closes a period but a `CLOSE` that names the open one, and that always does. Closing any other changes nothing.
+- The meter refuses no command but a `RECONNECT`, or a `CLOSE` of a period that isn't open. Saving one can still fail.
+- A connection changes nothing until a token that it sent has been accepted.
 
-The rest is only tested: the flags, finding and printing records, that each request calls the right operation, logins, the household, drift, keeping pace with real time, and surviving crashes and bad disks. One test compares the replies with a model that logs every second, and test/run.py drives the built server through a year. Overflow is checked at run time.
+## What's only tested
+- Parsing requests, and finding and printing records. The proofs stop at the stored values.
+- When `clock_forward`, `clock_back` and `billing` are set, and that a regular interval has no flags.
+- That the other commands call the right operation, and that a good token is accepted and isn't logged or saved.
+- What the household does, `--seed` and `--start`, keeping pace with real time, when a connection is closed, and surviving crashes and bad disks.
+
+One test compares the reply to every kind of read with a model that logs every second, under drift, outages, corrections, bills and disconnection. test/run.py drives the built server through a year. No test gets an `ERR busy` from the server.

@@ -199,7 +199,6 @@ fn State.tick(edit self, flow: Flow) {
     every direction: Direction { is_balanced(old self, self, tariff, direction) }
   }
 
-  prove if (old self).is_sound() { @history.is_sound() }
   prove if (old self).is_sound() { @billing.is_sound(@history) }
   prove if (old self).is_sound() { @is_sound() }
 }

@@ -431,9 +431,16 @@ fn sum_of(records: Str, kinds: [Str], field: Str) -> Int {
   sum
 }
 
-// Checks that the intervals add up to the totals, and returns the total import.
+// Checks that the intervals add up to the totals, and returns the total import. A command that got
+// no reply may still be saved between two reads, so this asks for just the intervals that the
+// totals were read with.
 fn audit() -> Int {
-  records = send("auditor", "INTERVALS 1 1000") + "\n" + send("auditor", "TOTALS")
+  var records = send("auditor", "TOTALS")
+  finished = sum_of(records, ["open"], "number") - 1
+  if finished > 0 {
+    records.add("\n" + send("auditor", "INTERVALS 1 {finished}"))
+  }
+
   for field in ["import_wh", "export_wh"] {
     expect sum_of(records, ["interval", "open"], field) == sum_of(records, ["total"], field)
   }
@@ -452,6 +459,18 @@ test "whatever fails, time passes whole or not at all, and the intervals add up"
       "ERR not_saved" => expect audit() == 100
       else => expect audit() is 100 | 1_100
     }
+  })
+}
+
+test "the intervals add up while a command whose caller was cut off is still being saved" {
+  with_server(() => {
+    command(["LOAD 0 3600", "RUN 50", "LOAD 3600 0", "RUN 100"])
+    set_disk_fault(:slow(700ms))
+    expect write_bytes("operator", "RUN 1000\n", 100ms).bytes().is_empty()
+    scenarios.close("operator")
+    imports = List.filled_by(20, _ => audit())
+    expect imports.is_sorted() and imports.all(it => it is 100 | 1_100)
+    expect imports.first() == 100 and imports.last() == 1_100
   })
 }
 

@@ -2,8 +2,8 @@
 import tasks
 import ./household
 import server/scenarios {
-  DiskFault, checkpoint, count_writes_containing, power_loss, set_disk_fault, start, wait,
-  write_bytes,
+  DiskFault, checkpoint, count_writes_containing, move_clock, power_loss, set_disk_fault, start,
+  wait, write_bytes,
 }
 
 with scenarios
@@ -318,6 +318,28 @@ test "the meter catches up after the disk has been full for a while" {
     wait(2s)
     expect send("reader", "SITE").contains("time=2027-06-01T06:42:0")
     expect send("reader", "TOTALS").ends_with("flags=partial,outage")
+  })
+}
+
+test "a clock that's corrected just after a stall stays right" {
+  with_speed("1", () => {
+    set_disk_fault(:full)
+    wait(2m)
+    set_disk_fault(:ok)
+    expect send("operator", "SETCLOCK 2027-06-01T06:42:00Z").starts_with("OK 1")
+    wait(2s)
+    expect send("reader", "STATUS").contains("clock=2027-06-01T06:42:02Z")
+  })
+}
+
+test "a reconnection just after a stall doesn't bill the time that the supply was off" {
+  with_speed("60", () => {
+    command(["DISCONNECT", "LOAD 3600 0"])
+    move_clock(50s)  // This is what a server sees when it's been suspended.
+    command(["RECONNECT"])
+    wait(2s)
+    expect flags_of("INTERVALS 2 3") == ["disconnected", "disconnected", "disconnected"]
+    expect sum_of(send("reader", "INTERVALS 1 4"), ["interval"], "import_wh") == 0
   })
 }
 

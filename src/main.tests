@@ -1,6 +1,10 @@
 // These tests run the real main on a simulated network, disk and clock.
 import tasks
+import ./commands
 import ./household
+import ./protocol
+import ./queries
+import ./state { State }
 import server/scenarios {
   DiskFault, checkpoint, count_writes_containing, move_clock, power_loss, set_disk_fault, start,
   wait, write_bytes,
@@ -125,26 +129,29 @@ test "a command needs a login on its own connection, and a wrong token closes th
   })
 }
 
-// Returns all that a reader can see of a meter that has closed no period.
-fn everything() -> List<Text> {
-  ["STATUS", "TOTALS", "SITE", "INTERVALS 1 1000", "BILL 1"].map(query => send("reader", query))
-}
+// In this order, each one changes something.
+const every_command: List<Text> = [
+  "LOAD 500 0",
+  "DRIFT 0",
+  "RUN 100",
+  "OUTAGE 100",
+  "SETCLOCK 2027-06-01T06:00:00Z",
+  "DISCONNECT",
+  "RECONNECT",
+  "GENERATOR ON",
+  "GENERATOR OFF",
+  "LOAD AUTO",
+  "CLOSE 1",
+]
+
+// These show all that a reader can see of a meter that has closed at most one period.
+const every_query: List<Text> = ["STATUS", "TOTALS", "SITE", "INTERVALS 1 1000", "BILL 1"]
+
+fn everything() -> List<Text> { every_query.map(query => send("reader", query)) }
 
 test "no command does anything without a login, and each one does with it" {
   with_server(() => {
-    for request in [
-      "LOAD 500 0",
-      "DRIFT 0",
-      "RUN 100",
-      "OUTAGE 100",
-      "SETCLOCK 2027-06-01T06:00:00Z",
-      "DISCONNECT",
-      "RECONNECT",
-      "GENERATOR ON",
-      "GENERATOR OFF",
-      "LOAD AUTO",
-      "CLOSE 1",
-    ] {
+    for request in every_command {
       before = everything()
       expect send("stranger", request) == "ERR login_required"
       expect everything() == before
@@ -340,6 +347,54 @@ test "a reconnection just after a stall doesn't bill the time that the supply wa
     wait(2s)
     expect flags_of("INTERVALS 2 3") == ["disconnected", "disconnected", "disconnected"]
     expect sum_of(send("reader", "INTERVALS 1 4"), ["interval"], "import_wh") == 0
+  })
+}
+
+// Returns the reply of a meter that has no server, and so never stalls.
+fn reply_of(edit twin: State, request: Str) -> Text {
+  records = {
+    match protocol.parse(request) {
+      :query(query) => queries.run(twin, query)
+      :command(parsed) => commands.run(edit twin, parsed)
+      :login(_) => panic("a twin needs no login")
+    }
+  } catch reason {
+    return "ERR {reason.name}"
+  }
+
+  (["OK {records.size}"] + records).join("\n")
+}
+
+type Stall = full_disk | suspension
+
+fn stall(cause: Stall, length: Duration) {
+  match cause {
+    :full_disk => {
+      set_disk_fault(:full)
+      wait(length)
+      set_disk_fault(:ok)
+    }
+    :suspension => move_clock(length)
+  }
+}
+
+// Waits until just after the next real second has begun.
+fn wait_for_next_second() { wait(1_010ms - Duration.from_ms(Clock.now().ms() % 1_000)) }
+
+test "every command comes after the time that passed before it, however the server stalled" {
+  (cause, seconds) = (each(Stall.all), each(1, 60, 61))
+  with_speed("20", () => {
+    var twin = State.new()
+    twin.install(1_811_832_000, 1)
+    for request in every_command {
+      stall(cause, Duration.from_seconds(seconds))
+      if seconds > 60 { twin.black_out(seconds) } else { twin.run(20 * seconds) }
+      expect send("operator", request) == reply_of(edit twin, request)
+
+      wait_for_next_second()
+      twin.run(20)
+      for query in every_query { expect send("reader", query) == reply_of(edit twin, query) }
+    }
   })
 }
 

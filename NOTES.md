@@ -46,6 +46,8 @@ SPEC.md is a short brief, so these were decided here. Each is the owner's to cha
   whatever the speed, and of at least a second. At speed 0 it's always one second. A stall of over
   a minute, as from a full disk, is an outage too.
 - If the server can't save that outage as it starts, it exits.
+- A command takes effect after all the time that passed before it arrived, even just after a stall.
+  If that time can't be saved, the command isn't run, and gets `not_saved` or `maybe_saved`.
 - `DISCONNECT` or `RECONNECT` succeeds if the switch is already that way. Solar panels put no voltage
   on a disconnected house, since their inverter stops without the grid.
 - Parts of a second in a request's time are dropped.

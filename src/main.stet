@@ -54,7 +54,7 @@ fn serve(address: net.Address, tokens: config.Tokens, speed: Speed) {
     address.port,
     talk.options,
     port => Console.line("listening on {address.line_with_port(port)}"),
-    connection => talk.handle_connection(edit connection, tokens),
+    connection => talk.handle_connection(edit connection, tokens, speed),
     talk.send_goodbye,
     background: () => pace.keep_running(speed),
   )

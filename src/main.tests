@@ -1,5 +1,6 @@
 // These tests run the real main on a simulated network, disk and clock.
 import tasks
+import time
 import ./commands
 import ./household
 import ./protocol
@@ -398,6 +399,13 @@ test "every command comes after the time that passed before it, however the serv
   })
 }
 
+test "a command waits for all of a stall that's too long for one change" {
+  with_speed("1", () => {
+    move_clock(24h * 32)
+    expect send("operator", "CLOSE 1").contains(" end=2027-07-03T06:41:09Z ")
+  })
+}
+
 test "the peak outlasts an outage, which empties the window" {
   with_server(() => {
     expect send("reader", "STATUS").ends_with("demand_w=0 peak_w=0 peak_at=none")
@@ -565,6 +573,25 @@ test "whatever fails, a correction and a close lose nothing, and a retry makes o
     expect sum_of(bill, ["usage"], "import_wh") == 400 and audit() == 400
     expect send("retrier", "STATUS").contains(" period=2 ")
   })
+}
+
+test "whatever fails, callers that correct the clock after a stall don't leave it fast" {
+  with_speed("1", () => {
+    for i in 0..2 { log_in("collector-{i}") }
+    move_clock(2m)
+    _ = simulate(() => {
+      tasks.map_index(2, i => send("collector-{i}", "SETCLOCK 2027-06-01T06:42:00Z"))
+    })
+
+    wait(2s)
+    shown = time_of(send("auditor", "STATUS"), "clock")
+    expect shown <= time_of(send("auditor", "SITE"), "time")
+  })
+}
+
+fn time_of(record: Str, field: Str) -> Moment {
+  word = record.words().first_where(word => word.starts_with("{field}=")) else panic("no field")
+  time.parse(word.trim_prefix("{field}=")) else panic("not a time")
 }
 
 test "whatever fails while it runs by itself, an interval that was read stays as it was" {

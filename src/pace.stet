@@ -36,10 +36,7 @@ pub fn keep_running(speed: Speed) {
   if speed == 0 { return }
   var is_failing = false
   while tasks.sleep(1s - Duration.from_ms(Clock.now().ms().floor_mod(1_000))) is :woke {
-    database.change(
-      rules.no_caller(),
-      (state, tx) => catch_up(edit state, tx.now.seconds(), speed),
-    ) catch e {
+    bring_up_to_date(speed) catch e {
       if not is_failing and not tasks.is_canceled() {
         Log.line("the meter can't save, so it has stopped: {e}")
       }
@@ -52,18 +49,31 @@ pub fn keep_running(speed: Speed) {
   }
 }
 
-// Accounts for the real time up to `now`.
-fn catch_up(edit state: State, now: Int, speed: Speed) {
+// Counts and saves all the real time that the meter is behind by.
+pub fn bring_up_to_date(speed: Speed) {
+  if speed == 0 { return }
+  loop {
+    is_done = database.change(
+      rules.no_caller(),
+      (state, tx) => catch_up(edit state, tx.now.seconds(), speed),
+    )
+    if is_done { return }
+  }
+}
+
+// Accounts for the real time up to `now`. Returns false if some is left for another change.
+fn catch_up(edit state: State, now: Int, speed: Speed) -> Bool {
   lag = now - state.synced_at
-  if lag > max_lag_seconds {
-    _ = count_downtime(edit state, now)
-  } else if lag > 0 {
+  if lag > max_lag_seconds { return count_downtime(edit state, now) }
+  if lag > 0 {
     state.run(lag * speed)
     state.synced_at = now
   } else if lag < -max_lag_seconds {
     // This machine's clock was set back, by too much to wait for it.
     state.synced_at = now
   }
+
+  true
 }
 
 // Records the real time up to `now` as an outage, which is never shorter than a second. Returns

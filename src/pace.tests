@@ -1,20 +1,20 @@
 test "a second that's been accounted for isn't counted again" {
   var state = State.new()
-  for now in [2, 2, 1, 3] { catch_up(edit state, now, 10) }
+  for now in [2, 2, 1, 3] { expect catch_up(edit state, now, 10) }
   expect state.meter.now() == 30 and not state.meter.open.flags.outage
 }
 
 test "a stall of over a minute is an outage, of its real length" {
   var state = State.new()
-  catch_up(edit state, 60, 2)
+  expect catch_up(edit state, 60, 2)
   expect state.meter.now() == 120 and not state.meter.open.flags.outage
-  catch_up(edit state, 121, 2)
+  expect catch_up(edit state, 121, 2)
   expect state.meter.now() == 181 and state.meter.open.flags.outage
 }
 
 test "the meter runs on when this machine's clock is set far back" {
   var state = State.new()
-  for now in [10, -5_000, -4_999] { catch_up(edit state, now, 1) }
+  for now in [10, -5_000, -4_999] { expect catch_up(edit state, now, 1) }
   expect state.meter.now() == 11
 }
 

@@ -8,6 +8,7 @@ import server/listener
 import server/rules
 import server/saved_state
 import ./commands
+import ./pace { Speed }
 import ./protocol
 import ./queries
 import ./rejection { Rejection }
@@ -28,7 +29,7 @@ type Session { is_logged_in: Bool = false }
 
 spec fn has_sent_valid_token() -> Bool { auth_throttle.verify_token_text returned :valid(_) }
 
-pub fn handle_connection(edit connection: listener.Connection, tokens: Tokens) {
+pub fn handle_connection(edit connection: listener.Connection, tokens: Tokens, speed: Speed) {
   // **Logins.** A connection changes nothing until a token that it sent has been accepted.
   claim before saved_state.Database.change(_, _, _) { has_sent_valid_token() }
 
@@ -39,7 +40,7 @@ pub fn handle_connection(edit connection: listener.Connection, tokens: Tokens) {
 
     connection.mark_idle()  // A shutdown doesn't wait for a connection that is between requests.
     line = connection.read_line(max_line_size)
-    records = session.respond(line, connection.socket, tokens) catch e {
+    records = session.respond(line, connection.socket, tokens, speed) catch e {
       reason = match e {
         Rejection(rejection) => rejection
         error.Error(failure) => {
@@ -66,7 +67,13 @@ pub fn send_goodbye(socket: net.Conn, reason: listener.EndReason) {
   }
 }
 
-fn Session.respond(edit self, line: [u8], socket: net.Conn, tokens: Tokens) -> List<Text> {
+fn Session.respond(
+  edit self,
+  line: [u8],
+  socket: net.Conn,
+  tokens: Tokens,
+  speed: Speed,
+) -> List<Text> {
   match protocol.parse(line) {
     :login(token) => {
       match auth_throttle.verify_token_text(socket, token, tokens) {
@@ -80,6 +87,10 @@ fn Session.respond(edit self, line: [u8], socket: net.Conn, tokens: Tokens) -> L
     :query(query) => queries.run(database.state(), query)
     :command(command) => {
       if not @is_logged_in { fail Rejection.login_required }
+
+      // Time that has already passed comes before the command. It needs a change of its own, since
+      // the rules refuse one that both counts time and moves the switch or closes a period.
+      pace.bring_up_to_date(speed)
       database.change(rules.no_caller(), (state, _) => commands.run(edit state, command))
     }
   }

@@ -445,6 +445,17 @@ test "closing a period splits the interval, and the next period starts with no p
   })
 }
 
+test "a period that's closed straight after a correction still flags the quarter-hour it cuts" {
+  with_server(() => {
+    command(["RUN 600"])
+    for request in ["SETCLOCK 2027-06-01T06:50:02Z", "CLOSE 1", "RUN 600"] {
+      expect send("operator", request).starts_with("OK ")
+    }
+
+    expect flags_of("INTERVALS 2 9") == ["partial,clock_forward", "partial,clock_forward,billing"]
+  })
+}
+
 test "callers that close the same period at once, or again, all get the one bill" {
   with_server(() => {
     command(["LOAD 3600 0", "RUN 100"])

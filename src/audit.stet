@@ -39,6 +39,13 @@ pub spec fn keeps_flags_fair(before: State, after: State) -> Bool {
   every_new_interval(before, after, (number, it) => is_flagged_fairly(before, after, number, it))
 }
 
+// Whether a period that has just begun inside a quarter-hour has its first interval flagged.
+pub fn flags_billing_cut(before: State, after: State) -> Bool {
+  after.billing.open_period() == before.billing.open_period()
+    or after.billing.opening.at % 900 == 0
+    or after.meter.open.flags.billing
+}
+
 // Whether every interval that has gained a second since `before` is flagged as an outage.
 pub spec fn is_all_outage(before: State, after: State) -> Bool {
   every_new_interval(before, after, (number, it) => {

@@ -199,7 +199,7 @@ fn Model.site(self) -> Text {
 }
 
 fn Model.close_period(edit self) {
-  if @is_mid_interval() { @split("billing") }
+  if @now % 900 != 0 { @split("billing") }
   count = @log[@period_start()..].chunks_by(second => second.piece).size
   heading = "bill period={@period} start={stamp(@period_began)} end={stamp(@now)} "
     + "first_interval={@billed_intervals + 1} intervals={count} {@peak()}"

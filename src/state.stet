@@ -64,6 +64,10 @@ pub State is saved_state.Stored {
     kept_peak = tx.keeps_rule("no peak is made up or lost", audit.peak_is_fair(before, after))
     proved require kept_peak
 
+    kept_cut =
+      tx.keeps_rule("a cut quarter-hour is flagged", audit.flags_billing_cut(before, after))
+    proved require kept_cut
+
     // This reads every row, so it's only proved. Tests break the rules on purpose, and skip it.
     if not tx.skips_proof {
       proved require if before.is_sound() { after.is_sound() }

@@ -152,6 +152,13 @@ test "the rules refuse a period that doesn't begin with the meter's readings" {
   expect broken_rule(before, state => state.billing.close(uncut, before.meter.demand.peak)) == rule
 }
 
+test "the rules refuse a period that begins inside a quarter-hour with no flag" {
+  (at, rule) = each((900, none), (901, "a cut quarter-hour is flagged"))
+  var before = State.new()
+  before.install(Time(at), 1)
+  expect broken_rule(before, state => state.billing.close(Reading { at }, Peak {})) == rule
+}
+
 test "the rules refuse a peak that's erased, or that isn't the one on the bill" {
   before = ten_minutes_in()
   rule = "no peak is made up or lost"

@@ -39,6 +39,8 @@ SPEC.md is a short brief, so these were decided here. Each is the owner's to cha
   but an outage gets one for each quarter-hour.
 - An interval in which no time passed isn't recorded, and its flags go to the next one. Setting the
   clock to the time that it shows does nothing, and closing a period on a quarter-hour flags nothing.
+- Closing a period at any other time flags the intervals on both sides as `billing`, except one that
+  a correction has already finished.
 - A period's demand starts from an empty window, so no load counts toward two periods' peaks. Demand
   is rounded down to a watt, `peak_at` is when the window ended, and the first of equal peaks stays.
 - The clock keeps running through an outage, and the switch stays as it was.

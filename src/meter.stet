@@ -128,7 +128,7 @@ pub fn Meter.end_period(edit self) -> Interval? {
   claim @open.energy == Energy {} and @demand.joules == 0 and @demand.peak.joules == 0
 
   @demand = Demand()
-  if @open.start == @open.end { return none }
+  if @now() % clock.interval_seconds == 0 { return none }
   @open.flags.billing = true
   finished = @cut(@now())
   @open.flags.billing = true

@@ -21,6 +21,15 @@ pub fn run(edit state: State, command: Command) -> List<Text> {
   spec open = (old state).billing.open_period()
   claim state.billing.open_period() == if command == :close_period(open) { open + 1 } else { open }
 
+  // **The switch** moves only when it's asked to, and only the generator can stop it closing.
+  spec can_close = old state.meter.is_connected or not old state.site.is_generator_on
+  claim if command is :reconnect { succeeds == can_close }
+  claim state.meter.is_connected == match command {
+    :disconnect => false
+    :reconnect => can_close
+    else => old state.meter.is_connected
+  }
+
   // Nothing is refused but a reconnection, or the closing of a period that isn't open.
   claim if fails {
     command is :reconnect or (command is :close_period(period) and period != open)

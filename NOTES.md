@@ -12,10 +12,14 @@ SPEC.md is a short brief, so these were decided here. Each is the owner's to cha
 - **Should drift change how much energy is counted?** It does. Each tick of the meter's clock counts
   one second of power, so a clock that's 1% fast bills 1% more, and a slow one less. A burst that's
   shorter than the window counts toward the peak in the same way, so rule 6 holds only to within the
-  drift and one tick.
+  drift and one tick. The alternative is to count energy by true time, and let drift move only the
+  intervals' edges.
 - **Should less than a second be flagged?** The meter works in its own whole seconds. An outage or a
   disconnection always flags the interval in which it began. But if it ends just after a quarter-hour,
   before the clock's next tick, the new interval isn't flagged. So rule 5 holds to the second.
+- **Should a burst that straddles a close count in full?** It doesn't, since each period's window
+  starts empty. 8 kW for 15 minutes with a `CLOSE` halfway is a peak of 4 kW on each bill. Carrying the
+  window over would put 8 kW on the second, half of it drawn in the first.
 
 ## Rules that must always hold
 1. **The intervals add up.** The watt-hours in the intervals equal the change in the totals, for

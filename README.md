@@ -30,7 +30,7 @@ That prints:
     interval number=3 start=2027-06-01T07:03:00Z end=2027-06-01T07:15:00Z tariff=shoulder import_wh=0 export_wh=360 flags=partial,clock_back,repeated
 
 ## The protocol
-A request is one line of words. The reply is `ERR reason`, or `OK n` followed by n records. A record is one line, with a kind and then `name=value` fields. Times are RFC 3339, and replies give them in UTC.
+A request is one line of words. The reply is `ERR reason`, or `OK n` followed by n records. A record is one line, with a kind and then `name=value` fields. Times are RFC 3339, from 1970 on, and replies give them in UTC.
 
 Anyone who can connect may read:
 
@@ -39,7 +39,7 @@ Anyone who can connect may read:
 | `STATUS` | `meter`: the clock, tariff, open period, switch, customer-side voltage, power, rolling demand and its peak |
 | `TOTALS` | A `total` for each tariff, and the `open` interval. That and the intervals numbered below it add up to those totals. |
 | `INTERVALS first count` | Up to `count` (at most 1000) of the finished intervals, in the order that they were recorded. They're numbered from 1. |
-| `RANGE from to [after]` | Up to 1000 intervals that start at or after `from` and before `to`, by start and then by number. For the next page, pass the last one's number as `after`. |
+| `RANGE from to [after]` | Up to 1000 intervals that start at or after `from` and before `to`, by start and then by number. For the next page, pass the last one's number as `after`. If the clock has been set back, a new interval can land on a page that you've already read, so use `INTERVALS` to collect them all. |
 | `BILL period` | `bill`: a closed period's span, intervals and peak. Then a `usage` for each tariff. |
 | `SITE` | `site`: what a real meter wouldn't tell you, which is the true time, the drift, the household's use and solar power, and the generator |
 
@@ -83,7 +83,7 @@ The proofs take the word of the libraries that store rows and check tokens. Over
 - An open switch never closes while the generator is on.
 - The open interval keeps its flags until it's recorded, except that `repeated` is worked out afresh. If the switch is open before or after a change, each interval that gains a second in it is flagged `disconnected`.
 - Within a period, the peak never falls. It rises to no more than the window held before plus what the change imported, so a change with no import leaves it alone.
-- A change closes at most one period. The bill gets the meter's peak, and runs from the reading that opened the period to the meter's reading now. The next period starts from that reading, with no peak and an empty interval.
+- A change closes at most one period. The bill gets the meter's peak, and runs from the reading that opened the period to the meter's reading now. The next period starts from that reading, with no peak and an empty interval. If that's inside a quarter-hour, the interval is flagged `billing`.
 
 **Of all the saved data.** These hold for a new meter, and every change keeps them true. Nothing checks them at run time, or of data that an earlier version saved.
 - An interval with no flags is one whole quarter-hour of the clock, and no earlier interval covers any of its time.
@@ -93,20 +93,20 @@ The proofs take the word of the libraries that store rows and check tokens. Over
 - The energy in a bill's peak window is less than what the bill imported, plus the one watt-hour that may have been carried.
 
 **Of the meter's operations.**
-- `RUN` lets just that many true seconds pass. The clock ticks as often as its drift says, and the intervals gain that many seconds. For each tick the totals gain one second of the customer's power at that moment, to the joule and in its own direction, or nothing if the switch is open.
-- Each second's energy goes to the tariff of the time on the clock, though the tariffs' hours are only tested.
+- `RUN` lets just that many true seconds pass. The clock ticks as often as its drift says, and the intervals gain that many seconds. For each tick the totals gain one second of the customer's power at that moment, to the joule and in its own direction, or nothing if the switch is open. So a clock that's 1% fast counts 1% more energy than the customer used.
+- Each watt-hour goes to the tariff that the clock shows in the second that completes it, though the tariffs' hours are only tested.
 - An outage keeps the clock running, counts no energy, leaves the peak alone, and flags each interval that gains a second in it. That a restart or a stall starts one, and for how long, is only tested.
 - Setting the clock leaves the totals and the demand as they were.
 - After each second, the peak is the higher of what it was and the import in the last 900 seconds. The first of equal peaks stays. Closing a period empties both.
-- Reconnection is refused only when there's voltage on the customer's side of an open switch.
+- `DISCONNECT` opens the switch. `RECONNECT` closes it, and is refused only when it's open with the generator on. No other command moves it.
 - No command closes a period but a `CLOSE` that names the open one, and that always does. Closing any other changes nothing.
 - The meter refuses no command but a `RECONNECT`, or a `CLOSE` of a period that isn't open. Saving one can still fail.
 - A connection changes nothing until a token that it sent has been accepted.
 
 ## What's only tested
 - Parsing requests, and finding and printing records. The proofs stop at the stored values.
-- When `clock_forward`, `clock_back` and `billing` are set, and that a regular interval has no flags.
+- When `clock_forward` and `clock_back` are set, which other intervals get `billing`, and that a regular interval has no flags.
 - That the other commands call the right operation, and that a good token is accepted and isn't logged or saved.
-- What the household does, `--seed` and `--start`, keeping pace with real time, when a connection is closed, and surviving crashes and bad disks.
+- What the household does, `--seed` and `--start`, keeping pace with real time and catching up before a command, when a connection is closed, and surviving crashes and bad disks.
 
-One test compares the reply to every kind of read with a model that logs every second, under drift, outages, corrections, bills and disconnection. test/run.py drives the built server through a year. No test gets an `ERR busy` from the server.
+One test compares the reply to every kind of read with a model that logs every second, under drift, outages, corrections, bills and disconnection. Another sends each command just after a stall. test/run.py drives the built server through a year. No test gets an `ERR busy` from the server.

@@ -18,9 +18,11 @@ const token = "0123456789abcdef"
 // Runs a scenario in which only commands move time.
 fn with_server(scenario: fn()) { with_speed("0", scenario) }
 
-// Starts a meter at 06:40, and logs the connection "operator" in.
-fn with_speed(speed: Str, scenario: fn()) {
-  settings: List<Str> = ["--listen", "127.0.0.1:8090", "--start", "2027-06-01T06:40:00Z"]
+fn with_speed(speed: Str, scenario: fn()) { with_meter("2027-06-01T06:40:00Z", speed, scenario) }
+
+// Starts a new meter, and logs the connection "operator" in.
+fn with_meter(begins: Str, speed: Str, scenario: fn()) {
+  settings: List<Str> = ["--listen", "127.0.0.1:8090", "--start", begins]
   scenarios.run(
     main,
     settings: settings + ["--speed", speed, "TOKENS=utility:0123456789abcdef"],
@@ -258,6 +260,118 @@ test "a clock that has run fast is set back, and the intervals still add up" {
       interval number=3 start=2027-06-01T06:48:20Z end=2027-06-01T07:00:00Z tariff=off_peak import_wh=700 export_wh=0 flags=partial,clock_back,repeated
       """
     expect send("reader", "TOTALS").contains("total tariff=off_peak import_wh=1205 export_wh=0")
+  })
+}
+
+// Starts a meter on a quarter-hour, with its clock half a second from a tick. At 1% fast, that
+// ticks twice in the 50th second. At 1% slow, it doesn't tick in the 51st.
+fn with_drift(ppm: Int, scenario: fn()) {
+  with_meter("2027-06-01T06:45:00Z", "0", () => {
+    command(["DRIFT {ppm}"])
+    scenario()
+  })
+}
+
+fn set_clock(to: Str) {
+  expect send("operator", "SETCLOCK 2027-06-01T{to}Z").starts_with("OK 1")
+}
+
+test "drift changes neither the energy nor the peak" {
+  (ppm, shown) = each((10_000, "06:58:28"), (-10_000, "06:58:12"))
+  with_drift(ppm, () => {
+    command(["LOAD 9000 0", "RUN 800"])
+    expect send("reader", "TOTALS").contains("total tariff=off_peak import_wh=2000 ")
+    status = send("reader", "STATUS")
+    expect status.contains(" clock=2027-06-01T{shown}Z ")
+    expect status.ends_with(" demand_w=8000 peak_w=8000 peak_at=2027-06-01T{shown}Z")
+  })
+}
+
+test "over a month, drift only moves energy between the tariffs" {
+  (ppm, watt_hours) = each(
+    (25, [270_013, 329_991, 119_996]),
+    (10_000, [267_574, 333_615, 118_811]),
+    (-10_000, [265_454, 333_334, 121_212]),
+  )
+  (load, field, peak) = each(("1000 0", "import_wh", 1_000), ("0 1000", "export_wh", 0))
+  with_drift(ppm, () => {
+    command(["LOAD {load}", "RUN 2592000"])
+    totals = send("reader", "TOTALS")
+    expect totals.lines()[1..4].map(line => sum_of(line, ["total"], field)) == watt_hours
+    expect sum_of(totals, ["total"], field) == 720_000
+    expect send("reader", "STATUS").contains(" peak_w={peak} ")
+  })
+}
+
+test "a quarter-hour of a drifting clock holds more or fewer seconds, and isn't flagged" {
+  (ppm, first, rest, peak_at) = each((10_000, 891, 109, "07:00:09"), (-10_000, 909, 91, "06:59:51"))
+  with_drift(ppm, () => {
+    command(["LOAD 3600 0", "RUN 1000"])
+    expect send("reader", "INTERVALS 1 10") == """
+      OK 1
+      interval number=1 start=2027-06-01T06:45:00Z end=2027-06-01T07:00:00Z tariff=off_peak import_wh={first} export_wh=0 flags=none
+      """
+    expect sum_of(send("reader", "TOTALS"), ["open"], "import_wh") == rest
+    expect send("reader", "STATUS").ends_with(" peak_w=3600 peak_at=2027-06-01T{peak_at}Z")
+  })
+}
+
+test "a second in which the clock ticks twice belongs to the tariff that it began in" {
+  with_drift(10_000, () => {
+    command(["LOAD 0 0", "RUN 49"])
+    set_clock("06:59:59")
+    command(["LOAD 7200 0", "RUN 1"])
+    expect send("reader", "INTERVALS 2 10") == """
+      OK 1
+      interval number=2 start=2027-06-01T06:59:59Z end=2027-06-01T07:00:00Z tariff=off_peak import_wh=2 export_wh=0 flags=partial,clock_forward
+      """
+    expect send("reader", "TOTALS") == """
+      OK 4
+      total tariff=off_peak import_wh=2 export_wh=0
+      total tariff=shoulder import_wh=0 export_wh=0
+      total tariff=peak import_wh=0 export_wh=0
+      open number=3 start=2027-06-01T07:00:00Z end=2027-06-01T07:00:01Z tariff=shoulder import_wh=0 export_wh=0 flags=partial
+      """
+  })
+}
+
+// Leaves a watt-hour in an interval that opened at 07:00, and in which the clock hasn't ticked yet.
+fn with_energy_before_a_tick(scenario: fn()) {
+  with_drift(-10_000, () => {
+    command(["LOAD 3600 0", "RUN 50"])
+    set_clock("07:00:00")
+    command(["RUN 1"])
+    scenario()
+  })
+}
+
+test "a close records an interval that has energy but no clock time, and flags both sides" {
+  with_energy_before_a_tick(() => {
+    expect send("operator", "CLOSE 1") == """
+      OK 4
+      bill period=1 start=2027-06-01T06:45:00Z end=2027-06-01T07:00:00Z first_interval=1 intervals=2 peak_w=204 peak_at=2027-06-01T07:00:00Z
+      usage tariff=off_peak import_wh=50 export_wh=0
+      usage tariff=shoulder import_wh=1 export_wh=0
+      usage tariff=peak import_wh=0 export_wh=0
+      """
+    expect send("reader", "INTERVALS 2 10") == """
+      OK 1
+      interval number=2 start=2027-06-01T07:00:00Z end=2027-06-01T07:00:00Z tariff=shoulder import_wh=1 export_wh=0 flags=partial,clock_forward,billing
+      """
+    expect send("reader", "TOTALS").lines().last() == """
+      open number=3 start=2027-06-01T07:00:00Z end=2027-06-01T07:00:00Z tariff=shoulder import_wh=0 export_wh=0 flags=partial,billing
+      """
+  })
+}
+
+test "a correction records an interval that has energy but no clock time, under its own tariff" {
+  with_energy_before_a_tick(() => {
+    set_clock("17:00:00")
+    expect send("reader", "RANGE 2027-06-01T07:00:00Z 2027-06-01T07:15:00Z") == """
+      OK 1
+      interval number=2 start=2027-06-01T07:00:00Z end=2027-06-01T07:00:00Z tariff=shoulder import_wh=1 export_wh=0 flags=partial,clock_forward
+      """
+    expect send("reader", "TOTALS").contains("total tariff=peak import_wh=0 ")
   })
 }
 

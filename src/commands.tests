@@ -1,5 +1,5 @@
-// Compares the meter's replies with those of a slow model, which logs every second and works each
-// answer out from the log. The model calls none of the meter's code, and only shares its household.
+// Compares the meter's replies with those of a slow model, which logs every true second and works
+// each answer out from the log. It calls none of the meter's code, and only shares its household.
 import time
 import ./household { Load }
 import ./protocol
@@ -28,18 +28,22 @@ type Step =
   | generator(Bool)
   | read_everything
 
-// `imported` and `exported` are all the joules so far.
-data Second { at: Int, piece: Int, period: Int, imported: Int, exported: Int }
+// A true second, with the clock's time at each end. `imported` and `exported` are all the joules so
+// far.
+data Second { began: Int, ended: Int, period: Int, imported: Int, exported: Int }
+
+// An interval's clock time, and the positions in the log of the seconds that began in it.
+data Piece { start: Int, end: Int, from: Int, to: Int, flags: Set<Text> = Set() }
 
 data Model {
   now: Int = origin,
   true_time: Int = origin,
   drift: Int = 25,
-  microseconds: Int = 500_000,  // how long the meter's clock has run, from half a second
+  microseconds: Int = 500_000,  // how long the meter's clock has run since it ticked
   load: Load? = none,
   log: List<Second> = [],
-  marks: Set<(Int, Text)> = Set(),  // a flag, and the position of the second that earned it
-  piece: Int = 0,                   // It changes whenever an interval has to end.
+  finished: List<Piece> = [],
+  open: Piece = Piece { start: origin, end: origin, from: 0, to: 0 },
   period: Int = 1,
   period_began: Int = origin,
   billed_intervals: Int = 0,
@@ -65,15 +69,25 @@ fn Model.watt_hours(self, from: Int, to: Int) -> (Int, Int) {
   (after.0 / 3_600 - before.0 / 3_600, after.1 / 3_600 - before.1 / 3_600)
 }
 
-fn Model.is_mid_interval(self) -> Bool { @log.last()?.piece == @piece }
+fn Model.has_open_energy(self) -> Bool { @watt_hours(@open.from, @open.to) != (0, 0) }
 
-fn Model.mark(edit self, flag: Str) {
-  @marks.add((if @is_mid_interval() { @log.size - 1 } else { @log.size }, "{flag}"))
+fn Model.mark(edit self, flag: Str) { @open.flags.add("{flag}") }
+
+// Opens an interval at the clock's time.
+fn Model.begin_interval(edit self) {
+  var next = Piece { start: @now, end: @now, from: @open.to, to: @open.to }
+  if @open.start < @open.end or @has_open_energy() {
+    @finished.push(@open)
+  } else {
+    next.flags = @open.flags
+  }
+
+  @open = next
 }
 
 fn Model.split(edit self, flag: Str) {
   @mark(flag)
-  @piece += 1
+  @begin_interval()
   @mark(flag)
 }
 
@@ -84,70 +98,73 @@ fn Model.flow(self) -> Int {
   if @is_connected { load.use - load.solar } else { 0 }
 }
 
-// In each true second the meter counts one of its own, or with drift, sometimes two or none.
 fn Model.pass(edit self, seconds: Int, is_outage: Bool) {
   if is_outage { @mark("outage") }
-  for _ in 0..seconds {
-    @microseconds += 1_000_000 + @drift
-    while @log.size < @microseconds / 1_000_000 { @count_second(is_outage) }
-    @true_time += 1
-  }
+  for _ in 0..seconds { @count_second(is_outage) }
 }
 
+// In each true second the clock ticks once, or with drift, sometimes twice or not at all.
 fn Model.count_second(edit self, is_outage: Bool) {
-  if is_outage { @mark("outage") }
-  if not @is_connected { @mark("disconnected") }
+  began = @now
+  @open.to += 1
+  @microseconds += 1_000_000 + @drift
+  while @microseconds >= 1_000_000 { @tick(is_outage) }
+
   flow = if is_outage { 0 } else { @flow() }
   (imported, exported) = @joules(@log.size)
   @log.push(Second {
-    at: @now,
-    piece: @piece,
+    began,
+    ended: @now,
     period: @period,
     imported: imported + max(flow, 0),
     exported: exported + max(-flow, 0),
   })
 
+  @true_time += 1
+}
+
+fn Model.tick(edit self, is_outage: Bool) {
+  if is_outage { @mark("outage") }
+  if not @is_connected { @mark("disconnected") }
+  @microseconds -= 1_000_000
   @now += 1
-  if @now % 900 == 0 { @piece += 1 }
+  @open.end = @now
+  if @now % 900 == 0 { @begin_interval() }
 }
 
 // The lines for the finished intervals, and then for the open one.
 fn Model.intervals(self) -> List<Text> {
-  var lines = List<Text>(), seen = Set<Int>(), from = 0
-  for seconds in @log.chunks_by(second => second.piece) {
-    kind = if seconds[0].piece == @piece { "open" } else { "interval" }
-    is_repeated = seconds.any(second => seen.has(second.at))
-    lines.push("{kind} number={lines.size + 1} {@fields(from, seconds.size, is_repeated)}")
-    for second in seconds { seen.add(second.at) }
-    from += seconds.size
-  }
+  var lines = List<Text>(), seen = Set<Int>()
+  for i, piece in @finished + [@open] {
+    var is_repeated = false
+    for at in piece.start..piece.end {
+      if not seen.add(at) { is_repeated = true }
+    }
 
-  if not @is_mid_interval() {
-    lines.push("open number={lines.size + 1} {@fields(from, 0, false)}")
+    kind = if i == @finished.size { "open" } else { "interval" }
+    lines.push("{kind} number={i + 1} {@fields(piece, is_repeated)}")
   }
 
   lines
 }
 
-// Describes the interval that has `size` seconds of the log, from position `from` on.
-fn Model.fields(self, from: Int, size: Int, is_repeated: Bool) -> Text {
+fn Model.fields(self, piece: Piece, is_repeated: Bool) -> Text {
   var flags = List<Str>()
   for flag in [
     "partial", "outage", "disconnected", "clock_forward", "clock_back", "repeated", "billing",
   ] {
     applies = match flag {
-      "partial" => size != 900
+      "partial" => piece.end - piece.start != 900
       "repeated" => is_repeated
-      else => @marks.any(((at, name)) => name == flag and from <= at < from + max(size, 1))
+      else => piece.flags.has(flag)
     }
 
     if applies { flags.push(flag) }
   }
 
   if flags.is_empty() { flags.push("none") }
-  start = @log.get(from)?.at else @now
-  (imported, exported) = @watt_hours(from, from + size)
-  "start={stamp(start)} end={stamp(start + size)} tariff={tariff_name(start)} "
+  (imported, exported) = @watt_hours(piece.from, piece.to)
+  "start={stamp(piece.start)} end={stamp(piece.end)} tariff={tariff_name(piece.start)} "
     + "import_wh={imported} export_wh={exported} flags={flags.join(",")}"
 }
 
@@ -156,7 +173,7 @@ fn Model.totals(self, kind: Str, from: Int) -> List<Text> {
   ["off_peak", "shoulder", "peak"].map(tariff => {
     var imported = 0, exported = 0
     for position in from..@log.size {
-      if tariff_name(@log[position].at) != tariff { continue }
+      if tariff_name(@log[position].began) != tariff { continue }
       gained = @watt_hours(position, position + 1)
       imported += gained.0
       exported += gained.1
@@ -175,7 +192,7 @@ fn Model.peak(self) -> Text {
     joules = @joules(to).0 - @joules(max(to - 900, from)).0
     if joules > highest {
       highest = joules
-      at = stamp(@log[to - 1].at + 1)
+      at = stamp(@log[to - 1].ended)
     }
   }
 
@@ -199,8 +216,8 @@ fn Model.site(self) -> Text {
 }
 
 fn Model.close_period(edit self) {
-  if @now % 900 != 0 { @split("billing") }
-  count = @log[@period_start()..].chunks_by(second => second.piece).size
+  if @now % 900 != 0 or @has_open_energy() { @split("billing") }
+  count = @finished.size - @billed_intervals
   heading = "bill period={@period} start={stamp(@period_began)} end={stamp(@now)} "
     + "first_interval={@billed_intervals + 1} intervals={count} {@peak()}"
   @bills.push([heading] + @totals("usage", @period_start()))
@@ -243,11 +260,10 @@ fn take_step(edit state: State, edit model: Model, step: Step) {
     :shift_clock(shift) => {
       (was, to) = (stamp(model.now), stamp(model.now + shift))
       expect ask(edit state, "SETCLOCK {to}") == ["clock was={was} now={to}"]
+      model.now += shift
       if shift != 0 {
         model.split(if shift > 0 { "clock_forward" } else { "clock_back" })
       }
-
-      model.now += shift
     }
     :drift(ppm) => {
       _ = ask(edit state, "DRIFT {ppm}")
@@ -316,5 +332,38 @@ test "the meter agrees with the log when a drifting clock is set back, and the h
     :run_household(1_000),
     :close_again,
     :close_period,
+  ])
+}
+
+// Each of these takes two seconds at most. The last run is too small to make a watt-hour.
+const brief_steps: List<Step> = [
+  :run(1, 7_200, 0),
+  :run(1, 0, 7_200),
+  :run(2, 9_000, 0),
+  :run(1, 1, 0),
+  :outage(1),
+  :outage(2),
+  :shift_clock(-1),
+  :shift_clock(900),
+  :close_period,
+  :disconnect,
+  :reconnect,
+]
+
+// Generated steps seldom land on such a second, so this tries every pair of brief ones around it.
+test "the meter agrees with the log around a second in which the clock ticks twice, or not at all" {
+  (ppm, regular_seconds) = each((10_000, 49), (-10_000, 50))
+  seconds = regular_seconds - each(0, 1)
+  until_tariff_changes = each(-1, 0, 1, 2)
+  compare_after([
+    :drift(ppm),
+    :run(seconds, 3_600, 0),
+    :shift_clock(600 - seconds - until_tariff_changes),
+    each(brief_steps),
+    each(brief_steps),
+    :read_everything,
+    :reconnect,
+    :shift_clock(-2),
+    :run(4, 3_600, 0),
   ])
 }

@@ -70,12 +70,10 @@ pub spec fn Site.watts_at(self, at: Int, direction: Direction) -> Int {
   }
 }
 
-// The energy of the next `seconds` of true time. Each tick of the clock is worth one second of the
-// power at that moment.
+// The energy of the next `seconds` of true time, which the meter's clock has no part in.
 pub spec fn Site.joules_in(self, seconds: Int, direction: Direction) -> Int {
   if seconds <= 0 { return 0 }
-  ticks = @ticks_in(seconds) - @ticks_in(seconds - 1)
-  @joules_in(seconds - 1, direction) + ticks * @watts_at(@now + seconds - 1, direction)
+  @joules_in(seconds - 1, direction) + @watts_at(@now + seconds - 1, direction)
 }
 
 // Within a minute, the power is steady.
@@ -83,11 +81,7 @@ pub proof fn steady_stretch(site: Site, done: Int, stretch: Int, direction: Dire
   require done >= 0 and 0 <= stretch <= 60 - (site.now + done) % 60
   decreases stretch
   claim site.joules_in(done + stretch, direction)
-    == site.joules_in(done, direction)
-      + (site.ticks_in(done + stretch) - site.ticks_in(done)) * site.watts_at(
-        site.now + done,
-        direction,
-      )
+    == site.joules_in(done, direction) + stretch * site.watts_at(site.now + done, direction)
 
   if stretch > 0 {
     steady_stretch(site, done, stretch - 1, direction)

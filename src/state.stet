@@ -156,7 +156,7 @@ pub fn State.run(edit self, seconds: Size) {
   claim only_counted(old self, self)
 
   // **Nothing is missed.** The clock moves on at its own rate, and unless the switch is open, the
-  // totals gain a second of the customer's power for each of its ticks, to the joule.
+  // totals gain just what the customer drew or exported, to the joule and whatever the drift.
   claim has_run(old self, self, seconds)
 
   var left = seconds

@@ -9,11 +9,6 @@ SPEC.md is a short brief, so these were decided here. Each is the owner's to cha
   correction never moves energy that is already counted, and the flags show where to look.
 - **Is history ever overwritten?** No. A real meter's is, but then the intervals would stop adding
   up to the totals.
-- **Should drift change how much energy is counted?** It does. Each tick of the meter's clock counts
-  one second of power, so a clock that's 1% fast bills 1% more, and a slow one less. A burst that's
-  shorter than the window counts toward the peak in the same way, so rule 6 holds only to within the
-  drift and one tick. The alternative is to count energy by true time, and let drift move only the
-  intervals' edges.
 - **Should less than a second be flagged?** The meter works in its own whole seconds. An outage or a
   disconnection always flags the interval in which it began. But if it ends just after a quarter-hour,
   before the clock's next tick, the new interval isn't flagged. So rule 5 holds to the second.
@@ -22,31 +17,40 @@ SPEC.md is a short brief, so these were decided here. Each is the owner's to cha
   window over would put 8 kW on the second, half of it drawn in the first.
 
 ## Rules that must always hold
-1. **The intervals add up.** The watt-hours in the intervals equal the change in the totals, for
-   each tariff and each direction, whatever is done to the clock and whenever the power fails.
+1. **My totals grow by exactly the energy that passed through the meter, and the intervals add up to
+   that,** for each tariff and each direction, whatever the drift, whatever is done to the clock and
+   whenever the power fails.
 2. **What I export never cancels what I import,** nor the other way, not even by a fraction of a
    watt-hour. No total ever goes down.
 3. **The supply is never reconnected while there is voltage on my side.**
 4. **History stays as I read it.** A finished interval or a closed bill is never changed or lost.
 5. **An interval with no flags can be trusted.** It is one whole quarter-hour with the power on and
    the supply connected, and no earlier interval covers any of its time.
-6. **My peak demand is power that I really drew,** in this billing period. A clock correction or an
-   outage can't raise it or erase it.
+6. **My peak demand is the most that I really drew in any 900 true seconds of the period,** with no
+   allowance for drift. A clock correction or an outage can't raise it or erase it.
 7. **Nothing is billed twice or left out.** Each period begins with the readings that the last one
    ended on, and a repeated request doesn't close a second period.
 
 ## Other rules that a user would notice
 - The household uses its own solar power first, so at any one instant power flows only one way.
+- A true second belongs, whole, to the interval that's open as it begins, and so to that tariff and
+  period, even if the clock ticks twice in it or not at all.
 - Part of a watt-hour is carried, in its own direction, to the interval and tariff in which it
   becomes a whole one.
 - A correction of any size ends the open interval. Time that the clock skips gets no intervals,
   but an outage gets one for each quarter-hour.
-- An interval in which no time passed isn't recorded, and its flags go to the next one. Setting the
-  clock to the time that it shows does nothing, and closing a period on a quarter-hour flags nothing.
-- Closing a period at any other time flags the intervals on both sides as `billing`, except one that
-  a correction has already finished.
+- With a slow clock, an interval can hold watt-hours before the clock has moved in it. If a correction
+  or a `CLOSE` ends it then, it's recorded with `end` equal to `start`. It's `partial`, and covers no
+  time, so it's never `repeated` and makes no other interval so.
+- An interval with neither clock time nor watt-hours isn't recorded, and its flags go to the next one.
+  Setting the clock to the time that it shows does nothing.
+- Closing a period flags the intervals on both sides as `billing`, except one that a correction has
+  already finished. On a quarter-hour it flags nothing, unless the open interval holds watt-hours.
 - A period's demand starts from an empty window, so no load counts toward two periods' peaks. Demand
-  is rounded down to a watt, `peak_at` is when the window ended, and the first of equal peaks stays.
+  is rounded down to a watt, `peak_at` is what the clock showed when the window's last second ended,
+  and the first of equal peaks stays.
+- Saved data opens as it was. What an earlier version counted by the clock's ticks isn't recounted,
+  whether it's in a total, an interval, a bill, the peak or the window of demand.
 - The clock keeps running through an outage, and the switch stays as it was.
 - A restart is an outage as long as the real time since the meter last ran by itself or started,
   whatever the speed, and of at least a second. At speed 0 it's always one second. A stall of over

@@ -62,7 +62,7 @@ These commands control the world around the meter:
 
 src/rejection.stet explains the reasons. The server closes the connection after `unknown_command`, `bad_token`, `busy`, `not_saved`, `maybe_saved` and `too_long` (a line of over 1,024 bytes), and after 20 idle minutes. After `maybe_saved` or no reply, a command may or may not have happened.
 
-**Tariffs** go by the meter's clock, every day: `peak` is 17:00 to 21:00, `off_peak` is 22:00 to 07:00, and the rest is `shoulder`. **Demand** is the average import over the last 900 seconds that the meter counted.
+**Tariffs** go by the meter's clock, every day: `peak` is 17:00 to 21:00, `off_peak` is 22:00 to 07:00, and the rest is `shoulder`. **Demand** is the average import over the last 900 true seconds. **Drift** changes how energy is dated, and never how much there is. Intervals end on the clock's quarter-hours, so one may hold more or fewer than 900 true seconds, which earns no flag.
 
 | Flag | Meaning |
 |-|-|
@@ -83,7 +83,7 @@ The proofs take the word of the libraries that store rows and check tokens. Over
 - An open switch never closes while the generator is on.
 - The open interval keeps its flags until it's recorded, except that `repeated` is worked out afresh. If the switch is open before or after a change, each interval that gains a second in it is flagged `disconnected`.
 - Within a period, the peak never falls. It rises to no more than the window held before plus what the change imported, so a change with no import leaves it alone.
-- A change closes at most one period. The bill gets the meter's peak, and runs from the reading that opened the period to the meter's reading now. The next period starts from that reading, with no peak and an empty interval. If that's inside a quarter-hour, the interval is flagged `billing`.
+- A change closes at most one period. The bill gets the meter's peak, and runs from the reading that opened the period to the meter's reading now. The next period starts from that reading, with no peak and an empty interval. If that's inside a quarter-hour, or the interval that was open held watt-hours, the new one is flagged `billing`.
 
 **Of all the saved data.** These hold for a new meter, and every change keeps them true. Nothing checks them at run time, or of data that an earlier version saved.
 - An interval with no flags is one whole quarter-hour of the clock, and no earlier interval covers any of its time.
@@ -93,8 +93,8 @@ The proofs take the word of the libraries that store rows and check tokens. Over
 - The energy in a bill's peak window is less than what the bill imported, plus the one watt-hour that may have been carried.
 
 **Of the meter's operations.**
-- `RUN` lets just that many true seconds pass. The clock ticks as often as its drift says, and the intervals gain that many seconds. For each tick the totals gain one second of the customer's power at that moment, to the joule and in its own direction, or nothing if the switch is open. So a clock that's 1% fast counts 1% more energy than the customer used.
-- Each watt-hour goes to the tariff that the clock shows in the second that completes it, though the tariffs' hours are only tested.
+- `RUN` lets just that many true seconds pass. The clock ticks as often as its drift says, and the intervals gain that many seconds. For each true second, whatever the drift, the totals gain one second of the customer's power at that moment, to the joule and in its own direction, or nothing if the switch is open.
+- Each watt-hour goes to the interval and the tariff in which the true second that completes it began, though the tariffs' hours are only tested.
 - An outage keeps the clock running, counts no energy, leaves the peak alone, and flags each interval that gains a second in it. That a restart or a stall starts one, and for how long, is only tested.
 - Setting the clock leaves the totals and the demand as they were.
 - After each second, the peak is the higher of what it was and the import in the last 900 seconds. The first of equal peaks stays. Closing a period empties both.
@@ -109,4 +109,4 @@ The proofs take the word of the libraries that store rows and check tokens. Over
 - That the other commands call the right operation, and that a good token is accepted and isn't logged or saved.
 - What the household does, `--seed` and `--start`, keeping pace with real time and catching up before a command, when a connection is closed, and surviving crashes and bad disks.
 
-One test compares the reply to every kind of read with a model that logs every second, under drift, outages, corrections, bills and disconnection. Another sends each command just after a stall. test/run.py drives the built server through a year. No test gets an `ERR busy` from the server.
+One test compares the reply to every kind of read with a model that logs every true second, under drift, outages, corrections, bills and disconnection. Another sends each command just after a stall. test/run.py drives the built server through a year. No test gets an `ERR busy` from the server.

@@ -2,7 +2,7 @@
 // before and after, and call none of the code that changes it.
 import ./billing { Reading }
 import ./demand { Peak }
-import ./energy { Direction, Totals }
+import ./energy { Direction, Energy, Totals }
 import ./intervals { Flags, Interval, IntervalNumber }
 import ./meter { Meter }
 import ./state { State }
@@ -39,10 +39,11 @@ pub spec fn keeps_flags_fair(before: State, after: State) -> Bool {
   every_new_interval(before, after, (number, it) => is_flagged_fairly(before, after, number, it))
 }
 
-// Whether a period that has just begun inside a quarter-hour has its first interval flagged.
+// Whether a period that has just begun inside a quarter-hour has its first interval flagged. A slow
+// clock can still show the start of a quarter-hour that already has energy in it.
 pub fn flags_billing_cut(before: State, after: State) -> Bool {
   after.billing.open_period() == before.billing.open_period()
-    or after.billing.opening.at % 900 == 0
+    or (after.billing.opening.at % 900 == 0 and before.meter.open.energy == Energy {})
     or after.meter.open.flags.billing
 }
 
@@ -130,4 +131,5 @@ pub fn periods_join_up(before: State, after: State) -> Bool {
     and opening.totals == after.meter.totals
     and opening.next_interval == after.history.next_number()
     and after.meter.open.seconds() == 0
+    and after.meter.open.energy == Energy {}
 }

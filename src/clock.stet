@@ -14,6 +14,9 @@ pub const max_step_seconds = 31 * day
 // Whole seconds since 1970 in UTC, up to the end of the year 9999.
 pub type Time = Int where 0 <= it <= 253_402_300_799
 
+// How often a clock ticks in one true second. It's once, unless the clock drifts.
+pub type Ticks = Int where 0 <= it <= 2
+
 // A clock can't be set to the year 3000 or later, which leaves it plenty of time to run.
 const first_unsettable = 32_503_680_000
 

@@ -1,7 +1,7 @@
 // Rolling demand, which is the average import over the last 15 minutes.
 //
-// The window moves with each second that the meter counts, and never looks at the clock. So a
-// correction can't squeeze more energy into it.
+// The window moves with each true second, and never looks at the clock. So neither drift nor a
+// correction can squeeze more energy into it.
 import server/store
 import ./clock { Time }
 import ./energy { Watts }

@@ -47,3 +47,8 @@ test "a quarter-hour's last second is repeated, though the earlier interval bega
   history = history_of([(900, 1_800), (1_799, 1_800)])
   expect history.from_number(1, 2).map(((_, it)) => it.flags.repeated) == [false, true]
 }
+
+test "an interval with no clock time isn't repeated, and makes no other so" {
+  history = history_of([(1_000, 1_000), (1_000, 1_000), (900, 1_800), (1_000, 1_000), (900, 900)])
+  expect history.from_number(1, 5).count(((_, it)) => not it.flags.repeated) == 5
+}

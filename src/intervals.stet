@@ -19,7 +19,8 @@ pub fn Flags.mark_correction(edit self, is_forward: Bool) {
   if is_forward { @clock_forward = true } else { @clock_back = true }
 }
 
-// The energy that was counted while the clock ran from `start` up to `end`.
+// The energy of the true seconds that began while the clock ran from `start` up to `end`. A slow
+// clock may not have moved in that time.
 pub data Interval {
   start: Time,
   end: Time,
@@ -35,14 +36,17 @@ pub fn starting_at(start: Time) -> Interval {
 
 pub fn Interval.seconds(self) -> Int { @end - @start }
 
+// Whether it has neither clock time nor watt-hours.
+pub fn Interval.is_empty(self) -> Bool { @start == @end and @energy == Energy {} }
+
 // Returns what the interval adds to one of the totals.
 pub fn Interval.share_of(self, tariff: Tariff, direction: Direction) -> WattHours {
   if @tariff == tariff { @energy.get(direction) } else { 0 }
 }
 
-// Whether it's inside one of the clock's quarter-hours, and has some time in it.
+// Whether it's inside one of the clock's quarter-hours, and has some time or energy in it.
 pub spec fn Interval.is_in_one_quarter_hour(self) -> Bool {
-  @start < @end and @end <= @start - @start % 900 + 900
+  @start <= @end <= @start - @start % 900 + 900 and (@start < @end or @energy != Energy {})
 }
 
 // Whether the two have a second of clock time in common.

@@ -255,11 +255,11 @@ test "a clock that has run fast is set back, and the intervals still add up" {
     command(["DRIFT 0", "RUN 700"])
     expect send("reader", "INTERVALS 1 10") == """
       OK 3
-      interval number=1 start=2027-06-01T06:40:00Z end=2027-06-01T06:45:00Z tariff=off_peak import_wh=300 export_wh=0 flags=partial
-      interval number=2 start=2027-06-01T06:45:00Z end=2027-06-01T06:48:25Z tariff=off_peak import_wh=205 export_wh=0 flags=partial,clock_back
+      interval number=1 start=2027-06-01T06:40:00Z end=2027-06-01T06:45:00Z tariff=off_peak import_wh=297 export_wh=0 flags=partial
+      interval number=2 start=2027-06-01T06:45:00Z end=2027-06-01T06:48:25Z tariff=off_peak import_wh=203 export_wh=0 flags=partial,clock_back
       interval number=3 start=2027-06-01T06:48:20Z end=2027-06-01T07:00:00Z tariff=off_peak import_wh=700 export_wh=0 flags=partial,clock_back,repeated
       """
-    expect send("reader", "TOTALS").contains("total tariff=off_peak import_wh=1205 export_wh=0")
+    expect send("reader", "TOTALS").contains("total tariff=off_peak import_wh=1200 export_wh=0")
   })
 }
 

@@ -1,13 +1,16 @@
 // The meter's registers, and the rules for changing them. Other modules can't write its fields.
 //
-// It counts one second at a time. A method that finishes an interval returns it, and the caller
-// has to record it.
+// It counts one true second at a time, and its clock only dates them. A method that finishes an
+// interval returns it, and the caller has to record it.
 import server/store
-import ./clock { Time }
+import ./clock { Ticks, Time }
 import ./demand { Demand }
 import ./energy { Direction, Energy, Flow, Remainder, Tariff, Totals }
 import ./intervals { Flags, Interval }
 import ./rejection { Rejection }
+
+// While the grid is up, this has what the customer would draw from it.
+pub type Grid = up(Flow) | down
 
 pub type Meter {
   pub readonly open: Interval,  // the interval in progress, which ends at the clock's time
@@ -20,7 +23,6 @@ pub type Meter {
   claim @open.start <= @open.end
   claim @open.start / clock.interval_seconds == @open.end / clock.interval_seconds
   claim @open.tariff == energy.tariff_at(@open.start)
-  claim if @open.start == @open.end { @open.energy == Energy {} }
 
 pub Meter is store.Row
 
@@ -55,54 +57,74 @@ pub fn Meter.flow(self, wanted: Flow) -> Flow {
   if @is_connected { wanted } else { 0 }
 }
 
-// Counts one second in which the customer would draw `wanted`.
-pub fn Meter.tick(edit self, wanted: Flow) -> Interval? {
+// Counts one true second, in which the clock ticks that many times.
+pub fn Meter.count_second(edit self, grid: Grid, ticks: Ticks) -> Interval? {
   claim settles(old self, self, result)
 
   // **No netting.** Each joule is counted once in its own direction, and leaves the other alone.
-  spec supplied = if old @is_connected { wanted } else { 0 }
+  spec supplied = if grid is :up(wanted) and old @is_connected { wanted } else { 0 }
   claim @joules(:imported) == (old self).joules(:imported) + max(supplied, 0)
   claim @joules(:exported) == (old self).joules(:exported) + max(-supplied, 0)
 
-  // It goes to the tariff that the clock showed, and only an import counts as demand.
-  claim @now() == old @now() + 1
+  // It all goes to the interval and the tariff that the second began in.
+  claim @now() == old @now() + ticks
+  claim if result is not none { @open.energy == Energy {} }
   claim every tariff: Tariff {
     if tariff != energy.tariff_at(old @now()) {
       @totals.under(tariff) == (old @totals).under(tariff)
     }
   }
 
-  // The interval that gets this second gains a flag only if the switch is open. The next has none.
+  // An interval gains a flag only if the grid is down or the switch is open.
   spec was = old @open.flags
-  claim (result else @open).flags
-    == Flags { ..was, disconnected: was.disconnected or not @is_connected }
-  claim if result is not none { @open.flags == Flags {} }
+  claim (result else @open).flags == if ticks > 0 { @flagged(was, grid) } else { was }
+  claim if result is not none {
+    @open.flags == if @open.seconds() > 0 { @flagged(Flags {}, grid) } else { Flags {} }
+  }
 
+  // Only an import counts as demand, and a new peak is dated by the clock as the second ends.
   claim @demand.window() == (old @demand).window()[1..] + [max(supplied, 0)]
   claim @demand.peak.joules == max(old @demand.peak.joules, @demand.window().sum())
+  claim @demand.peak == old @demand.peak or (supplied > 0 and @demand.peak.at == @now())
 
-  if not @is_connected { @open.flags.disconnected = true }
-  flow = @flow(wanted)
+  flow = if grid is :up(wanted) { @flow(wanted) } else { 0 }
   counted = @remainder.count_second(flow)
   @totals.add(@open.tariff, counted)
   @open.energy.add(counted)
-  @open.end += 1
-  @demand.add_second(max(flow, 0), @open.end)
-  if @open.end % clock.interval_seconds != 0 { return none }
-  replace(edit @open, intervals.starting_at(@open.end))
+  if ticks > 0 { @flag_supply(grid) }
+  @demand.add_second(max(flow, 0), @now() + ticks)
+  until_quarter_hour = clock.interval_seconds - @now() % clock.interval_seconds
+  if ticks < until_quarter_hour {
+    @open.end += ticks
+    return none
+  }
+
+  @open.end += until_quarter_hour
+  finished = replace(edit @open, intervals.starting_at(@open.end))
+  if ticks > until_quarter_hour {
+    // The second of two ticks falls in the next interval.
+    @open.end += 1
+    @flag_supply(grid)
+  }
+
+  finished
+}
+
+// What `flags` ought to become, given the grid and the switch.
+spec fn Meter.flagged(self, flags: Flags, grid: Grid) -> Flags {
+  Flags {
+    ..flags,
+    outage: flags.outage or grid is :down,
+    disconnected: flags.disconnected or not @is_connected,
+  }
+}
+
+fn Meter.flag_supply(edit self, grid: Grid) {
+  if grid is :down { @flag_outage() }
+  if not @is_connected { @open.flags.disconnected = true }
 }
 
 pub fn Meter.flag_outage(edit self) { @open.flags.outage = true }
-
-// Counts one second with no power. The clock runs on its battery.
-pub fn Meter.tick_unpowered(edit self) -> Interval? {
-  claim settles(old self, self, result)
-  claim @totals == old @totals and @remainder == old @remainder
-  claim @demand.peak == old @demand.peak
-
-  @flag_outage()
-  @tick(0)
-}
 
 // Sets the clock. No interval spans the jump, and those on both sides of it are flagged.
 pub fn Meter.set_clock(edit self, to: Time) -> Interval? {
@@ -126,20 +148,21 @@ pub fn Meter.end_period(edit self) -> Interval? {
   claim settles(old self, self, result)
   claim @totals == old @totals and @remainder == old @remainder and @now() == old @now()
   claim @open.energy == Energy {} and @demand.joules == 0 and @demand.peak.joules == 0
+  claim if result is some(finished) { finished.flags.billing and @open.flags.billing }
 
   @demand = Demand()
-  if @now() % clock.interval_seconds == 0 { return none }
+  if @now() % clock.interval_seconds == 0 and @open.is_empty() { return none }
   @open.flags.billing = true
   finished = @cut(@now())
   @open.flags.billing = true
   finished
 }
 
-// Ends the open interval early, and opens one at `next_start`. An interval in which no time has
-// passed isn't worth a record, so it passes its flags on instead.
+// Ends the open interval early, and opens one at `next_start`. An empty interval isn't worth a
+// record, so it passes its flags on instead.
 fn Meter.cut(edit self, next_start: Time) -> Interval? {
   ended = replace(edit @open, intervals.starting_at(next_start))
-  if ended.start < ended.end { return ended }
+  if not ended.is_empty() { return ended }
   @open.flags = ended.flags
   none
 }

@@ -2,7 +2,7 @@
 fn Meter.run(edit self, seconds: Int, flow: Flow) -> List<Interval> {
   var finished = List<Interval>()
   for _ in 0..seconds {
-    if @tick(flow) is some(interval) { finished.push(interval) }
+    if @count_second(:up(flow), 1) is some(interval) { finished.push(interval) }
   }
 
   finished
@@ -71,7 +71,7 @@ test "setting the clock to the time that it shows does nothing" {
 test "an outage that ends on the quarter-hour doesn't flag the next interval" {
   var meter = Meter(0)
   _ = meter.run(899, 3_600)
-  expect meter.tick_unpowered()?.flags.outage == true
+  expect meter.count_second(:down, 1)?.flags.outage == true
   expect meter.run(900, 3_600).map(it => it.flag_names().size) == [0]
 }
 

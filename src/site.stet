@@ -29,10 +29,10 @@ pub fn Site.flow(self) -> Flow {
   load.use - load.solar
 }
 
-// How long the flow stays as it is, at least.
-pub fn Site.steady_seconds(self) -> Size { clock.minute - @now % clock.minute }
+// Whether the flow can differ from what it was a second ago.
+pub fn Site.is_new_minute(self) -> Bool { @now % clock.minute == 0 }
 
-// Lets true time pass, and returns how many seconds the meter counts in that time.
+// Lets true time pass, and returns how many times the meter's clock ticks in that time.
 pub fn Site.pass(edit self, seconds: Size) -> Size {
   claim result == (old self).ticks_in(seconds) and @is_later_by(old self, seconds)
 
@@ -74,18 +74,4 @@ pub spec fn Site.watts_at(self, at: Int, direction: Direction) -> Int {
 pub spec fn Site.joules_in(self, seconds: Int, direction: Direction) -> Int {
   if seconds <= 0 { return 0 }
   @joules_in(seconds - 1, direction) + @watts_at(@now + seconds - 1, direction)
-}
-
-// Within a minute, the power is steady.
-pub proof fn steady_stretch(site: Site, done: Int, stretch: Int, direction: Direction) {
-  require done >= 0 and 0 <= stretch <= 60 - (site.now + done) % 60
-  decreases stretch
-  claim site.joules_in(done + stretch, direction)
-    == site.joules_in(done, direction) + stretch * site.watts_at(site.now + done, direction)
-
-  if stretch > 0 {
-    steady_stretch(site, done, stretch - 1, direction)
-    last = site.now + done + stretch - 1
-    prove last - last % 60 == site.now + done - (site.now + done) % 60
-  }
 }

@@ -3,11 +3,11 @@ import server/saved_state
 import server/store
 import ./audit
 import ./billing { Billing, PeriodNumber, Reading }
-import ./clock { Time }
-import ./energy { Direction, Flow, Tariff }
+import ./clock { Ticks, Time }
+import ./energy { Direction, Tariff }
 import ./history { History }
 import ./intervals { IntervalNumber }
-import ./meter { Meter }
+import ./meter { Grid, Meter }
 import ./site { Site }
 
 pub type State {
@@ -159,43 +159,44 @@ pub fn State.run(edit self, seconds: Size) {
   // totals gain just what the customer drew or exported, to the joule and whatever the drift.
   claim has_run(old self, self, seconds)
 
-  var left = seconds
-  while left > 0 {
+  var flow = @site.flow()
+  for done in 0..seconds {
     invariant only_counted(old self, self)
-    invariant has_run(old self, self, seconds - left)
+    invariant has_run(old self, self, done)
+    invariant @site.is_new_minute() or (old @site).watts_at(@site.now, :imported) == max(flow, 0)
+    invariant @site.is_new_minute() or (old @site).watts_at(@site.now, :exported) == max(-flow, 0)
 
-    stretch = min(left, @site.steady_seconds())
-    flow = @site.flow()
-    spec done = seconds - left
-    prove (old @site).watts_at(@site.now, :imported) == max(flow, 0)
-    prove (old @site).watts_at(@site.now, :exported) == max(-flow, 0)
-    proof site.steady_stretch(old @site, done, stretch, :imported)
-    proof site.steady_stretch(old @site, done, stretch, :exported)
-    ticks = @site.pass(stretch)
-    prove ticks == (old @site).ticks_in(done + stretch) - (old @site).ticks_in(done)
-    @count(ticks, flow)
-    left -= stretch
+    if @site.is_new_minute() { flow = @site.flow() }  // It's too slow to work out every second.
+    @count_second(:up(flow))
   }
 }
 
-// Counts that many of the meter's own seconds, in which the customer would draw `flow`.
-fn State.count(edit self, ticks: Size, flow: Flow) {
+// Lets that many seconds pass with the grid down.
+pub fn State.black_out(edit self, seconds: Size) {
   claim only_counted(old self, self)
-  claim has_counted(old self, self, ticks, flow)
 
-  for done in 0..ticks {
+  // The clock keeps running, and no energy is counted.
+  claim has_counted(old self, self, seconds, false)
+
+  // **Outages show.** Each interval that gains a second is flagged.
+  claim audit.is_all_outage(old self, self)
+
+  @meter.flag_outage()  // A slow clock may not tick at all in a short outage.
+  for done in 0..seconds {
     invariant only_counted(old self, self)
-    invariant has_counted(old self, self, done, flow)
+    invariant has_counted(old self, self, done, false)
+    invariant audit.is_all_outage(old self, self)
 
-    @tick(flow)
+    @count_second(:down)
   }
 }
 
-fn State.tick(edit self, flow: Flow) {
+fn State.count_second(edit self, grid: Grid) {
   claim only_counted(old self, self)
-  claim has_counted(old self, self, 1, flow)
+  claim has_passed(old self, self, 1)
+  claim if grid is :down { audit.is_all_outage(old self, self) }
 
-  finished = @meter.tick(flow)
+  finished = @meter.count_second(grid, Ticks(@site.pass(1)))
   prove audit.peak_goes_on(old @meter, @meter)
   @history.record(finished)
   prove audit.keeps_flags_fair(old self, self)
@@ -207,58 +208,27 @@ fn State.tick(edit self, flow: Flow) {
   prove if (old self).is_sound() { @is_sound() }
 }
 
-// Lets that many seconds pass with the grid down.
-pub fn State.black_out(edit self, seconds: Size) {
-  claim only_counted(old self, self)
-
-  // The clock keeps running, and no energy is counted.
-  claim @site.is_later_by(old @site, seconds)
-  claim has_counted(old self, self, (old @site).ticks_in(seconds), 0)
-
-  // **Outages show.** Each interval that gains a second is flagged.
-  claim audit.is_all_outage(old self, self)
-
-  @meter.flag_outage()  // A slow clock may not tick at all in a short outage.
-  for done in 0..@site.pass(seconds) {
-    invariant only_counted(old self, self)
-    invariant has_counted(old self, self, done, 0)
-    invariant audit.is_all_outage(old self, self)
-
-    @tick_unpowered()
-  }
-}
-
-fn State.tick_unpowered(edit self) {
-  claim only_counted(old self, self)
-  claim has_counted(old self, self, 1, 0)
-  claim audit.is_all_outage(old self, self)
-
-  @history.record(@meter.tick_unpowered())
-}
-
-// Whether the meter has counted just that many of its seconds, with the customer drawing `flow`.
-spec fn has_counted(before: State, after: State, ticks: Int, flow: Int) -> Bool {
-  supplied = if before.meter.is_connected { flow } else { 0 }
-  has_ticked(before, after, ticks)
-    and after.meter.joules(:imported) == before.meter.joules(:imported) + ticks * max(supplied, 0)
-    and after.meter.joules(:exported) == before.meter.joules(:exported) + ticks * max(-supplied, 0)
-}
-
-// Whether the clock has moved on by that many seconds, and the intervals have gained as many.
-spec fn has_ticked(before: State, after: State, ticks: Int) -> Bool {
-  after.meter.now() == before.meter.now() + ticks
+// Whether just that many true seconds have passed, and the clock and the intervals have gained as
+// many seconds as the drift says.
+spec fn has_passed(before: State, after: State, seconds: Int) -> Bool {
+  ticks = before.site.ticks_in(seconds)
+  after.site.is_later_by(before.site, seconds)
+    and after.meter.now() == before.meter.now() + ticks
     and after.history.intervals.sum_change(before.history.intervals, it => it.seconds())
       == ticks + before.meter.open.seconds() - after.meter.open.seconds()
 }
 
+// Whether the meter has counted just that many true seconds, with or without a supply.
+spec fn has_counted(before: State, after: State, seconds: Int, is_supplied: Bool) -> Bool {
+  has_passed(before, after, seconds) and every direction: Direction {
+    after.meter.joules(direction) - before.meter.joules(direction)
+      == if is_supplied { before.site.joules_in(seconds, direction) } else { 0 }
+  }
+}
+
 // Whether just that many true seconds have passed, with the grid up.
 pub spec fn has_run(before: State, after: State, seconds: Int) -> Bool {
-  after.site.is_later_by(before.site, seconds)
-    and has_ticked(before, after, before.site.ticks_in(seconds))
-    and every direction: Direction {
-      after.meter.joules(direction) - before.meter.joules(direction)
-        == if before.meter.is_connected { before.site.joules_in(seconds, direction) } else { 0 }
-    }
+  has_counted(before, after, seconds, before.meter.is_connected)
 }
 
 // ## Commands

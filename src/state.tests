@@ -25,7 +25,7 @@ fn broken_rule(before: State, make_edit: fn(edit State)) -> Text? {
 test "the rules refuse an interval that's lost, made up or edited" {
   rule = "the intervals add up to the change in the totals"
   expect refusal(state => state.run(900)) is none
-  expect refusal(state => for _ in 0..900 { _ = state.meter.tick(1_000) }) == rule
+  expect refusal(state => for _ in 0..900 { _ = state.meter.count_second(:up(1_000), 1) }) == rule
   expect rule == refusal(state => {
     state.history.record(Interval {
       start: 0,
@@ -45,7 +45,7 @@ test "the rules refuse an interval that's lost, made up or edited" {
 test "the rules refuse a total that goes down, even along with the open interval" {
   expect "no total goes down" == refusal(state => {
     state.meter = Meter(0)
-    for _ in 0..900 { _ = state.meter.tick(1_000) }
+    for _ in 0..900 { _ = state.meter.count_second(:up(1_000), 1) }
   })
 }
 
@@ -187,7 +187,7 @@ test "the rules refuse a peak that rises with no import" {
   before.site.fixed_load = Load { use: 1_000, solar: 0 }
   before.run(1_800)
   for second in 0..1_800 {
-    _ = sharper.tick(if second < 900 { 0 } else { 2_000 })
+    _ = sharper.count_second(:up(if second < 900 { 0 } else { 2_000 }), 1)
   }
 
   expect broken_rule(before, state => { state.meter = sharper }) == "no peak is made up or lost"
@@ -196,7 +196,7 @@ test "the rules refuse a peak that rises with no import" {
 test "the rules refuse to cancel part of a watt-hour" {
   var before = State.new(), netted = Meter(0)
   flow = each(1, -1)
-  for watts in [flow, -flow] { _ = before.meter.tick(watts) }
-  for watts in [flow, 0] { _ = netted.tick(watts) }
+  for watts in [flow, -flow] { _ = before.meter.count_second(:up(watts), 1) }
+  for watts in [flow, 0] { _ = netted.count_second(:up(watts), 1) }
   expect broken_rule(before, state => { state.meter = netted }) == "no joule is canceled"
 }

@@ -97,7 +97,7 @@ The proofs take the word of the libraries that store rows and check tokens. Over
 - Each watt-hour goes to the interval and the tariff in which the true second that completes it began, though the tariffs' hours are only tested.
 - An outage keeps the clock running, counts no energy, leaves the peak alone, and flags each interval that gains a second in it. That a restart or a stall starts one, and for how long, is only tested.
 - Setting the clock leaves the totals and the demand as they were.
-- After each second, the peak is the higher of what it was and the import in the last 900 seconds. The first of equal peaks stays. Closing a period empties both.
+- After a `RUN` or an outage, whatever the drift, the window holds what the customer drew in the last 900 true seconds, and the peak is the higher of what it was and the most that the window held on the way. The first of equal peaks stays, and a new one is dated by the clock as its last second ended. Closing a period empties both.
 - `DISCONNECT` opens the switch. `RECONNECT` closes it, and is refused only when it's open with the generator on. No other command moves it.
 - No command closes a period but a `CLOSE` that names the open one, and that always does. Closing any other changes nothing.
 - The meter refuses no command but a `RECONNECT`, or a `CLOSE` of a period that isn't open. Saving one can still fail.

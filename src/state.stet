@@ -156,7 +156,8 @@ pub fn State.run(edit self, seconds: Size) {
   claim only_counted(old self, self)
 
   // **Nothing is missed.** The clock moves on at its own rate, and unless the switch is open, the
-  // totals gain just what the customer drew or exported, to the joule and whatever the drift.
+  // totals gain just what the customer drew or exported, to the joule and whatever the drift. The
+  // peak becomes the most that they've drawn in 900 true seconds.
   claim has_run(old self, self, seconds)
 
   var flow = @site.flow()
@@ -167,7 +168,10 @@ pub fn State.run(edit self, seconds: Size) {
     invariant @site.is_new_minute() or (old @site).watts_at(@site.now, :exported) == max(-flow, 0)
 
     if @site.is_new_minute() { flow = @site.flow() }  // It's too slow to work out every second.
+    prove (old @site).watts_at(old @site.now + done, :imported) == max(flow, 0)
+    prove (old @site).watts_at(old @site.now + done, :exported) == max(-flow, 0)
     @count_second(:up(flow))
+    prove @meter.demand.window() == window_after(old self, done + 1, old @meter.is_connected)
   }
 }
 
@@ -196,6 +200,13 @@ fn State.count_second(edit self, grid: Grid) {
   claim has_passed(old self, self, 1)
   claim if grid is :down { audit.is_all_outage(old self, self) }
 
+  spec supplied = if grid is :up(wanted) and old @meter.is_connected { wanted } else { 0 }
+  claim @meter.joules(:imported) == (old @meter).joules(:imported) + max(supplied, 0)
+  claim @meter.joules(:exported) == (old @meter).joules(:exported) + max(-supplied, 0)
+  claim @meter.demand.window() == (old @meter.demand).window()[1..] + [max(supplied, 0)]
+  claim @meter.demand.peak.joules
+    == max(old @meter.demand.peak.joules, @meter.demand.window().sum())
+
   finished = @meter.count_second(grid, Ticks(@site.pass(1)))
   prove audit.peak_goes_on(old @meter, @meter)
   @history.record(finished)
@@ -220,10 +231,28 @@ spec fn has_passed(before: State, after: State, seconds: Int) -> Bool {
 
 // Whether the meter has counted just that many true seconds, with or without a supply.
 spec fn has_counted(before: State, after: State, seconds: Int, is_supplied: Bool) -> Bool {
-  has_passed(before, after, seconds) and every direction: Direction {
-    after.meter.joules(direction) - before.meter.joules(direction)
-      == if is_supplied { before.site.joules_in(seconds, direction) } else { 0 }
-  }
+  has_passed(before, after, seconds)
+    and after.meter.demand.window() == window_after(before, seconds, is_supplied)
+    and after.meter.demand.peak.joules == peak_after(before, seconds, is_supplied)
+    and every direction: Direction {
+      after.meter.joules(direction) - before.meter.joules(direction)
+        == if is_supplied { before.site.joules_in(seconds, direction) } else { 0 }
+    }
+}
+
+// What the customer will have drawn in each of the last 900 true seconds, after that many more.
+spec fn window_after(state: State, seconds: Int, is_supplied: Bool) -> [Int] {
+  claim result.size == 900
+
+  if seconds <= 0 { return state.meter.demand.window() }
+  drawn = if is_supplied { state.site.watts_at(state.site.now + seconds - 1, :imported) } else { 0 }
+  window_after(state, seconds - 1, is_supplied)[1..] + [drawn]
+}
+
+// The most that any of those windows will have held, or the peak so far if that's higher.
+spec fn peak_after(state: State, seconds: Int, is_supplied: Bool) -> Int {
+  if seconds <= 0 { return state.meter.demand.peak.joules }
+  max(peak_after(state, seconds - 1, is_supplied), window_after(state, seconds, is_supplied).sum())
 }
 
 // Whether just that many true seconds have passed, with the grid up.

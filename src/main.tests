@@ -404,6 +404,24 @@ test "an outage flags each interval that it touches, and leaves no gap" {
   })
 }
 
+test "an interval is flagged if its first second had no supply, though the clock didn't tick in it" {
+  (requests, flag) = each(
+    ("OUTAGE 2", "outage"),
+    ("OUTAGE 1,OUTAGE 1", "outage"),
+    ("DISCONNECT,RUN 2,RECONNECT", "disconnected"),
+  )
+  with_drift(-10_000, () => {
+    command(["LOAD 3600 0", "RUN 49"])
+    set_clock("06:59:59")
+    command(requests.split(',').list())
+    command(["RUN 1000"])
+    expect send("reader", "INTERVALS 3 10") == """
+      OK 1
+      interval number=3 start=2027-06-01T07:00:00Z end=2027-06-01T07:15:00Z tariff=shoulder import_wh=909 export_wh=0 flags={flag}
+      """
+  })
+}
+
 test "the meter runs by itself, and the time that the server is down is an outage" {
   with_speed("60", () => {
     command(["LOAD 3600 0"])

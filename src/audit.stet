@@ -50,7 +50,7 @@ pub fn flags_billing_cut(before: State, after: State) -> Bool {
 // Whether every interval that has gained a second since `before` is flagged as an outage.
 pub spec fn is_all_outage(before: State, after: State) -> Bool {
   every_new_interval(before, after, (number, it) => {
-    it.flags.outage or not has_gained_time(before, number, it)
+    it.flags.outage or not has_gained_time(before, after, number, it)
   })
 }
 
@@ -74,12 +74,16 @@ fn is_flagged_fairly(before: State, after: State, number: IntervalNumber, it: In
   was_open = number == before.history.next_number()
   if was_open and not has_all(it.flags, before.meter.open.flags) { return false }
   was_supplied = before.meter.is_connected and after.meter.is_connected
-  was_supplied or it.flags.disconnected or not has_gained_time(before, number, it)
+  was_supplied or it.flags.disconnected or not has_gained_time(before, after, number, it)
 }
 
-fn has_gained_time(before: State, number: IntervalNumber, interval: Interval) -> Bool {
+// Whether the interval has gained a second of the clock's, or a true one. It can only have the
+// latter alone if it's still open, and a slow clock didn't tick in the last true second.
+fn has_gained_time(before: State, after: State, number: IntervalNumber, it: Interval) -> Bool {
   had = if number == before.history.next_number() { before.meter.open.seconds() } else { 0 }
-  interval.seconds() > had
+  has_stood_still =
+    after.site.now > before.site.now and after.site.phase >= 1_000_000 + after.site.drift
+  it.seconds() > had or (has_stood_still and number == after.history.next_number())
 }
 
 // This leaves out `repeated`, which is worked out from the history when an interval is recorded.

@@ -99,12 +99,12 @@ fn Model.flow(self) -> Int {
 }
 
 fn Model.pass(edit self, seconds: Int, is_outage: Bool) {
-  if is_outage { @mark("outage") }
   for _ in 0..seconds { @count_second(is_outage) }
 }
 
 // In each true second the clock ticks once, or with drift, sometimes twice or not at all.
 fn Model.count_second(edit self, is_outage: Bool) {
+  @mark_supply(is_outage)
   began = @now
   @open.to += 1
   @microseconds += 1_000_000 + @drift
@@ -123,9 +123,13 @@ fn Model.count_second(edit self, is_outage: Bool) {
   @true_time += 1
 }
 
-fn Model.tick(edit self, is_outage: Bool) {
+fn Model.mark_supply(edit self, is_outage: Bool) {
   if is_outage { @mark("outage") }
   if not @is_connected { @mark("disconnected") }
+}
+
+fn Model.tick(edit self, is_outage: Bool) {
+  @mark_supply(is_outage)
   @microseconds -= 1_000_000
   @now += 1
   @open.end = @now
@@ -366,4 +370,41 @@ test "the meter agrees with the log around a second in which the clock ticks twi
     :shift_clock(-2),
     :run(4, 3_600, 0),
   ])
+}
+
+// Returns every reply after a RUN or an OUTAGE of each length, and again after the next
+// quarter-hour.
+fn replies_after(setup: [Text], verb: Str, lengths: [Int]) -> List<Text> {
+  var state = State.new(), replies = List<Text>()
+  state.install(origin, seed)
+  reads: List<Text> = ["STATUS", "TOTALS", "SITE", "INTERVALS 1 1000"]
+  later: List<Text> = ["RECONNECT", "RUN 910", "CLOSE 1"]
+  for line in setup + lengths.map(seconds => "{verb} {seconds}") + reads + later + reads {
+    replies.append(ask(edit state, line))
+  }
+
+  replies
+}
+
+type Lengths = List<Span> where 1 <= it.size <= 5
+
+test "splitting a RUN or an OUTAGE changes no later reply" (ppm: Ppm, spans: Lengths) {
+  (verb, switch) = (each("RUN", "OUTAGE"), each("RECONNECT", "DISCONNECT"))
+  setup: List<Text> = ["DRIFT {ppm}", switch]
+  lengths = spans.map(span => Int(span))
+  expect replies_after(setup, verb, lengths) == replies_after(setup, verb, [lengths.sum()])
+}
+
+test "splitting changes no reply where a quarter-hour meets a second with two ticks, or none" {
+  (verb, switch) = (each("RUN", "OUTAGE"), each("RECONNECT", "DISCONNECT"))
+  setup: List<Text> = [
+    "DRIFT {each(10_000, -10_000)}",
+    "LOAD 7200 0",
+    "RUN 48",
+    "SETCLOCK {stamp(origin + 600 - each(0..4))}",
+    switch,
+  ]
+  seconds = each(2..5)
+  expect replies_after(setup, verb, List.filled(seconds, 1))
+    == replies_after(setup, verb, [seconds])
 }

@@ -9,9 +9,6 @@ SPEC.md is a short brief, so these were decided here. Each is the owner's to cha
   correction never moves energy that is already counted, and the flags show where to look.
 - **Is history ever overwritten?** No. A real meter's is, but then the intervals would stop adding
   up to the totals.
-- **Should less than a second be flagged?** The meter works in its own whole seconds. An outage or a
-  disconnection always flags the interval in which it began. But if it ends just after a quarter-hour,
-  before the clock's next tick, the new interval isn't flagged. So rule 5 holds to the second.
 - **Should a burst that straddles a close count in full?** It doesn't, since each period's window
   starts empty. 8 kW for 15 minutes with a `CLOSE` halfway is a peak of 4 kW on each bill. Carrying the
   window over would put 8 kW on the second, half of it drawn in the first.
@@ -30,11 +27,16 @@ SPEC.md is a short brief, so these were decided here. Each is the owner's to cha
    allowance for drift. A clock correction or an outage can't raise it or erase it.
 7. **Nothing is billed twice or left out.** Each period begins with the readings that the last one
    ended on, and a repeated request doesn't close a second period.
+8. **At speed 0, splitting a `RUN` or an `OUTAGE`** into shorter ones of the same total length changes
+   no later reply.
 
 ## Other rules that a user would notice
 - The household uses its own solar power first, so at any one instant power flows only one way.
 - A true second belongs, whole, to the interval that's open as it begins, and so to that tariff and
   period, even if the clock ticks twice in it or not at all.
+- An interval gets `outage` or `disconnected` if a true second that belongs to it had the power off
+  or the switch open, or if the clock ticked in it during such a second. `DISCONNECT` flags the open
+  interval at once.
 - Part of a watt-hour is carried, in its own direction, to the interval and tariff in which it
   becomes a whole one.
 - A correction of any size ends the open interval. Time that the clock skips gets no intervals,

@@ -81,7 +81,7 @@ The proofs take the word of the libraries that store rows and check tokens. Over
 - No total goes down, and neither direction loses even part of a watt-hour.
 - A finished interval or a bill is never changed or removed.
 - An open switch never closes while the generator is on.
-- The open interval keeps its flags until it's recorded, except that `repeated` is worked out afresh. If the switch is open before or after a change, each interval that gains a second in it is flagged `disconnected`.
+- The open interval keeps its flags until it's recorded, except that `repeated` is worked out afresh. If the switch is open before or after a change, each interval that gains a true second or a tick of the clock in it is flagged `disconnected`.
 - Within a period, the peak never falls. It rises to no more than the window held before plus what the change imported, so a change with no import leaves it alone.
 - A change closes at most one period. The bill gets the meter's peak, and runs from the reading that opened the period to the meter's reading now. The next period starts from that reading, with no peak and an empty interval. If that's inside a quarter-hour, or the interval that was open held watt-hours, the new one is flagged `billing`.
 
@@ -95,7 +95,7 @@ The proofs take the word of the libraries that store rows and check tokens. Over
 **Of the meter's operations.**
 - `RUN` lets just that many true seconds pass. The clock ticks as often as its drift says, and the intervals gain that many seconds. For each true second, whatever the drift, the totals gain one second of the customer's power at that moment, to the joule and in its own direction, or nothing if the switch is open.
 - Each watt-hour goes to the interval and the tariff in which the true second that completes it began, though the tariffs' hours are only tested.
-- An outage keeps the clock running, counts no energy, leaves the peak alone, and flags each interval that gains a second in it. That a restart or a stall starts one, and for how long, is only tested.
+- An outage keeps the clock running, counts no energy, leaves the peak alone, and flags each interval that gains a true second or a tick in it. That a restart or a stall starts one, and for how long, is only tested.
 - Setting the clock leaves the totals and the demand as they were.
 - After a `RUN` or an outage, whatever the drift, the window holds what the customer drew in the last 900 true seconds, and the peak is the higher of what it was and the most that the window held on the way. The first of equal peaks stays, and a new one is dated by the clock as its last second ended. Closing a period empties both.
 - `DISCONNECT` opens the switch. `RECONNECT` closes it, and is refused only when it's open with the generator on. No other command moves it.
@@ -106,6 +106,7 @@ The proofs take the word of the libraries that store rows and check tokens. Over
 ## What's only tested
 - Parsing requests, and finding and printing records. The proofs stop at the stored values.
 - When `clock_forward` and `clock_back` are set, which other intervals get `billing`, and that a regular interval has no flags.
+- That splitting a `RUN` or an `OUTAGE` changes no later reply.
 - That the other commands call the right operation, and that a good token is accepted and isn't logged or saved.
 - What the household does, `--seed` and `--start`, keeping pace with real time and catching up before a command, when a connection is closed, and surviving crashes and bad disks.
 

@@ -75,9 +75,8 @@ pub fn Meter.count_second(edit self, grid: Grid, ticks: Ticks) -> Interval? {
     }
   }
 
-  // An interval gains a flag only if the grid is down or the switch is open.
-  spec was = old @open.flags
-  claim (result else @open).flags == if ticks > 0 { @flagged(was, grid) } else { was }
+  // That interval is flagged for an outage or an open switch, and so is the next if it gets a tick.
+  claim (result else @open).flags == @flagged(old @open.flags, grid)
   claim if result is not none {
     @open.flags == if @open.seconds() > 0 { @flagged(Flags {}, grid) } else { Flags {} }
   }
@@ -91,7 +90,7 @@ pub fn Meter.count_second(edit self, grid: Grid, ticks: Ticks) -> Interval? {
   counted = @remainder.count_second(flow)
   @totals.add(@open.tariff, counted)
   @open.energy.add(counted)
-  if ticks > 0 { @flag_supply(grid) }
+  @flag_supply(grid)
   @demand.add_second(max(flow, 0), @now() + ticks)
   until_quarter_hour = clock.interval_seconds - @now() % clock.interval_seconds
   if ticks < until_quarter_hour {
@@ -120,11 +119,9 @@ spec fn Meter.flagged(self, flags: Flags, grid: Grid) -> Flags {
 }
 
 fn Meter.flag_supply(edit self, grid: Grid) {
-  if grid is :down { @flag_outage() }
+  if grid is :down { @open.flags.outage = true }
   if not @is_connected { @open.flags.disconnected = true }
 }
-
-pub fn Meter.flag_outage(edit self) { @open.flags.outage = true }
 
 // Sets the clock. No interval spans the jump, and those on both sides of it are flagged.
 pub fn Meter.set_clock(edit self, to: Time) -> Interval? {

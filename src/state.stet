@@ -182,10 +182,9 @@ pub fn State.black_out(edit self, seconds: Size) {
   // The clock keeps running, and no energy is counted.
   claim has_counted(old self, self, seconds, false)
 
-  // **Outages show.** Each interval that gains a second is flagged.
+  // **Outages show.** Each interval that gains a second, true or the clock's, is flagged.
   claim audit.is_all_outage(old self, self)
 
-  @meter.flag_outage()  // A slow clock may not tick at all in a short outage.
   for done in 0..seconds {
     invariant only_counted(old self, self)
     invariant has_counted(old self, self, done, false)

@@ -102,6 +102,7 @@ The proofs take the word of the libraries that store rows and check tokens. Over
 - No command closes a period but a `CLOSE` that names the open one, and that always does. Closing any other changes nothing.
 - The meter refuses no command but a `RECONNECT`, or a `CLOSE` of a period that isn't open. Saving one can still fail.
 - A connection changes nothing until a token that it sent has been accepted.
+- The last message to a caller that the server has no room for is `ERR busy`. When it has no room is only tested.
 
 ## What's only tested
 - Parsing requests, and finding and printing records. The proofs stop at the stored values.
@@ -110,4 +111,4 @@ The proofs take the word of the libraries that store rows and check tokens. Over
 - That the other commands call the right operation, and that a good token is accepted and isn't logged or saved.
 - What the household does, `--seed` and `--start`, keeping pace with real time and catching up before a command, when a connection is closed, and surviving crashes and bad disks.
 
-One test compares the reply to every kind of read with a model that logs every true second, under drift, outages, corrections, bills and disconnection. Another sends each command just after a stall. test/run.py drives the built server through a year. No test gets an `ERR busy` from the server.
+One test compares the reply to every kind of read with a model that logs every true second, under drift, outages, corrections, bills and disconnection. Another sends each command just after a stall. test/run.py drives the built server through a year. test/busy.py fills it with connections, and checks that the next caller gets `ERR busy` and is closed while the others are still answered. No test gets the `ERR busy` that follows too many wrong tokens.

@@ -60,6 +60,11 @@ pub fn handle_connection(edit connection: listener.Connection, tokens: Tokens, s
 
 // The listener calls this when a connection ends in any other way.
 pub fn send_goodbye(socket: net.Conn, reason: listener.EndReason) {
+  // A caller that's turned away is told so, and is sent nothing that it could take for an answer.
+  claim if reason is :full {
+    Net.write(_, "ERR busy\n") called and Net.write.calls.size == 1
+  }
+
   match reason {
     :full => _ = Net.write(socket, "ERR busy\n")
     :too_long => _ = Net.write(socket, "ERR too_long\n")

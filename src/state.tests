@@ -112,6 +112,18 @@ test "the rules refuse unflagged time in a change that begins with the switch op
   })
 }
 
+test "the rules refuse such a change even if the clock doesn't tick in it" {
+  var before = State.new()
+  before.disconnect()
+  before.run(900)
+  before.site = Site { now: 900, drift: -1, phase: 0 }
+  expect broken_rule(before, state => state.run(1)) is none
+  expect "no flag is lost or left off" == broken_rule(before, state => {
+    state.reconnect()
+    state.run(1)
+  })
+}
+
 // An installed meter that has imported 1 kW for 10 minutes.
 fn ten_minutes_in() -> State {
   var state = State.new()
@@ -150,6 +162,17 @@ test "the rules refuse a period that doesn't begin with the meter's readings" {
   // The open interval's energy would be on this bill, and the interval itself on the next.
   uncut = Reading { ..fair, next_interval: 1 }
   expect broken_rule(before, state => state.billing.close(uncut, before.meter.demand.peak)) == rule
+}
+
+test "the rules refuse a period whose first interval has the last one's energy, and no clock time" {
+  var before = State.new()
+  before.install(0, 1)
+  _ = before.meter.count_second(:up(-3_600), 0)
+  expect broken_rule(before, state => state.close_period(1)) is none
+
+  uncut = Reading { at: 0, totals: before.meter.totals }
+  expect broken_rule(before, state => state.billing.close(uncut, Peak {}))
+    == "each period begins where the last ended"
 }
 
 test "the rules refuse a period that begins inside a quarter-hour with no flag" {

@@ -1,18 +1,5 @@
 # Notes
 
-## Open questions
-SPEC.md is a short brief, so these were decided here. Each is the owner's to change.
-
-- **Who may operate the meter?** Anyone who can connect may read it, since the household is made
-  up. Anything that changes it needs a token.
-- **Which tariff applies while the clock is wrong?** The one that the meter's clock shows. A
-  correction never moves energy that is already counted, and the flags show where to look.
-- **Is history ever overwritten?** No. A real meter's is, but then the intervals would stop adding
-  up to the totals.
-- **Should a burst that straddles a close count in full?** It doesn't, since each period's window
-  starts empty. 8 kW for 15 minutes with a `CLOSE` halfway is a peak of 4 kW on each bill. Carrying the
-  window over would put 8 kW on the second, half of it drawn in the first.
-
 ## Rules that must always hold
 1. **My totals grow by exactly the energy that passed through the meter, and the intervals add up to
    that,** for each tariff and each direction, whatever the drift, whatever is done to the clock and
@@ -31,6 +18,11 @@ SPEC.md is a short brief, so these were decided here. Each is the owner's to cha
    no later reply.
 
 ## Other rules that a user would notice
+- Anyone who can connect may read the meter, with no login. Anything that changes it needs a token.
+- Energy stays under the tariff that the meter's clock showed, even if that was wrong. A correction
+  never moves energy that is already counted, and the flags show where to look.
+- History is never overwritten, however long it grows.
+- After the clock is set back, a new interval can land on a page of `RANGE` that's already been read.
 - The household uses its own solar power first, so at any one instant power flows only one way.
 - A true second belongs, whole, to the interval that's open as it begins, and so to that tariff and
   period, even if the clock ticks twice in it or not at all.
@@ -48,9 +40,10 @@ SPEC.md is a short brief, so these were decided here. Each is the owner's to cha
   Setting the clock to the time that it shows does nothing.
 - Closing a period flags the intervals on both sides as `billing`, except one that a correction has
   already finished. On a quarter-hour it flags nothing, unless the open interval holds watt-hours.
-- A period's demand starts from an empty window, so no load counts toward two periods' peaks. Demand
-  is rounded down to a watt, `peak_at` is what the clock showed when the window's last second ended,
-  and the first of equal peaks stays.
+- A period's demand starts from an empty window, so no load counts toward two periods' peaks. 8 kW
+  for 15 minutes with a `CLOSE` halfway is a peak of 4 kW on each bill.
+- Demand is rounded down to a watt, `peak_at` is what the clock showed when the window's last second
+  ended, and the first of equal peaks stays.
 - Saved data opens as it was. What an earlier version counted by the clock's ticks isn't recounted,
   whether it's in a total, an interval, a bill, the peak or the window of demand.
 - The clock keeps running through an outage, and the switch stays as it was.

@@ -66,7 +66,7 @@ src/rejection.stet explains the reasons. The server closes the connection after 
 
 | Flag | Meaning |
 |-|-|
-| `partial` | The interval isn't a whole quarter-hour. |
+| `partial` | The interval isn't a whole quarter-hour of the clock. If it was cut before a slow clock had moved in it, its `end` equals its `start`. |
 | `outage` | The meter lost power during it. Stopping the server counts. |
 | `disconnected` | The supply switch was open during it. |
 | `clock_forward`, `clock_back` | A correction cut it short, or came just before it. |

@@ -16,6 +16,10 @@
    ended on, and a repeated request doesn't close a second period.
 8. **At speed 0, splitting a `RUN` or an `OUTAGE`** into shorter ones of the same total length changes
    no later reply.
+9. **Every flag is explained.** Since the log began, an interval has `outage`, `disconnected`,
+   `clock_forward`, `clock_back` or `billing` exactly when `WHY` gives me an event for that flag.
+10. **An event that I've read never changes or goes missing,** and the numbers have no gaps. It's
+    saved together with what it tells of, or neither is.
 
 ## Other rules that a user would notice
 - Anyone who can connect may read the meter, with no login. Anything that changes it needs a token.
@@ -56,3 +60,16 @@
 - `DISCONNECT` or `RECONNECT` succeeds if the switch is already that way. Solar panels put no voltage
   on a disconnected house, since their inverter stops without the grid.
 - Parts of a second in a request's time are dropped.
+- An outage lasts until a true second passes with the grid up. `OUTAGE`s, restarts and stalls with no
+  such second between them are one outage, whatever other commands come between, and whether or not
+  the switch is open.
+- A command that finds its work already done logs nothing. If a repeated `DISCONNECT` flags the open
+  interval, `WHY` gives the `disconnect` that opened the switch.
+- `ERR voltage_present` is the only refusal that's logged. It changes nothing else, and is sent only
+  once its event is on disk. If that fails, the reply is `not_saved` or `maybe_saved`.
+- `WHY` gives an event even if the interval had that flag already, or got it from an interval that
+  wasn't recorded. It never gives a `CLOSE` that flagged nothing.
+- An event keeps the name that its token had then, whatever `TOKENS` says later.
+- Data from before the log gets no events for its past. Its log begins with the outage of that
+  restart, and a switch that was already open goes on flagging intervals with no event.
+- A number in a request that's 2^63 or more gets `bad_arguments`, in `WHY` as in any other.

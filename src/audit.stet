@@ -137,3 +137,12 @@ pub fn periods_join_up(before: State, after: State) -> Bool {
     and after.meter.open.seconds() == 0
     and after.meter.open.energy == Energy {}
 }
+
+// ## The event log
+
+// Whether no event has changed or gone, and the new ones have just the next numbers.
+pub fn log_only_grows(before: State, after: State) -> Bool {
+  after.log.events.all_changes(before.log.events, (number, was, _) => {
+    was is none and before.log.next_number() <= number < after.log.next_number()
+  })
+}

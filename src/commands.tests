@@ -50,6 +50,8 @@ data Model {
   bills: List<List<Text>> = [],
   is_connected: Bool = true,
   is_generator_on: Bool = false,
+  events: List<Text> = [],
+  seconds_down: Int = 0,  // how many true seconds have passed since the last with the grid up
 }
 
 fn stamp(at: Int) -> Text { time.format(Moment.from_seconds(at)).replace(".000", "") }
@@ -72,6 +74,12 @@ fn Model.watt_hours(self, from: Int, to: Int) -> (Int, Int) {
 fn Model.has_open_energy(self) -> Bool { @watt_hours(@open.from, @open.to) != (0, 0) }
 
 fn Model.mark(edit self, flag: Str) { @open.flags.add("{flag}") }
+
+fn Model.log_event(edit self, kind: Str) {
+  @events.push(
+    "event number={@events.size + 1} at={stamp(@now)} interval={@finished.size + 1} kind={kind}"
+  )
+}
 
 // Opens an interval at the clock's time.
 fn Model.begin_interval(edit self) {
@@ -104,6 +112,10 @@ fn Model.pass(edit self, seconds: Int, is_outage: Bool) {
 
 // In each true second the clock ticks once, or with drift, sometimes twice or not at all.
 fn Model.count_second(edit self, is_outage: Bool) {
+  if is_outage and @seconds_down == 0 { @log_event("power_down") }
+  if not is_outage and @seconds_down > 0 { @log_event("power_up seconds={@seconds_down}") }
+  @seconds_down = if is_outage { @seconds_down + 1 } else { 0 }
+
   @mark_supply(is_outage)
   began = @now
   @open.to += 1
@@ -311,6 +323,7 @@ fn compare_replies(edit state: State, model: Model) {
   expect ask(edit state, "SITE") == [model.site()]
   for i, bill in model.bills { expect ask(edit state, "BILL {i + 1}") == bill }
   expect ask(edit state, "BILL {model.period}") fails :no_such_period
+  expect ask(edit state, "EVENTS 1 1000") == model.events
 }
 
 fn compare_after(steps: [Step]) {
@@ -377,7 +390,7 @@ test "the meter agrees with the log around a second in which the clock ticks twi
 fn replies_after(setup: [Text], verb: Str, lengths: [Int]) -> List<Text> {
   var state = State.new(), replies = List<Text>()
   state.install(origin, seed)
-  reads: List<Text> = ["STATUS", "TOTALS", "SITE", "INTERVALS 1 1000"]
+  reads: List<Text> = ["STATUS", "TOTALS", "SITE", "INTERVALS 1 1000", "EVENTS 1 1000"]
   later: List<Text> = ["RECONNECT", "RUN 910", "CLOSE 1"]
   for line in setup + lengths.map(seconds => "{verb} {seconds}") + reads + later + reads {
     replies.append(ask(edit state, line))

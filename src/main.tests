@@ -148,7 +148,9 @@ const every_command: List<Text> = [
 ]
 
 // These show all that a reader can see of a meter that has closed at most one period.
-const every_query: List<Text> = ["STATUS", "TOTALS", "SITE", "INTERVALS 1 1000", "BILL 1"]
+const every_query: List<Text> = [
+  "STATUS", "TOTALS", "SITE", "INTERVALS 1 1000", "BILL 1", "EVENTS 1 1000",
+]
 
 fn everything() -> List<Text> { every_query.map(query => send("reader", query)) }
 
@@ -750,5 +752,52 @@ test "whatever fails while it runs by itself, an interval that was read stays as
     for record in seen.lines().filter(line => line.starts_with("interval ")) {
       expect later.contains(record)
     }
+  })
+}
+
+// ## The event log
+
+// Starts a meter on a quarter-hour, in which only commands move time.
+fn with_log(scenario: fn()) { with_meter("2027-06-01T06:45:00Z", "0", scenario) }
+
+test "each outage is logged as it begins, and with its length once it has ended" {
+  with_log(() => {
+    expect send("reader", "EVENTS 1 10") == "OK 0"
+    command(["RUN 60", "OUTAGE 5", "RUN 60", "OUTAGE 1800", "RUN 1800"])
+    expect send("reader", "EVENTS 1 10") == """
+      OK 4
+      event number=1 at=2027-06-01T06:46:00Z interval=1 kind=power_down
+      event number=2 at=2027-06-01T06:46:05Z interval=1 kind=power_up seconds=5
+      event number=3 at=2027-06-01T06:47:05Z interval=1 kind=power_down
+      event number=4 at=2027-06-01T07:17:05Z interval=3 kind=power_up seconds=1800
+      """
+  })
+}
+
+test "an outage is dated by the clock, and measured in true seconds" {
+  with_log(() => {
+    command(["DRIFT 10000", "OUTAGE 1000", "RUN 1"])
+    expect send("reader", "EVENTS 1 10") == """
+      OK 2
+      event number=1 at=2027-06-01T06:45:00Z interval=1 kind=power_down
+      event number=2 at=2027-06-01T07:01:50Z interval=2 kind=power_up seconds=1000
+      """
+  })
+}
+
+test "an OUTAGE, a stall and a restart are one outage, which ends when the meter runs by itself" {
+  with_speed("1", () => {
+    command(["OUTAGE 5"])
+    move_clock(2m)
+    command(["DRIFT 0"])
+    power_loss()
+    wait(10m)
+    start([])
+    wait(2s)
+    expect send("reader", "EVENTS 1 10") == """
+      OK 2
+      event number=1 at=2027-06-01T06:40:00Z interval=1 kind=power_down
+      event number=2 at=2027-06-01T06:52:05Z interval=2 kind=power_up seconds=725
+      """
   })
 }

@@ -3,6 +3,7 @@ import time
 import ./billing { PeriodNumber }
 import ./clock { Time }
 import ./energy { Watts }
+import ./events { EventNumber }
 import ./household { Load }
 import ./intervals { IntervalNumber }
 import ./rejection { Rejection }
@@ -26,6 +27,7 @@ pub type Query =
   | site
   | intervals(first: IntervalNumber, count: PageSize)
   | range(from: Time, to: Time, after: IntervalNumber?)
+  | events(first: EventNumber, count: PageSize)
 
 // A request that changes the meter, or the world around it.
 pub type Command =
@@ -51,6 +53,7 @@ pub fn parse(line: [u8]) -> Request {
     "SITE" => alone(:query(:site), arguments)
     "INTERVALS" => parse_intervals(arguments)
     "RANGE" => parse_range(arguments)
+    "EVENTS" => parse_events(arguments)
     "BILL" => parse_period(arguments).map(period => Request.query(:bill(period)))
     "CLOSE" => parse_period(arguments).map(period => Request.command(:close_period(period)))
     "SETCLOCK" => parse_set_clock(arguments)
@@ -88,6 +91,12 @@ fn parse_range(arguments: [Str]) -> Request? {
     [after] => :query(:range(from, to, try IntervalNumber.of(try after.to_int())))
     else => none
   }
+}
+
+fn parse_events(arguments: [Str]) -> Request? {
+  [first, count] = arguments else return none
+  number = try EventNumber.of(try first.to_int())
+  :query(:events(number, try PageSize.of(try count.to_int())))
 }
 
 fn parse_period(arguments: [Str]) -> PeriodNumber? {

@@ -1,5 +1,6 @@
 expect parse("INTERVALS 7 1000") == :query(:intervals(7, 1000))
 expect parse("  INTERVALS   7 1 ") == :query(:intervals(7, 1))
+expect parse("EVENTS 7 1000") == :query(:events(7, 1000))
 expect parse("RUN 2678400") == :command(:run(2_678_400))
 expect parse("DRIFT -10000") == :command(:set_drift(-10_000))
 expect parse("SETCLOCK 1970-01-01T02:00:01.9+01:00") == :command(:set_clock(3_601))
@@ -13,7 +14,7 @@ test "a line that isn't a request is told apart from one with bad arguments" {
 
 test "a page has a first number and a size" {
   arguments = each("", "1", "0 1", "1 0", "1 1001", "1 x", "1 1 1", "99999999999999999999 1")
-  expect parse("INTERVALS {arguments}") fails :bad_arguments
+  expect parse("{each("INTERVALS", "EVENTS")} {arguments}") fails :bad_arguments
 }
 
 test "an argument that's missing, extra or out of range is rejected" {

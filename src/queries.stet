@@ -1,4 +1,5 @@
 // The requests that only read.
+import ./events
 import ./history { Numbered }
 import ./protocol { Query }
 import ./records
@@ -18,9 +19,14 @@ pub fn run(state: State, query: Query) -> List<Text> {
     :intervals(first, count) => listing(state.history.from_number(first, count))
     :range(from, to, after) =>
       listing(state.history.between(from, to, after, protocol.max_page_size))
+    :events(first, count) => event_listing(state.log.from_number(first, count))
   }
 }
 
 fn listing(page: [Numbered]) -> List<Text> {
   page.map(((number, interval)) => records.interval(number, interval))
+}
+
+fn event_listing(page: [events.Numbered]) -> List<Text> {
+  page.map(((number, event)) => records.event(number, event))
 }

@@ -3,6 +3,7 @@ import ./billing { Bill, PeriodNumber }
 import ./clock { Time }
 import ./demand { Peak }
 import ./energy { Energy, Tariff, Totals }
+import ./events { Event, EventNumber }
 import ./intervals { Interval, IntervalNumber }
 import ./meter { Meter }
 import ./site { Site }
@@ -52,6 +53,16 @@ pub fn surroundings(place: Site) -> Text {
   generator = if place.is_generator_on { "on" } else { "off" }
   power = "use_w={load.use} solar_w={load.solar} generator={generator}"
   "site time={clock.format(place.now)} drift_ppm={place.drift} {power}"
+}
+
+pub fn event(number: EventNumber, logged: Event) -> Text {
+  kind: Text = match logged.kind {
+    :power_down => "power_down"
+    :power_up(seconds) => "power_up seconds={seconds}"
+  }
+
+  stamp = logged.stamp
+  "event number={number} at={clock.format(stamp.at)} interval={stamp.interval} kind={kind}"
 }
 
 fn interval_fields(number: IntervalNumber, row: Interval) -> Text {

@@ -5,6 +5,7 @@ import ./audit
 import ./billing { Billing, PeriodNumber, Reading }
 import ./clock { Ticks, Time }
 import ./energy { Direction, Tariff }
+import ./events { EventLog, Stamp }
 import ./history { History }
 import ./intervals { IntervalNumber }
 import ./meter { Grid, Meter }
@@ -17,6 +18,7 @@ pub type State {
   pub site: Site = Site {},
   pub readonly history: History = History(),
   pub readonly billing: Billing = Billing(),
+  pub readonly log: EventLog = EventLog(),
 }
 
 pub State is store.Tables
@@ -35,6 +37,10 @@ pub State is saved_state.Stored {
     bills_are_fixed = after.billing.bills.all_old_rows(before.billing.bills, _ => false)
     kept_bills = tx.keeps_rule("a bill never changes", bills_are_fixed)
     proved require kept_bills
+
+    kept_events =
+      tx.keeps_rule("the log only grows, with no gaps", audit.log_only_grows(before, after))
+    proved require kept_events
 
     kept_sums =
       tx.keeps_rule("the intervals add up to the change in the totals", adds_up(before, after))
@@ -151,6 +157,9 @@ pub fn State.install(edit self, now: Time, seed: Int) {
   @site = Site { now, seed }
 }
 
+// What an event that happened now would be stamped with.
+fn State.stamp(self) -> Stamp { Stamp { at: @meter.now(), interval: @history.next_number() } }
+
 // Lets that many seconds pass.
 pub fn State.run(edit self, seconds: Size) {
   claim only_counted(old self, self)
@@ -205,6 +214,11 @@ fn State.count_second(edit self, grid: Grid) {
   claim @meter.demand.window() == (old @meter.demand).window()[1..] + [max(supplied, 0)]
   claim @meter.demand.peak.joules
     == max(old @meter.demand.peak.joules, @meter.demand.window().sum())
+
+  match grid {
+    :up(_) => @log.grid_is_up(@stamp(), @site.now)
+    :down => @log.grid_is_down(@stamp(), @site.now)
+  }
 
   finished = @meter.count_second(grid, Ticks(@site.pass(1)))
   prove audit.peak_goes_on(old @meter, @meter)

@@ -54,6 +54,19 @@ test "the rules refuse to lose a bill" {
   expect refusal(state => { state.billing = Billing() }) == "a bill never changes"
 }
 
+test "the rules refuse to lose an event, or to change one" {
+  var before = State.new()
+  before.black_out(5)
+  expect broken_rule(before, state => state.run(1)) is none
+
+  rule = "the log only grows, with no gaps"
+  expect broken_rule(before, state => { state.log = EventLog() }) == rule
+  expect rule == broken_rule(before, state => {
+    state.log = EventLog()
+    state.black_out(1)
+  })
+}
+
 test "the household's day comes out the same however it's cut into runs" {
   var whole = State.new(), pieces = State.new()
   whole.run(86_400)

@@ -5,8 +5,8 @@ import ./protocol { Command }
 import ./records
 import ./state { has_run, State }
 
-// Returns the reply's records.
-pub fn run(edit state: State, command: Command) -> List<Text> {
+// Returns the reply's records. `by` is the caller's name, for the log.
+pub fn run(edit state: State, command: Command, by: Str) -> List<Text> {
   // These spare the proof of the store's rules from going through each command.
   claim audit.keeps_flags_fair(old state, state)
   claim if (old state).is_sound() { state.is_sound() }
@@ -38,15 +38,15 @@ pub fn run(edit state: State, command: Command) -> List<Text> {
   match command {
     :set_clock(to) => {
       was = state.meter.now()
-      state.set_clock(to)
+      state.set_clock(to, by)
       return [records.correction(was, to)]
     }
     :close_period(period) => {
-      state.close_period(period)
+      state.close_period(period, by)
       return records.bill(period, state.billing.bill(period))
     }
-    :disconnect => state.disconnect()
-    :reconnect => state.reconnect()
+    :disconnect => state.disconnect(by)
+    :reconnect => state.reconnect(by)
     :run(seconds) => state.run(seconds)
     :outage(seconds) => state.black_out(seconds)
     :set_load(load) => state.site.fixed_load = load

@@ -232,6 +232,7 @@ fn Model.site(self) -> Text {
 }
 
 fn Model.close_period(edit self) {
+  @log_event("period_closed period={@period} by=utility")
   if @now % 900 != 0 or @has_open_energy() { @split("billing") }
   count = @finished.size - @billed_intervals
   heading = "bill period={@period} start={stamp(@period_began)} end={stamp(@now)} "
@@ -245,7 +246,7 @@ fn Model.close_period(edit self) {
 fn ask(edit state: State, line: Str) -> List<Text> {
   match protocol.parse(line) {
     :query(query) => queries.run(state, query)
-    :command(command) => run(edit state, command)
+    :command(command) => run(edit state, command, "utility")
     :login(_) => panic("these tests don't log in")
   }
 }
@@ -276,8 +277,9 @@ fn take_step(edit state: State, edit model: Model, step: Step) {
     :shift_clock(shift) => {
       (was, to) = (stamp(model.now), stamp(model.now + shift))
       expect ask(edit state, "SETCLOCK {to}") == ["clock was={was} now={to}"]
-      model.now += shift
       if shift != 0 {
+        model.log_event("clock_set to={to} by=utility")
+        model.now += shift
         model.split(if shift > 0 { "clock_forward" } else { "clock_back" })
       }
     }
@@ -294,6 +296,7 @@ fn take_step(edit state: State, edit model: Model, step: Step) {
     }
     :disconnect => {
       _ = ask(edit state, "DISCONNECT")
+      if model.is_connected { model.log_event("disconnect by=utility") }
       model.is_connected = false
       model.mark("disconnected")
     }
@@ -302,6 +305,7 @@ fn take_step(edit state: State, edit model: Model, step: Step) {
     }
     :reconnect => {
       _ = ask(edit state, "RECONNECT")
+      if not model.is_connected { model.log_event("reconnect by=utility") }
       model.is_connected = true
     }
     :generator(is_on) => {

@@ -1,12 +1,20 @@
 // The event log, which says what happened to the meter and when.
 import server/store
+import ./billing { PeriodNumber }
 import ./clock { Time }
 import ./intervals { IntervalNumber }
 
 // Events are numbered from 1 in the order that they happened, whatever the clock showed.
 pub type EventNumber = Int where it >= 1
 
-pub type Kind = power_down | power_up(seconds: Int)
+// `by` is the name of the token that the caller logged in with.
+pub type Kind =
+  | power_down
+  | power_up(seconds: Int)
+  | clock_set(to: Time, by: Text)
+  | disconnect(by: Text)
+  | reconnect(by: Text)
+  | period_closed(period: PeriodNumber, by: Text)
 
 // The meter's clock and its open interval, just before an event.
 pub data Stamp { at: Time, interval: IntervalNumber }

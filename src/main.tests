@@ -14,6 +14,7 @@ import server/scenarios {
 with scenarios
 
 const token = "0123456789abcdef"
+const night_token = "abcdef0123456789"
 
 // Runs a scenario in which only commands move time.
 fn with_server(scenario: fn()) { with_speed("0", scenario) }
@@ -25,7 +26,7 @@ fn with_meter(begins: Str, speed: Str, scenario: fn()) {
   settings: List<Str> = ["--listen", "127.0.0.1:8090", "--start", begins]
   scenarios.run(
     main,
-    settings: settings + ["--speed", speed, "TOKENS=utility:0123456789abcdef"],
+    settings: settings + ["--speed", speed, "TOKENS=utility:{token},night shift:{night_token}"],
     () => {
       log_in("operator")
       scenario()
@@ -172,8 +173,11 @@ test "what a stranger is told doesn't depend on the token, and the token isn't l
       began = checkpoint()
       start(["TOKENS=utility:{secret}"])
       expect send("owner-{round}", "LOGIN {secret}") == "OK 0"
-      expect send("owner-{round}", "DRIFT 0") == "OK 0"
+      for request in ["DRIFT 0", "DISCONNECT", "RECONNECT"] {
+        expect send("owner-{round}", request) == "OK 0"
+      }
 
+      expect send("stranger-{round}", "EVENTS 1 10").ends_with(" kind=reconnect by=utility")
       expect send("stranger-{round}", "DISCONNECT") == "ERR login_required"
       expect send("stranger-{round}", "LOGIN") == "ERR bad_arguments"
       for guess in ["utility", "0123456789abcde", "0123456789abcdef0"] {
@@ -490,7 +494,7 @@ fn reply_of(edit twin: State, request: Str) -> Text {
   records = {
     match protocol.parse(request) {
       :query(query) => queries.run(twin, query)
-      :command(parsed) => commands.run(edit twin, parsed)
+      :command(parsed) => commands.run(edit twin, parsed, "utility")
       :login(_) => panic("a twin needs no login")
     }
   } catch reason {
@@ -760,6 +764,14 @@ test "whatever fails while it runs by itself, an interval that was read stays as
 // Starts a meter on a quarter-hour, in which only commands move time.
 fn with_log(scenario: fn()) { with_meter("2027-06-01T06:45:00Z", "0", scenario) }
 
+// Kills the server, starts it again and logs "operator" back in.
+fn restart() {
+  scenarios.kill()
+  start([])
+  scenarios.close("operator")
+  log_in("operator")
+}
+
 test "each outage is logged as it begins, and with its length once it has ended" {
   with_log(() => {
     expect send("reader", "EVENTS 1 10") == "OK 0"
@@ -798,6 +810,51 @@ test "an OUTAGE, a stall and a restart are one outage, which ends when the meter
       OK 2
       event number=1 at=2027-06-01T06:40:00Z interval=1 kind=power_down
       event number=2 at=2027-06-01T06:52:05Z interval=2 kind=power_up seconds=725
+      """
+  })
+}
+
+test "an outage goes on through a restart and a correction, until a second has power" {
+  with_log(() => {
+    command(["OUTAGE 100", "OUTAGE 200"])
+    restart()
+    expect send("reader", "EVENTS 1 10")
+      == "OK 1\nevent number=1 at=2027-06-01T06:45:00Z interval=1 kind=power_down"
+
+    set_clock("06:40:00")
+    command(["OUTAGE 9", "RUN 1"])
+    expect send("reader", "EVENTS 2 10") == """
+      OK 2
+      event number=2 at=2027-06-01T06:50:01Z interval=1 kind=clock_set to=2027-06-01T06:40:00Z by=utility
+      event number=3 at=2027-06-01T06:40:09Z interval=2 kind=power_up seconds=310
+      """
+  })
+}
+
+test "each correction that moves the clock is logged" {
+  with_log(() => {
+    command(["RUN 1200"])
+    for to in ["07:05:00", "09:00:00", "07:03:00"] { set_clock(to) }
+    command(["RUN 1620"])
+    expect send("reader", "EVENTS 1 10") == """
+      OK 2
+      event number=1 at=2027-06-01T07:05:00Z interval=2 kind=clock_set to=2027-06-01T09:00:00Z by=utility
+      event number=2 at=2027-06-01T09:00:00Z interval=3 kind=clock_set to=2027-06-01T07:03:00Z by=utility
+      """
+  })
+}
+
+test "a period's close is logged once, under the name of the connection's latest login" {
+  with_log(() => {
+    for request in ["RUN 900", "CLOSE 1", "LOGIN {night_token}", "RUN 300", "CLOSE 2", "CLOSE 2"] {
+      expect send("operator", request).starts_with("OK ")
+    }
+
+    expect send("operator", "CLOSE 9") == "ERR no_such_period"
+    expect send("reader", "EVENTS 1 10") == """
+      OK 2
+      event number=1 at=2027-06-01T07:00:00Z interval=2 kind=period_closed period=1 by=utility
+      event number=2 at=2027-06-01T07:05:00Z interval=2 kind=period_closed period=2 by=night%20shift
       """
   })
 }

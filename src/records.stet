@@ -59,11 +59,20 @@ pub fn event(number: EventNumber, logged: Event) -> Text {
   kind: Text = match logged.kind {
     :power_down => "power_down"
     :power_up(seconds) => "power_up seconds={seconds}"
+    :clock_set(to, by) => "clock_set to={clock.format(to)} {by_field(by)}"
+    :disconnect(by) => "disconnect {by_field(by)}"
+    :reconnect(by) => "reconnect {by_field(by)}"
+    :period_closed(period, by) => "period_closed period={period} {by_field(by)}"
   }
 
   stamp = logged.stamp
   "event number={number} at={clock.format(stamp.at)} interval={stamp.interval} kind={kind}"
 }
+
+const plain_in_names =
+  ascii_set_where(c => c is 'a'..='z' | 'A'..='Z' | '0'..='9' | '-' | '_' | '.')
+
+fn by_field(name: Str) -> Text { "by={name.percent_encode(keep: plain_in_names)}" }
 
 fn interval_fields(number: IntervalNumber, row: Interval) -> Text {
   names = row.flag_names()

@@ -274,19 +274,30 @@ pub spec fn has_run(before: State, after: State, seconds: Int) -> Bool {
 }
 
 // ## Commands
+//
+// Each is logged under the name `by`, unless it finds its work already done.
 
-pub fn State.set_clock(edit self, to: Time) {
+pub fn State.set_clock(edit self, to: Time, by: Str) {
   claim only_counted(old self, self)
 
+  if to == @meter.now() { return }
+  @log.add(@stamp(), :clock_set(to, by))
   @history.record(@meter.set_clock(to))
 }
 
-pub fn State.disconnect(edit self) { @meter.disconnect() }
+pub fn State.disconnect(edit self, by: Str) {
+  if @meter.is_connected { @log.add(@stamp(), :disconnect(by)) }
+  @meter.disconnect()
+}
 
-pub fn State.reconnect(edit self) { @meter.reconnect(@site.is_generator_on) }
+pub fn State.reconnect(edit self, by: Str) {
+  if @meter.is_connected { return }
+  @meter.reconnect(@site.is_generator_on)
+  @log.add(@stamp(), :reconnect(by))
+}
 
 // Closes the period if it's the open one. Naming it makes the request safe to repeat.
-pub fn State.close_period(edit self, period: PeriodNumber) {
+pub fn State.close_period(edit self, period: PeriodNumber, by: Str) {
   claim keeps_records(old self, self)
   claim audit.peak_is_fair(old self, self)
 
@@ -306,6 +317,7 @@ pub fn State.close_period(edit self, period: PeriodNumber) {
   }
 
   if period != @billing.open_period() { return }
+  @log.add(@stamp(), :period_closed(period, by))
   peak = @meter.demand.peak
   @history.record(@meter.end_period())
   closing = Reading {

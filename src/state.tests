@@ -9,7 +9,7 @@ fn refusal(make_edit: fn(edit State)) -> Text? {
   var before = State.new()
   before.site.fixed_load = Load { use: 1_000, solar: 0 }
   before.run(600)
-  before.close_period(1)
+  before.close_period(1, "utility")
   before.run(600)
   broken_rule(before, make_edit)
 }
@@ -50,7 +50,7 @@ test "the rules refuse a total that goes down, even along with the open interval
 }
 
 test "the rules refuse to lose a bill" {
-  expect refusal(state => state.close_period(2)) is none
+  expect refusal(state => state.close_period(2, "utility")) is none
   expect refusal(state => { state.billing = Billing() }) == "a bill never changes"
 }
 
@@ -89,7 +89,7 @@ test "an outage is flagged even if a slow clock doesn't tick during it" {
 
 test "the rules refuse to close the switch while the generator is on" {
   var before = State.new()
-  before.disconnect()
+  before.disconnect("utility")
   before.site.is_generator_on = each(false, true)
 
   var after = copy before, tx = saved_state.fake_tx("", Moment.epoch())
@@ -105,7 +105,7 @@ test "the rules refuse to lose a flag" {
   var before = State.new()
   before.site.fixed_load = Load { use: 0, solar: 0 }
   before.run(100)
-  before.close_period(1)
+  before.close_period(1, "utility")
   seconds = each(0, 900)  // It's still open, or has finished.
   expect "no flag is lost or left off" == broken_rule(before, state => {
     state.meter = Meter(100)
@@ -115,24 +115,24 @@ test "the rules refuse to lose a flag" {
 
 test "the rules refuse unflagged time in a change that begins with the switch open" {
   var before = State.new()
-  before.disconnect()
+  before.disconnect("utility")
   before.run(900)
   seconds = each(1, 900)
   expect broken_rule(before, state => state.run(seconds)) is none
   expect "no flag is lost or left off" == broken_rule(before, state => {
-    state.reconnect()
+    state.reconnect("utility")
     state.run(seconds)
   })
 }
 
 test "the rules refuse such a change even if the clock doesn't tick in it" {
   var before = State.new()
-  before.disconnect()
+  before.disconnect("utility")
   before.run(900)
   before.site = Site { now: 900, drift: -1, phase: 0 }
   expect broken_rule(before, state => state.run(1)) is none
   expect "no flag is lost or left off" == broken_rule(before, state => {
-    state.reconnect()
+    state.reconnect("utility")
     state.run(1)
   })
 }
@@ -148,13 +148,13 @@ fn ten_minutes_in() -> State {
 
 test "the rules refuse a period that doesn't begin with the meter's readings" {
   before = ten_minutes_in()
-  expect broken_rule(before, state => state.close_period(1)) is none
+  expect broken_rule(before, state => state.close_period(1, "utility")) is none
 
   rule = "each period begins where the last ended"
   expect broken_rule(before, state => state.billing.begin(5)) == rule
   expect rule == broken_rule(before, state => {
-    state.close_period(1)
-    state.close_period(2)
+    state.close_period(1, "utility")
+    state.close_period(2, "utility")
   })
 
   fair = Reading { at: 600, totals: before.meter.totals, next_interval: 2 }
@@ -181,7 +181,7 @@ test "the rules refuse a period whose first interval has the last one's energy, 
   var before = State.new()
   before.install(0, 1)
   _ = before.meter.count_second(:up(-3_600), 0)
-  expect broken_rule(before, state => state.close_period(1)) is none
+  expect broken_rule(before, state => state.close_period(1, "utility")) is none
 
   uncut = Reading { at: 0, totals: before.meter.totals }
   expect broken_rule(before, state => state.billing.close(uncut, Peak {}))

@@ -25,7 +25,9 @@ pub const options: listener.Options = listener.Options {
 }
 
 // Tokens are fixed until the server restarts, so a login lasts as long as its connection.
-type Session { is_logged_in: Bool = false }
+type Session {
+  name: Text? = none,  // the name of the token in the latest login
+}
 
 spec fn has_sent_valid_token() -> Bool { auth_throttle.verify_token_text returned :valid(_) }
 
@@ -35,8 +37,8 @@ pub fn handle_connection(edit connection: listener.Connection, tokens: Tokens, s
 
   var session = Session {}
   loop {
-    // Only an accepted token sets the flag that commands test.
-    invariant if session.is_logged_in { has_sent_valid_token() }
+    // Only an accepted token sets the name that commands need.
+    invariant if session.name is not none { has_sent_valid_token() }
 
     connection.mark_idle()  // A shutdown doesn't wait for a connection that is between requests.
     line = connection.read_line(max_line_size)
@@ -82,7 +84,7 @@ fn Session.respond(
   match protocol.parse(line) {
     :login(token) => {
       match auth_throttle.verify_token_text(socket, token, tokens) {
-        :valid(_) => @is_logged_in = true
+        :valid(name) => @name = name
         :invalid => fail Rejection.bad_token
         :try_later => fail Rejection.busy
       }
@@ -91,12 +93,12 @@ fn Session.respond(
     }
     :query(query) => queries.run(database.state(), query)
     :command(command) => {
-      if not @is_logged_in { fail Rejection.login_required }
+      name = @name else fail Rejection.login_required
 
       // Time that has already passed comes before the command. It needs a change of its own, since
       // the rules refuse one that both counts time and moves the switch or closes a period.
       pace.bring_up_to_date(speed)
-      database.change(rules.no_caller(), (state, _) => commands.run(edit state, command))
+      database.change(rules.no_caller(), (state, _) => commands.run(edit state, command, name))
     }
   }
 }

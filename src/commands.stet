@@ -1,12 +1,25 @@
 // The requests that change something. Each one edits a draft of the State, which is discarded if
-// the command is rejected.
+// the command fails.
 import ./audit
 import ./protocol { Command }
 import ./records
+import ./rejection { Rejection }
 import ./state { has_run, State }
 
-// Returns the reply's records. `by` is the caller's name, for the log.
-pub fn run(edit state: State, command: Command, by: Str) -> List<Text> {
+// What to reply once the draft has been saved.
+pub type Outcome =
+  | done(records: List<Text>)
+  | refused(Rejection)  // It isn't a failure, which would discard the refusal's event.
+
+pub fn Outcome.records(take self) -> List<Text> {
+  match take self {
+    :done(lines) => lines
+    :refused(reason) => fail reason
+  }
+}
+
+// `by` is the caller's name, for the log.
+pub fn run(edit state: State, command: Command, by: Str) -> Outcome {
   // These spare the proof of the store's rules from going through each command.
   claim audit.keeps_flags_fair(old state, state)
   claim if (old state).is_sound() { state.is_sound() }
@@ -23,30 +36,31 @@ pub fn run(edit state: State, command: Command, by: Str) -> List<Text> {
 
   // **The switch** moves only when it's asked to, and only the generator can stop it closing.
   spec can_close = old state.meter.is_connected or not old state.site.is_generator_on
-  claim if command is :reconnect { succeeds == can_close }
+  claim if succeeds {
+    (result is :refused(_)) == (command is :reconnect and not can_close)
+  }
+
   claim state.meter.is_connected == match command {
     :disconnect => false
     :reconnect => can_close
     else => old state.meter.is_connected
   }
 
-  // Nothing is refused but a reconnection, or the closing of a period that isn't open.
-  claim if fails {
-    command is :reconnect or (command is :close_period(period) and period != open)
-  }
+  // Nothing else is refused but the closing of a period that isn't open.
+  claim if fails { command is :close_period(period) and period != open }
 
   match command {
     :set_clock(to) => {
       was = state.meter.now()
       state.set_clock(to, by)
-      return [records.correction(was, to)]
+      return :done([records.correction(was, to)])
     }
     :close_period(period) => {
       state.close_period(period, by)
-      return records.bill(period, state.billing.bill(period))
+      return :done(records.bill(period, state.billing.bill(period)))
     }
     :disconnect => state.disconnect(by)
-    :reconnect => state.reconnect(by)
+    :reconnect => state.reconnect(by) catch reason { return :refused(reason) }
     :run(seconds) => state.run(seconds)
     :outage(seconds) => state.black_out(seconds)
     :set_load(load) => state.site.fixed_load = load
@@ -54,5 +68,5 @@ pub fn run(edit state: State, command: Command, by: Str) -> List<Text> {
     :set_generator(is_on) => state.site.is_generator_on = is_on
   }
 
-  []
+  :done([])
 }

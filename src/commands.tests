@@ -246,7 +246,7 @@ fn Model.close_period(edit self) {
 fn ask(edit state: State, line: Str) -> List<Text> {
   match protocol.parse(line) {
     :query(query) => queries.run(state, query)
-    :command(command) => run(edit state, command, "utility")
+    :command(command) => run(edit state, command, "utility").records()
     :login(_) => panic("these tests don't log in")
   }
 }
@@ -302,6 +302,7 @@ fn take_step(edit state: State, edit model: Model, step: Step) {
     }
     :reconnect if model.is_generator_on and not model.is_connected => {
       expect ask(edit state, "RECONNECT") fails :voltage_present
+      model.log_event("reconnect_refused by=utility")
     }
     :reconnect => {
       _ = ask(edit state, "RECONNECT")

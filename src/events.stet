@@ -14,6 +14,7 @@ pub type Kind =
   | clock_set(to: Time, by: Text)
   | disconnect(by: Text)
   | reconnect(by: Text)
+  | reconnect_refused(by: Text)
   | period_closed(period: PeriodNumber, by: Text)
 
 // The meter's clock and its open interval, just before an event.

@@ -494,7 +494,7 @@ fn reply_of(edit twin: State, request: Str) -> Text {
   records = {
     match protocol.parse(request) {
       :query(query) => queries.run(twin, query)
-      :command(parsed) => commands.run(edit twin, parsed, "utility")
+      :command(parsed) => commands.run(edit twin, parsed, "utility").records()
       :login(_) => panic("a twin needs no login")
     }
   } catch reason {
@@ -856,5 +856,78 @@ test "a period's close is logged once, under the name of the connection's latest
       event number=1 at=2027-06-01T07:00:00Z interval=2 kind=period_closed period=1 by=utility
       event number=2 at=2027-06-01T07:05:00Z interval=2 kind=period_closed period=2 by=night%20shift
       """
+  })
+}
+
+test "each refused reconnection is logged and outlasts a crash, but a repeated command isn't" {
+  with_log(() => {
+    command(["RUN 60", "DISCONNECT", "DISCONNECT", "GENERATOR ON", "RUN 900"])
+    for _ in 0..2 {
+      expect send("operator", "RECONNECT") == "ERR voltage_present"
+    }
+
+    restart()
+    command(["GENERATOR OFF", "RECONNECT", "RECONNECT"])
+    expect send("reader", "EVENTS 1 10") == """
+      OK 5
+      event number=1 at=2027-06-01T06:46:00Z interval=1 kind=disconnect by=utility
+      event number=2 at=2027-06-01T07:01:00Z interval=2 kind=reconnect_refused by=utility
+      event number=3 at=2027-06-01T07:01:00Z interval=2 kind=reconnect_refused by=utility
+      event number=4 at=2027-06-01T07:01:00Z interval=2 kind=power_down
+      event number=5 at=2027-06-01T07:01:01Z interval=2 kind=reconnect by=utility
+      """
+  })
+}
+
+test "a refusal that can't be logged gets the reply of a command that can't be saved" {
+  (fault, reason) = each((DiskFault.full, "not_saved"), (DiskFault.error, "maybe_saved"))
+  with_log(() => {
+    command(["DISCONNECT", "GENERATOR ON"])
+    set_disk_fault(fault)
+    expect send("operator", "RECONNECT") == "ERR {reason}"
+  })
+}
+
+fn count_logged(kind: Str) -> Int { send("auditor", "EVENTS 1 1000").count(" kind={kind}") }
+
+test "whatever fails, a refusal that was sent is in the log" {
+  with_log(() => {
+    command(["DISCONNECT", "GENERATOR ON"])
+    reply = simulate(() => send("operator", "RECONNECT"))
+    power_loss()
+    start([])
+    refusals = count_logged("reconnect_refused")
+    match reply {
+      "ERR voltage_present" => expect refusals == 1
+      "ERR not_saved" => expect refusals == 0
+      else => expect reply is "" | "ERR maybe_saved" and refusals <= 1
+    }
+  })
+}
+
+test "whatever fails, an event is saved with what it tells of, and one that was read stays" {
+  with_log(() => {
+    expect send("night", "LOGIN {night_token}") == "OK 0"
+    (_, _, seen) = simulate(() => {
+      tasks.all(
+        () => send("operator", "DISCONNECT"),
+        () => send("night", "CLOSE 1"),
+        () => {
+          wait(1ms)
+          send("reader", "EVENTS 1 10")
+        },
+      )
+    })
+
+    restart()
+    status = send("auditor", "STATUS")
+    expect count_logged("disconnect by=utility") == status.count("supply=disconnected")
+    expect count_logged("period_closed period=1 by=night%20shift") == status.count(" period=2 ")
+
+    later = send("auditor", "EVENTS 1 10")
+    for i, record in later.lines()[1..] { expect record.starts_with("event number={i + 1} ") }
+    for record in seen.lines().filter(line => line.starts_with("event ")) {
+      expect later.contains(record)
+    }
   })
 }

@@ -62,6 +62,7 @@ pub fn event(number: EventNumber, logged: Event) -> Text {
     :clock_set(to, by) => "clock_set to={clock.format(to)} {by_field(by)}"
     :disconnect(by) => "disconnect {by_field(by)}"
     :reconnect(by) => "reconnect {by_field(by)}"
+    :reconnect_refused(by) => "reconnect_refused {by_field(by)}"
     :period_closed(period, by) => "period_closed period={period} {by_field(by)}"
   }
 

@@ -290,9 +290,14 @@ pub fn State.disconnect(edit self, by: Str) {
   @meter.disconnect()
 }
 
+// If this fails, it has logged the refusal, which the caller has to save.
 pub fn State.reconnect(edit self, by: Str) {
   if @meter.is_connected { return }
-  @meter.reconnect(@site.is_generator_on)
+  @meter.reconnect(@site.is_generator_on) catch reason {
+    @log.add(@stamp(), :reconnect_refused(by))
+    fail reason
+  }
+
   @log.add(@stamp(), :reconnect(by))
 }
 

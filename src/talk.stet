@@ -98,7 +98,9 @@ fn Session.respond(
       // Time that has already passed comes before the command. It needs a change of its own, since
       // the rules refuse one that both counts time and moves the switch or closes a period.
       pace.bring_up_to_date(speed)
-      database.change(rules.no_caller(), (state, _) => commands.run(edit state, command, name))
+      outcome =
+        database.change(rules.no_caller(), (state, _) => commands.run(edit state, command, name))
+      outcome.records()
     }
   }
 }

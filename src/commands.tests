@@ -32,8 +32,16 @@ type Step =
 // far.
 data Second { began: Int, ended: Int, period: Int, imported: Int, exported: Int }
 
-// An interval's clock time, and the positions in the log of the seconds that began in it.
-data Piece { start: Int, end: Int, from: Int, to: Int, flags: Set<Text> = Set() }
+// An interval's clock time, and the positions in the log of the seconds that began in it. `causes`
+// has the numbers of the events that flagged it.
+data Piece {
+  start: Int,
+  end: Int,
+  from: Int,
+  to: Int,
+  flags: Set<Text> = Set(),
+  causes: Set<Int> = Set(),
+}
 
 data Model {
   now: Int = origin,
@@ -51,7 +59,8 @@ data Model {
   is_connected: Bool = true,
   is_generator_on: Bool = false,
   events: List<Text> = [],
-  seconds_down: Int = 0,  // how many true seconds have passed since the last with the grid up
+  latest: Map<Text, Int> = Map(),  // the number of the latest event of each kind
+  seconds_down: Int = 0,           // the true seconds since the last one with the grid up
 }
 
 fn stamp(at: Int) -> Text { time.format(Moment.from_seconds(at)).replace(".000", "") }
@@ -73,12 +82,24 @@ fn Model.watt_hours(self, from: Int, to: Int) -> (Int, Int) {
 
 fn Model.has_open_energy(self) -> Bool { @watt_hours(@open.from, @open.to) != (0, 0) }
 
-fn Model.mark(edit self, flag: Str) { @open.flags.add("{flag}") }
+// Flags the open interval, because of the latest event of the kind that earns that flag.
+fn Model.mark(edit self, flag: Str) {
+  kind = match flag {
+    "outage" => "power_down"
+    "disconnected" => "disconnect"
+    "billing" => "period_closed"
+    else => "clock_set"
+  }
+
+  @open.flags.add("{flag}")
+  @open.causes.add(@latest.get(kind) else panic("nothing earned that flag"))
+}
 
 fn Model.log_event(edit self, kind: Str) {
   @events.push(
     "event number={@events.size + 1} at={stamp(@now)} interval={@finished.size + 1} kind={kind}"
   )
+  @latest[kind.cut(' ').0] = @events.size
 }
 
 // Opens an interval at the clock's time.
@@ -88,6 +109,7 @@ fn Model.begin_interval(edit self) {
     @finished.push(@open)
   } else {
     next.flags = @open.flags
+    next.causes = @open.causes
   }
 
   @open = next
@@ -329,6 +351,12 @@ fn compare_replies(edit state: State, model: Model) {
   for i, bill in model.bills { expect ask(edit state, "BILL {i + 1}") == bill }
   expect ask(edit state, "BILL {model.period}") fails :no_such_period
   expect ask(edit state, "EVENTS 1 1000") == model.events
+  for i, piece in model.finished + [model.open] {
+    expect ask(edit state, "WHY {i + 1}")
+      == piece.causes.keys().sorted().map(number => model.events[number - 1])
+  }
+
+  expect ask(edit state, "WHY {model.finished.size + 2}") fails :no_such_interval
 }
 
 fn compare_after(steps: [Step]) {
@@ -390,6 +418,28 @@ test "the meter agrees with the log around a second in which the clock ticks twi
   ])
 }
 
+// With no time between them, these pass flags on from intervals that aren't recorded.
+const instant_steps: List<Step> = [
+  :shift_clock(-1),
+  :shift_clock(1),
+  :close_period,
+  :disconnect,
+  :reconnect,
+]
+
+test "the meter agrees with the log after any three commands on a quarter-hour with no supply" {
+  compare_after([
+    :shift_clock(598),
+    each(Step.disconnect, Step.reconnect),
+    :outage(2),
+    each(instant_steps),
+    each(instant_steps),
+    each(instant_steps),
+    :read_everything,
+    each(Step.outage(1), Step.run(1, 0, 0)),
+  ])
+}
+
 // Returns every reply after a RUN or an OUTAGE of each length, and again after the next
 // quarter-hour.
 fn replies_after(setup: [Text], verb: Str, lengths: [Int]) -> List<Text> {
@@ -399,6 +449,10 @@ fn replies_after(setup: [Text], verb: Str, lengths: [Int]) -> List<Text> {
   later: List<Text> = ["RECONNECT", "RUN 910", "CLOSE 1"]
   for line in setup + lengths.map(seconds => "{verb} {seconds}") + reads + later + reads {
     replies.append(ask(edit state, line))
+  }
+
+  for number in 1..=state.history.next_number() {
+    replies.push(ask(edit state, "WHY {number}").join("\n"))
   }
 
   replies

@@ -150,7 +150,7 @@ const every_command: List<Text> = [
 
 // These show all that a reader can see of a meter that has closed at most one period.
 const every_query: List<Text> = [
-  "STATUS", "TOTALS", "SITE", "INTERVALS 1 1000", "BILL 1", "EVENTS 1 1000",
+  "STATUS", "TOTALS", "SITE", "INTERVALS 1 1000", "BILL 1", "EVENTS 1 1000", "WHY 1",
 ]
 
 fn everything() -> List<Text> { every_query.map(query => send("reader", query)) }
@@ -772,6 +772,20 @@ fn restart() {
   log_in("operator")
 }
 
+// Returns the numbers of the events in the reply.
+fn numbers_in(request: Str) -> List<Int> {
+  reply = send("auditor", request)
+  expect reply.starts_with("OK ")
+  reply.lines()[1..].map(line => sum_of(line, ["event"], "number"))
+}
+
+// Returns what WHY gives for each interval, up to the open one.
+fn causes() -> List<List<Int>> {
+  open = sum_of(send("auditor", "TOTALS"), ["open"], "number")
+  expect send("auditor", "WHY {open + 1}") == "ERR no_such_interval"
+  List.filled_by(open, i => numbers_in("WHY {i + 1}"))
+}
+
 test "each outage is logged as it begins, and with its length once it has ended" {
   with_log(() => {
     expect send("reader", "EVENTS 1 10") == "OK 0"
@@ -783,6 +797,7 @@ test "each outage is logged as it begins, and with its length once it has ended"
       event number=3 at=2027-06-01T06:47:05Z interval=1 kind=power_down
       event number=4 at=2027-06-01T07:17:05Z interval=3 kind=power_up seconds=1800
       """
+    expect causes() == [[1, 3], [3], [3], [], []]
   })
 }
 
@@ -828,6 +843,7 @@ test "an outage goes on through a restart and a correction, until a second has p
       event number=2 at=2027-06-01T06:50:01Z interval=1 kind=clock_set to=2027-06-01T06:40:00Z by=utility
       event number=3 at=2027-06-01T06:40:09Z interval=2 kind=power_up seconds=310
       """
+    expect causes() == [[1, 2], [1, 2]]
   })
 }
 
@@ -841,6 +857,8 @@ test "each correction that moves the clock is logged" {
       event number=1 at=2027-06-01T07:05:00Z interval=2 kind=clock_set to=2027-06-01T09:00:00Z by=utility
       event number=2 at=2027-06-01T09:00:00Z interval=3 kind=clock_set to=2027-06-01T07:03:00Z by=utility
       """
+    expect causes() == [[], [1], [1, 2], [], []]
+    expect flags_of("INTERVALS 3 1") == ["partial,clock_forward,clock_back,repeated"]
   })
 }
 
@@ -856,6 +874,7 @@ test "a period's close is logged once, under the name of the connection's latest
       event number=1 at=2027-06-01T07:00:00Z interval=2 kind=period_closed period=1 by=utility
       event number=2 at=2027-06-01T07:05:00Z interval=2 kind=period_closed period=2 by=night%20shift
       """
+    expect causes() == [[], [2], [2]]
   })
 }
 
@@ -876,6 +895,7 @@ test "each refused reconnection is logged and outlasts a crash, but a repeated c
       event number=4 at=2027-06-01T07:01:00Z interval=2 kind=power_down
       event number=5 at=2027-06-01T07:01:01Z interval=2 kind=reconnect by=utility
       """
+    expect causes() == [[1], [1, 4]]
   })
 }
 
@@ -928,6 +948,27 @@ test "whatever fails, an event is saved with what it tells of, and one that was 
     for i, record in later.lines()[1..] { expect record.starts_with("event number={i + 1} ") }
     for record in seen.lines().filter(line => line.starts_with("event ")) {
       expect later.contains(record)
+    }
+  })
+}
+
+test "the events that flagged an interval come in pages of 1000" {
+  with_log(() => {
+    for _ in 0..1_001 { command(["DISCONNECT", "RECONNECT"]) }
+    expect numbers_in("WHY 1") == List.filled_by(1_000, i => 2 * i + 1)
+    expect numbers_in("WHY 1 1999") == [2_001] and numbers_in("WHY 1 1998") == [1_999, 2_001]
+    expect numbers_in("EVENTS 2002 5") == [2_002]
+    for request in [
+      "WHY 1 5000",
+      "EVENTS 2003 5",
+      "WHY 1 {Int.max_value()}",
+      "EVENTS {Int.max_value()} 1000",
+    ] {
+      expect send("reader", request) == "OK 0"
+    }
+
+    for request in ["WHY 0", "WHY 1 0", "EVENTS 0 1", "EVENTS 1 0", "EVENTS 1 1001"] {
+      expect send("reader", request) == "ERR bad_arguments"
     }
   })
 }

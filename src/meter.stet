@@ -140,6 +140,11 @@ pub fn Meter.set_clock(edit self, to: Time) -> Interval? {
   finished
 }
 
+// Whether a billing period could end now without cutting a quarter-hour in two.
+pub fn Meter.is_between_quarter_hours(self) -> Bool {
+  @now() % clock.interval_seconds == 0 and @open.is_empty()
+}
+
 // Ends a billing period, so that no interval and no window of demand belongs to two of them.
 pub fn Meter.end_period(edit self) -> Interval? {
   claim settles(old self, self, result)
@@ -148,7 +153,7 @@ pub fn Meter.end_period(edit self) -> Interval? {
   claim if result is some(finished) { finished.flags.billing and @open.flags.billing }
 
   @demand = Demand()
-  if @now() % clock.interval_seconds == 0 and @open.is_empty() { return none }
+  if @is_between_quarter_hours() { return none }
   @open.flags.billing = true
   finished = @cut(@now())
   @open.flags.billing = true

@@ -28,6 +28,7 @@ pub type Query =
   | intervals(first: IntervalNumber, count: PageSize)
   | range(from: Time, to: Time, after: IntervalNumber?)
   | events(first: EventNumber, count: PageSize)
+  | why(interval: IntervalNumber, after: EventNumber?)
 
 // A request that changes the meter, or the world around it.
 pub type Command =
@@ -54,6 +55,7 @@ pub fn parse(line: [u8]) -> Request {
     "INTERVALS" => parse_intervals(arguments)
     "RANGE" => parse_range(arguments)
     "EVENTS" => parse_events(arguments)
+    "WHY" => parse_why(arguments)
     "BILL" => parse_period(arguments).map(period => Request.query(:bill(period)))
     "CLOSE" => parse_period(arguments).map(period => Request.command(:close_period(period)))
     "SETCLOCK" => parse_set_clock(arguments)
@@ -97,6 +99,16 @@ fn parse_events(arguments: [Str]) -> Request? {
   [first, count] = arguments else return none
   number = try EventNumber.of(try first.to_int())
   :query(:events(number, try PageSize.of(try count.to_int())))
+}
+
+fn parse_why(arguments: [Str]) -> Request? {
+  [first, ..] = arguments else return none
+  interval = try IntervalNumber.of(try first.to_int())
+  match arguments[1..] {
+    [] => :query(:why(interval, none))
+    [after] => :query(:why(interval, try EventNumber.of(try after.to_int())))
+    else => none
+  }
 }
 
 fn parse_period(arguments: [Str]) -> PeriodNumber? {

@@ -40,6 +40,12 @@ test "a range has two times in order, and may go on after an interval" {
   expect parse("RANGE {arguments}") fails :bad_arguments
 }
 
+test "WHY has an interval, and may go on after an event" {
+  expect parse("WHY 3") == :query(:why(3, none)) and parse("WHY 3 7") == :query(:why(3, 7))
+  arguments = each("", "0", "-1", "x", "1.5", "1 0", "1 x", "1 1 1")
+  expect parse("WHY {arguments}") fails :bad_arguments
+}
+
 test "no line makes the parser panic" (line: List<u8>) {
   _ = parse(line) catch _ {}
 }

@@ -3,6 +3,7 @@ import ./events
 import ./history { Numbered }
 import ./protocol { Query }
 import ./records
+import ./rejection { Rejection }
 import ./state { State }
 
 // Returns the reply's records.
@@ -20,6 +21,10 @@ pub fn run(state: State, query: Query) -> List<Text> {
     :range(from, to, after) =>
       listing(state.history.between(from, to, after, protocol.max_page_size))
     :events(first, count) => event_listing(state.log.from_number(first, count))
+    :why(interval, after) => {
+      if interval > state.history.next_number() { fail Rejection.no_such_interval }
+      event_listing(state.log.causes_of(interval, after, protocol.max_page_size))
+    }
   }
 }
 

@@ -5,7 +5,7 @@ pub type Rejection =
   | bad_token         // LOGIN was given a token that isn't known.
   | busy              // This address has tried too many tokens, and should try again later.
   | login_required    // It's a command, and the connection hasn't logged in.
-  | no_such_interval  // RANGE was asked to go on after an interval that doesn't exist.
+  | no_such_interval  // WHY named an interval that hasn't begun, or RANGE one that isn't finished.
   | no_such_period    // BILL named a period that isn't closed, or CLOSE one that hasn't begun.
   | voltage_present   // The supply can't be reconnected while the customer's side is live.
   | not_saved         // The command couldn't be saved, and had no effect.

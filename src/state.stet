@@ -215,14 +215,20 @@ fn State.count_second(edit self, grid: Grid) {
   claim @meter.demand.peak.joules
     == max(old @meter.demand.peak.joules, @meter.demand.window().sum())
 
+  stamp = @stamp()
   match grid {
-    :up(_) => @log.grid_is_up(@stamp(), @site.now)
-    :down => @log.grid_is_down(@stamp(), @site.now)
+    :up(_) => @log.grid_is_up(stamp, @site.now)
+    :down => @log.grid_is_down(stamp, @site.now)
   }
 
+  @log.blame_supply(stamp.interval)
   finished = @meter.count_second(grid, Ticks(@site.pass(1)))
   prove audit.peak_goes_on(old @meter, @meter)
   @history.record(finished)
+  if finished is not none and @meter.open.seconds() > 0 {
+    @log.blame_supply(@history.next_number())  // The second of two ticks fell in the next interval.
+  }
+
   prove audit.keeps_flags_fair(old self, self)
   prove every tariff: Tariff {
     every direction: Direction { is_balanced(old self, self, tariff, direction) }
@@ -281,13 +287,15 @@ pub fn State.set_clock(edit self, to: Time, by: Str) {
   claim only_counted(old self, self)
 
   if to == @meter.now() { return }
-  @log.add(@stamp(), :clock_set(to, by))
+  stamp = @stamp()
   @history.record(@meter.set_clock(to))
+  @log.add_cut(stamp, :clock_set(to, by), @history.next_number())
 }
 
 pub fn State.disconnect(edit self, by: Str) {
-  if @meter.is_connected { @log.add(@stamp(), :disconnect(by)) }
+  if @meter.is_connected { @log.switch_opens(@stamp(), by) }
   @meter.disconnect()
+  @log.blame_disconnection(@history.next_number())  // Even a repeat flags the open interval.
 }
 
 // If this fails, it has logged the refusal, which the caller has to save.
@@ -298,7 +306,7 @@ pub fn State.reconnect(edit self, by: Str) {
     fail reason
   }
 
-  @log.add(@stamp(), :reconnect(by))
+  @log.switch_closes(@stamp(), by)
 }
 
 // Closes the period if it's the open one. Naming it makes the request safe to repeat.
@@ -322,9 +330,15 @@ pub fn State.close_period(edit self, period: PeriodNumber, by: Str) {
   }
 
   if period != @billing.open_period() { return }
-  @log.add(@stamp(), :period_closed(period, by))
-  peak = @meter.demand.peak
+  (stamp, peak) = (@stamp(), @meter.demand.peak)
+  flags_nothing = @meter.is_between_quarter_hours()
   @history.record(@meter.end_period())
+  if flags_nothing {
+    @log.add(stamp, :period_closed(period, by))
+  } else {
+    @log.add_cut(stamp, :period_closed(period, by), @history.next_number())
+  }
+
   closing = Reading {
     at: @meter.now(),
     totals: @meter.totals,

@@ -27,17 +27,16 @@ pub type Numbered = (EventNumber, Event)
 // That an event earned an interval a flag. The row's key says all that there is to say.
 pub data Cause {}
 
-// An outage or a disconnection that hasn't ended, with the event that began it. `blamed_for` is the
-// latest interval that it has flagged, which saves a look at the table in each second.
-pub data Ongoing { event: EventNumber, blamed_for: IntervalNumber }
+// `began` is the true time, since the clock may drift or be set before the outage ends.
+pub data Outage { event: EventNumber, began: Time }
 
 pub type EventLog {
   pub readonly events: store.Table<EventNumber, Event> = store.Table(),
   pub readonly causes: store.Table<(IntervalNumber, EventNumber), Cause> = store.Table(),
-  pub readonly outage: Ongoing? = none,
-  pub readonly outage_began: Time = 0,  // in true time, since the clock may drift or be set
-  // This is also none if the switch has been open since before the log began.
-  pub readonly disconnection: Ongoing? = none,
+  pub readonly outage: Outage? = none,  // the one that hasn't ended yet
+  // The event that opened the switch. It's none if that's closed, or was opened before the log
+  // began.
+  pub readonly disconnection: EventNumber? = none,
 }
 
 pub EventLog is store.Tables
@@ -65,52 +64,34 @@ fn EventLog.blame(edit self, event: EventNumber, interval: IntervalNumber) {
 
 // ## Outages and disconnections
 
-// Notes that the true second `now` begins with the grid down.
-pub fn EventLog.grid_is_down(edit self, stamp: Stamp, now: Time) {
-  if @outage is not none { return }
-  @outage = @begin(stamp, :power_down)
-  @outage_began = now
+pub fn EventLog.begin_outage(edit self, stamp: Stamp, now: Time) {
+  @outage = Outage { event: @next_number(), began: now }
+  @add(stamp, :power_down)
+  @blame_outage(stamp.interval)
 }
 
-// Notes that it begins with the grid up.
-pub fn EventLog.grid_is_up(edit self, stamp: Stamp, now: Time) {
-  if @outage is none { return }
+pub fn EventLog.end_outage(edit self, stamp: Stamp, seconds: Int) {
   @outage = none
-  @add(stamp, :power_up(now - @outage_began))
+  @add(stamp, :power_up(seconds))
 }
 
-pub fn EventLog.switch_opens(edit self, stamp: Stamp, by: Str) {
-  @disconnection = @begin(stamp, :disconnect(by))
+// Notes that the outage, if there is one, has flagged this interval.
+pub fn EventLog.blame_outage(edit self, interval: IntervalNumber) {
+  if @outage is some(outage) { @blame(outage.event, interval) }
 }
 
-pub fn EventLog.switch_closes(edit self, stamp: Stamp, by: Str) {
+pub fn EventLog.begin_disconnection(edit self, stamp: Stamp, by: Str) {
+  @disconnection = @next_number()
+  @add(stamp, :disconnect(by))
+}
+
+pub fn EventLog.end_disconnection(edit self, stamp: Stamp, by: Str) {
   @disconnection = none
   @add(stamp, :reconnect(by))
 }
 
-// Notes that time has passed in this interval, so any outage or disconnection has flagged it.
-pub fn EventLog.blame_supply(edit self, interval: IntervalNumber) {
-  @blame_disconnection(interval)
-  if @outage is some(outage) and outage.blamed_for != interval {
-    @outage = @carry_on(outage.event, interval)
-  }
-}
-
 pub fn EventLog.blame_disconnection(edit self, interval: IntervalNumber) {
-  if @disconnection is some(disconnection) and disconnection.blamed_for != interval {
-    @disconnection = @carry_on(disconnection.event, interval)
-  }
-}
-
-fn EventLog.begin(edit self, stamp: Stamp, take kind: Kind) -> Ongoing {
-  event = @next_number()
-  @add(stamp, kind)
-  @carry_on(event, stamp.interval)
-}
-
-fn EventLog.carry_on(edit self, event: EventNumber, interval: IntervalNumber) -> Ongoing {
-  @blame(event, interval)
-  Ongoing { event, blamed_for: interval }
+  if @disconnection is some(event) { @blame(event, interval) }
 }
 
 // ## Reading

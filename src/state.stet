@@ -215,18 +215,14 @@ fn State.count_second(edit self, grid: Grid) {
   claim @meter.demand.peak.joules
     == max(old @meter.demand.peak.joules, @meter.demand.window().sum())
 
-  stamp = @stamp()
-  match grid {
-    :up(_) => @log.grid_is_up(stamp, @site.now)
-    :down => @log.grid_is_down(stamp, @site.now)
-  }
-
-  @log.blame_supply(stamp.interval)
+  @log_second(grid)
   finished = @meter.count_second(grid, Ticks(@site.pass(1)))
   prove audit.peak_goes_on(old @meter, @meter)
   @history.record(finished)
   if finished is not none and @meter.open.seconds() > 0 {
-    @log.blame_supply(@history.next_number())  // The second of two ticks fell in the next interval.
+    // The second of two ticks fell in the next interval.
+    @log.blame_outage(@history.next_number())
+    @log.blame_disconnection(@history.next_number())
   }
 
   prove audit.keeps_flags_fair(old self, self)
@@ -236,6 +232,22 @@ fn State.count_second(edit self, grid: Grid) {
 
   prove if (old self).is_sound() { @billing.is_sound(@history) }
   prove if (old self).is_sound() { @is_sound() }
+}
+
+// Logs what the true second that's about to begin changes. For speed, an outage or a disconnection
+// that goes on is blamed for an interval just once, as it first flags it.
+fn State.log_second(edit self, grid: Grid) {
+  flags = @meter.open.flags
+  match (grid, @log.outage) {
+    (:up(_), none) => {}
+    (:up(_), some(outage)) => @log.end_outage(@stamp(), @site.now - outage.began)
+    (:down, none) => @log.begin_outage(@stamp(), @site.now)
+    (:down, some(_)) => if not flags.outage { @log.blame_outage(@history.next_number()) }
+  }
+
+  if not @meter.is_connected and not flags.disconnected {
+    @log.blame_disconnection(@history.next_number())
+  }
 }
 
 // Whether just that many true seconds have passed, and the clock and the intervals have gained as
@@ -293,7 +305,7 @@ pub fn State.set_clock(edit self, to: Time, by: Str) {
 }
 
 pub fn State.disconnect(edit self, by: Str) {
-  if @meter.is_connected { @log.switch_opens(@stamp(), by) }
+  if @meter.is_connected { @log.begin_disconnection(@stamp(), by) }
   @meter.disconnect()
   @log.blame_disconnection(@history.next_number())  // Even a repeat flags the open interval.
 }
@@ -306,7 +318,7 @@ pub fn State.reconnect(edit self, by: Str) {
     fail reason
   }
 
-  @log.switch_closes(@stamp(), by)
+  @log.end_disconnection(@stamp(), by)
 }
 
 // Closes the period if it's the open one. Naming it makes the request safe to repeat.

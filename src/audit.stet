@@ -3,6 +3,7 @@
 import ./billing { Reading }
 import ./demand { Peak }
 import ./energy { Direction, Energy, Totals }
+import ./events { EventLog, EventNumber }
 import ./intervals { Flags, Interval, IntervalNumber }
 import ./meter { Meter }
 import ./state { State }
@@ -145,4 +146,15 @@ pub fn log_only_grows(before: State, after: State) -> Bool {
   after.log.events.all_changes(before.log.events, (number, was, _) => {
     was is none and before.log.next_number() <= number < after.log.next_number()
   })
+}
+
+// The same, in the terms that a proof can follow through a loop. It adds that no number is skipped.
+pub spec fn keeps_events(before: EventLog, after: EventLog) -> Bool {
+  before.next_number() <= after.next_number() and every number: EventNumber {
+    if before.next_number() <= number < after.next_number() {
+      before.events.row(number) is none and after.events.row(number) is not none
+    } else {
+      identical(after.events.row(number), before.events.row(number))
+    }
+  }
 }

@@ -22,6 +22,7 @@ pub fn Outcome.records(take self) -> List<Text> {
 pub fn run(edit state: State, command: Command, by: Str) -> Outcome {
   // These spare the proof of the store's rules from going through each command.
   claim audit.keeps_flags_fair(old state, state)
+  claim audit.keeps_events(old state.log, state.log)
   claim if (old state).is_sound() { state.is_sound() }
 
   // Time passes for as long as was asked, with the grid up or down.

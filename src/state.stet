@@ -134,6 +134,7 @@ spec fn keeps_records(before: State, after: State) -> Bool {
     and (if before.is_sound() { after.is_sound() })
     and audit.keeps_every_joule(before.meter, after.meter)
     and audit.keeps_flags_fair(before, after)
+    and audit.keeps_events(before.log, after.log)
     and after.meter.totals.is_at_least(before.meter.totals)
     and (every number: IntervalNumber {
       if before.history.intervals.row(number) is some(row) {

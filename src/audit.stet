@@ -29,6 +29,8 @@ fn joules(device: Meter, direction: Direction) -> i128 {
 // Whether the interval that was open keeps its flags, and all time with the switch open is flagged.
 // This can't see when in a change the switch moved, so one that moves it shouldn't count time too.
 pub fn flags_are_fair(before: State, after: State) -> Bool {
+  claim if keeps_intervals(before, after) and keeps_flags_fair(before, after) { result }
+
   is_flagged_fairly(before, after, after.history.next_number(), after.meter.open)
     and after.history.intervals.all_changes(before.history.intervals, (number, _, row) => {
       if row is some(interval) { is_flagged_fairly(before, after, number, interval) } else { true }
@@ -38,6 +40,15 @@ pub fn flags_are_fair(before: State, after: State) -> Bool {
 // The same, in the terms that a proof can follow through a loop.
 pub spec fn keeps_flags_fair(before: State, after: State) -> Bool {
   every_new_interval(before, after, (number, it) => is_flagged_fairly(before, after, number, it))
+}
+
+// Whether every finished interval is still as it was.
+pub spec fn keeps_intervals(before: State, after: State) -> Bool {
+  every number: IntervalNumber {
+    if before.history.intervals.row(number) is some(row) {
+      after.history.intervals.row(number) == row
+    }
+  }
 }
 
 // Whether a period that has just begun inside a quarter-hour has its first interval flagged. A slow

@@ -1,6 +1,7 @@
 // The requests that change something. Each one edits a draft of the State, which is discarded if
 // the command fails.
 import ./audit
+import ./explained
 import ./protocol { Command }
 import ./records
 import ./rejection { Rejection }
@@ -21,8 +22,9 @@ pub fn Outcome.records(take self) -> List<Text> {
 // `by` is the caller's name, for the log.
 pub fn run(edit state: State, command: Command, by: Str) -> Outcome {
   // These spare the proof of the store's rules from going through each command.
-  claim audit.keeps_flags_fair(old state, state)
+  claim audit.keeps_intervals(old state, state) and audit.keeps_flags_fair(old state, state)
   claim audit.keeps_events(old state.log, state.log)
+  claim explained.keeps_up(old state, state)
   claim if (old state).is_sound() { state.is_sound() }
 
   // Time passes for as long as was asked, with the grid up or down.

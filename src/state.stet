@@ -6,6 +6,7 @@ import ./billing { Billing, PeriodNumber, Reading }
 import ./clock { Ticks, Time }
 import ./energy { Direction, Tariff }
 import ./events { EventLog, Stamp }
+import ./explained
 import ./history { History }
 import ./intervals { IntervalNumber }
 import ./meter { Grid, Meter }
@@ -74,9 +75,10 @@ pub State is saved_state.Stored {
       tx.keeps_rule("a cut quarter-hour is flagged", audit.flags_billing_cut(before, after))
     proved require kept_cut
 
-    // This reads every row, so it's only proved. Tests break the rules on purpose, and skip it.
+    // These read every row, so they're only proved. Tests that break the rules skip them.
     if not tx.skips_proof {
       proved require if before.is_sound() { after.is_sound() }
+      proved require explained.keeps_up(before, after)
     }
   }
 }
@@ -136,11 +138,7 @@ spec fn keeps_records(before: State, after: State) -> Bool {
     and audit.keeps_flags_fair(before, after)
     and audit.keeps_events(before.log, after.log)
     and after.meter.totals.is_at_least(before.meter.totals)
-    and (every number: IntervalNumber {
-      if before.history.intervals.row(number) is some(row) {
-        after.history.intervals.row(number) == row
-      }
-    })
+    and audit.keeps_intervals(before, after)
     and every tariff: Tariff {
       every direction: Direction { is_balanced(before, after, tariff, direction) }
     }
@@ -164,6 +162,7 @@ fn State.stamp(self) -> Stamp { Stamp { at: @meter.now(), interval: @history.nex
 // Lets that many seconds pass.
 pub fn State.run(edit self, seconds: Size) {
   claim only_counted(old self, self)
+  claim explained.keeps_up(old self, self)
 
   // **Nothing is missed.** The clock moves on at its own rate, and unless the switch is open, the
   // totals gain just what the customer drew or exported, to the joule and whatever the drift. The
@@ -173,6 +172,7 @@ pub fn State.run(edit self, seconds: Size) {
   var flow = @site.flow()
   for done in 0..seconds {
     invariant only_counted(old self, self)
+    invariant explained.keeps_up(old self, self)
     invariant has_run(old self, self, done)
     invariant @site.is_new_minute() or (old @site).watts_at(@site.now, :imported) == max(flow, 0)
     invariant @site.is_new_minute() or (old @site).watts_at(@site.now, :exported) == max(-flow, 0)
@@ -188,6 +188,7 @@ pub fn State.run(edit self, seconds: Size) {
 // Lets that many seconds pass with the grid down.
 pub fn State.black_out(edit self, seconds: Size) {
   claim only_counted(old self, self)
+  claim explained.keeps_up(old self, self)
 
   // The clock keeps running, and no energy is counted.
   claim has_counted(old self, self, seconds, false)
@@ -197,6 +198,7 @@ pub fn State.black_out(edit self, seconds: Size) {
 
   for done in 0..seconds {
     invariant only_counted(old self, self)
+    invariant explained.keeps_up(old self, self)
     invariant has_counted(old self, self, done, false)
     invariant audit.is_all_outage(old self, self)
 
@@ -206,6 +208,7 @@ pub fn State.black_out(edit self, seconds: Size) {
 
 fn State.count_second(edit self, grid: Grid) {
   claim only_counted(old self, self)
+  claim explained.keeps_up(old self, self)
   claim has_passed(old self, self, 1)
   claim if grid is :down { audit.is_all_outage(old self, self) }
 
@@ -233,6 +236,10 @@ fn State.count_second(edit self, grid: Grid) {
 
   prove if (old self).is_sound() { @billing.is_sound(@history) }
   prove if (old self).is_sound() { @is_sound() }
+
+  spec first = (old @history).next_number()
+  spec last = if @meter.open.seconds() > 0 { @history.next_number() } else { first }
+  proof explained.second_keeps_up(old self, self, first, last)
 }
 
 // Logs what the true second that's about to begin changes. For speed, an outage or a disconnection
@@ -298,6 +305,7 @@ pub spec fn has_run(before: State, after: State, seconds: Int) -> Bool {
 
 pub fn State.set_clock(edit self, to: Time, by: Str) {
   claim only_counted(old self, self)
+  claim explained.keeps_up(old self, self)
 
   if to == @meter.now() { return }
   stamp = @stamp()
@@ -306,6 +314,8 @@ pub fn State.set_clock(edit self, to: Time, by: Str) {
 }
 
 pub fn State.disconnect(edit self, by: Str) {
+  claim explained.keeps_up(old self, self)
+
   if @meter.is_connected { @log.begin_disconnection(@stamp(), by) }
   @meter.disconnect()
   @log.blame_disconnection(@history.next_number())  // Even a repeat flags the open interval.
@@ -313,6 +323,14 @@ pub fn State.disconnect(edit self, by: Str) {
 
 // If this fails, it has logged the refusal, which the caller has to save.
 pub fn State.reconnect(edit self, by: Str) {
+  claim explained.keeps_up(old self, self)
+
+  // A refusal is logged, and changes nothing else.
+  claim if fails {
+    identical(self, State { ..old self, log: @log })
+      and @log.events.row((old @log).next_number())?.kind is some(:reconnect_refused(_))
+  }
+
   if @meter.is_connected { return }
   @meter.reconnect(@site.is_generator_on) catch reason {
     @log.add(@stamp(), :reconnect_refused(by))
@@ -325,6 +343,7 @@ pub fn State.reconnect(edit self, by: Str) {
 // Closes the period if it's the open one. Naming it makes the request safe to repeat.
 pub fn State.close_period(edit self, period: PeriodNumber, by: Str) {
   claim keeps_records(old self, self)
+  claim explained.keeps_up(old self, self)
   claim audit.peak_is_fair(old self, self)
 
   // **Retries.** Any other number changes nothing, and the same one won't be open again.
@@ -359,4 +378,7 @@ pub fn State.close_period(edit self, period: PeriodNumber, by: Str) {
   }
 
   @billing.close(closing, peak)
+  prove audit.keeps_events(old @log, @log)
+  prove if (old self).is_sound() { @billing.is_sound(@history) }
+  prove if (old self).is_sound() { @is_sound() }
 }

@@ -236,3 +236,12 @@ test "the rules refuse to cancel part of a watt-hour" {
   for watts in [flow, 0] { _ = netted.count_second(:up(watts), 1) }
   expect broken_rule(before, state => { state.meter = netted }) == "no joule is canceled"
 }
+
+test "a switch that was opened before the log began goes on flagging intervals, with no event" {
+  var state = State.new()
+  state.meter.disconnect()
+  state.run(1_000)
+  state.disconnect("utility")
+  expect state.meter.open.flags.disconnected
+  expect state.log.from_number(1, 9) == [] and state.log.causes.size() == 0
+}

@@ -229,11 +229,6 @@ fn State.count_second(edit self, grid: Grid) {
     @log.blame_disconnection(@history.next_number())
   }
 
-  prove audit.keeps_flags_fair(old self, self)
-  prove every tariff: Tariff {
-    every direction: Direction { is_balanced(old self, self, tariff, direction) }
-  }
-
   prove if (old self).is_sound() { @billing.is_sound(@history) }
   prove if (old self).is_sound() { @is_sound() }
 

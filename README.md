@@ -1,6 +1,6 @@
 # Interval electricity meter
 
-A TCP server that plays an electricity meter, for trying collection software against. It's fed by a made-up household with solar panels, and its clock drifts. It keeps 15-minute intervals, time-of-day totals, peak demand and bills on disk, through outages, clock corrections and disconnection.
+A TCP server that plays an electricity meter, for trying collection software against. It's fed by a made-up household with solar panels, and its clock drifts. It keeps 15-minute intervals, time-of-day totals, peak demand and bills on disk, through outages, clock corrections and disconnection, and an event log that explains each interval's flags.
 
 ## Running it
 
@@ -10,10 +10,10 @@ A TCP server that plays an electricity meter, for trying collection software aga
 | Setting | Meaning |
 |-|-|
 | `--listen HOST:PORT` | Where callers connect. There's no TLS, so tokens travel in the clear. |
-| `--data DIR` | The meter's memory, `data` by default. History is never dropped, and takes about 2 MB of RAM for each year. |
+| `--data DIR` | The meter's memory, `data` by default. History and events are never dropped. History takes about 2 MB of RAM for each year. |
 | `--speed N` | How many seconds pass in each real one: 1 by default, and up to 3600. At 0, only commands move time. |
 | `--start TIME`, `--seed N` | When a new meter's life begins, and which household it gets. An existing meter ignores them. |
-| `TOKENS` | Who may send commands, as `name:token` pairs with commas between them. Without it, callers can only read. |
+| `TOKENS` | Who may send commands, as `name:token` pairs with commas between them. Without it, callers can only read. The names go in the event log, which anyone may read. |
 
 Then, from another bash shell, run for 20 minutes, set the clock back by two, and run on:
 
@@ -40,6 +40,8 @@ Anyone who can connect may read:
 | `TOTALS` | A `total` for each tariff, and the `open` interval. That and the intervals numbered below it add up to those totals. |
 | `INTERVALS first count` | Up to `count` (at most 1000) of the finished intervals, in the order that they were recorded. They're numbered from 1. |
 | `RANGE from to [after]` | Up to 1000 intervals that start at or after `from` and before `to`, by start and then by number. For the next page, pass the last one's number as `after`. If the clock has been set back, a new interval can land on a page that you've already read, so use `INTERVALS` to collect them all. |
+| `EVENTS first count` | Up to `count` (at most 1000) events, from number `first` on. |
+| `WHY interval [after]` | Up to 1000 of the events that earned a finished or open interval a flag, in order of number. For the next page, pass the last one's number as `after`. An interval past the open one gets `ERR no_such_interval`. |
 | `BILL period` | `bill`: a closed period's span, intervals and peak. Then a `usage` for each tariff. |
 | `SITE` | `site`: what a real meter wouldn't tell you, which is the true time, the drift, the household's use and solar power, and the generator |
 
@@ -73,6 +75,28 @@ src/rejection.stet explains the reasons. The server closes the connection after 
 | `repeated` | An earlier interval covers some of the same clock time. |
 | `billing` | The end of a billing period cut its quarter-hour in two. |
 
+## The event log
+
+    event number=4 at=2027-06-01T07:17:05Z interval=3 kind=power_up seconds=1800
+
+Events are numbered from 1 in the order that they happened, whatever the clock does. `at` and `interval` are the meter's clock and the open interval just before the event.
+
+| Kind and further fields | When | The flag that it can earn |
+|-|-|-|
+| `power_down` | An outage's first true second begins. | `outage` |
+| `power_up seconds=N` | The first true second with the grid up begins, after N true seconds of outage. | |
+| `clock_set to=TIME by=NAME` | `SETCLOCK` moves the clock. | `clock_forward` or `clock_back` |
+| `disconnect by=NAME` | The switch opens. | `disconnected` |
+| `reconnect by=NAME` | The switch closes. | |
+| `reconnect_refused by=NAME` | `RECONNECT` gets `ERR voltage_present`, which is sent only once this is on disk. | |
+| `period_closed period=N by=NAME` | `CLOSE` closes a period. | `billing` |
+
+Nothing else is logged: no other refusal, and no command that finds its work already done. `OUTAGE`s, restarts and stalls are one outage until a true second passes with the grid up. `by` is the name that `TOKENS` gave to the connection's latest login, with each byte but ASCII letters, digits, `-`, `_` and `.` written as `%` and two capital hex digits.
+
+`WHY` gives the event that began each outage or disconnection that flagged the interval, however long ago, and each correction or close that flagged it from either side. `partial` and `repeated` have no events of their own.
+
+**Data from before the log** opens as it was, and no events are made up for its past. Its log begins with the outage of that restart. Flags that come from before then have no events, and nor do those that a switch that was already open goes on setting. Once this version has started on the data, earlier ones refuse it.
+
 ## What's proved
 The proofs take the word of the libraries that store rows and check tokens. Overflow is checked at run time.
 
@@ -80,6 +104,7 @@ The proofs take the word of the libraries that store rows and check tokens. Over
 - For each tariff and direction, the intervals, with the open one, grow by exactly as much as the total.
 - No total goes down, and neither direction loses even part of a watt-hour.
 - A finished interval or a bill is never changed or removed.
+- An event is never changed or removed, and new ones take the next numbers, with no gaps.
 - An open switch never closes while the generator is on.
 - The open interval keeps its flags until it's recorded, except that `repeated` is worked out afresh. If the switch is open before or after a change, each interval that gains a true second or a tick of the clock in it is flagged `disconnected`.
 - Within a period, the peak never falls. It rises to no more than the window held before plus what the change imported, so a change with no import leaves it alone.
@@ -88,9 +113,12 @@ The proofs take the word of the libraries that store rows and check tokens. Over
 **Of all the saved data.** These hold for a new meter, and every change keeps them true. Nothing checks them at run time, or of data that an earlier version saved.
 - An interval with no flags is one whole quarter-hour of the clock, and no earlier interval covers any of its time.
 - A finished interval is flagged `repeated` exactly when an earlier one covers some of its time.
+- An interval, finished or open, has `outage`, `disconnected`, `clock_forward`, `clock_back` or `billing` exactly when the log links it to an event of the kind that earns that flag. It's linked to no other kind. That they're the right events of that kind, and that `WHY` finds them, is only tested.
 - All the intervals, with the open one, add up to the totals.
 - A bill's usage is the sum of the intervals that it names, for each tariff and direction. The first period starts at interval 1, and each later one with the reading and the interval where the last one stopped.
 - The energy in a bill's peak window is less than what the bill imported, plus the one watt-hour that may have been carried.
+
+**Of data from before the log.** An interval is only linked to events of the kinds that earn its flags. Each flag that it gains has such an event, except `disconnected` from a switch that was already open.
 
 **Of the meter's operations.**
 - `RUN` lets just that many true seconds pass. The clock ticks as often as its drift says, and the intervals gain that many seconds. For each true second, whatever the drift, the totals gain one second of the customer's power at that moment, to the joule and in its own direction, or nothing if the switch is open.
@@ -98,7 +126,7 @@ The proofs take the word of the libraries that store rows and check tokens. Over
 - An outage keeps the clock running, counts no energy, leaves the peak alone, and flags each interval that gains a true second or a tick in it. That a restart or a stall starts one, and for how long, is only tested.
 - Setting the clock leaves the totals and the demand as they were.
 - After a `RUN` or an outage, whatever the drift, the window holds what the customer drew in the last 900 true seconds, and the peak is the higher of what it was and the most that the window held on the way. The first of equal peaks stays, and a new one is dated by the clock as its last second ended. Closing a period empties both.
-- `DISCONNECT` opens the switch. `RECONNECT` closes it, and is refused only when it's open with the generator on. No other command moves it.
+- `DISCONNECT` opens the switch. `RECONNECT` closes it, and is refused only when it's open with the generator on. No other command moves it. A refusal adds a `reconnect_refused`, and changes nothing but the log.
 - No command closes a period but a `CLOSE` that names the open one, and that always does. Closing any other changes nothing.
 - The meter refuses no command but a `RECONNECT`, or a `CLOSE` of a period that isn't open. Saving one can still fail.
 - A connection changes nothing until a token that it sent has been accepted.
@@ -107,8 +135,9 @@ The proofs take the word of the libraries that store rows and check tokens. Over
 ## What's only tested
 - Parsing requests, and finding and printing records. The proofs stop at the stored values.
 - When `clock_forward` and `clock_back` are set, which other intervals get `billing`, and that a regular interval has no flags.
+- When each event is logged and what its fields say, and that it's on disk before the reply.
 - That splitting a `RUN` or an `OUTAGE` changes no later reply.
 - That the other commands call the right operation, and that a good token is accepted and isn't logged or saved.
 - What the household does, `--seed` and `--start`, keeping pace with real time and catching up before a command, when a connection is closed, and surviving crashes and bad disks.
 
-One test compares the reply to every kind of read with a model that logs every true second, under drift, outages, corrections, bills and disconnection. Another sends each command just after a stall. test/run.py drives the built server through a year. test/busy.py fills it with connections, and checks that the next caller gets `ERR busy` and is closed while the others are still answered. No test gets the `ERR busy` that follows too many wrong tokens.
+One test compares the reply to every kind of read with a model that logs every true second, under drift, outages, corrections, bills and disconnection. Another sends each command just after a stall. test/run.py drives the built server through a year. test/events.py starts it on data from before the log, and grows that to ten years and 100,000 events. test/busy.py fills it with connections, and checks that the next caller gets `ERR busy` and is closed while the others are still answered. No test gets the `ERR busy` that follows too many wrong tokens.

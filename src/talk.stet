@@ -21,7 +21,8 @@ pub const options: listener.Options = listener.Options {
   request_read_timeout: 30s,
   shutdown_timeout: 4s,
   files_per_connection: 0,
-  memory_per_connection: 512 << 10,  // This is enough for a full page of records.
+  // This is enough for a full page of records, unless they're events with very long names.
+  memory_per_connection: 512 << 10,
 }
 
 // Tokens are fixed until the server restarts, so a login lasts as long as its connection.

@@ -1,5 +1,12 @@
 # Notes
 
+## Open question
+- **What should happen if a disconnection's timer runs out while the generator is on?** The ticket
+  says that the meter reconnects, and rule 3 says that it mustn't, so rule 3 wins. The timer waits
+  at `reconnect_in=0` and logs nothing. The supply comes back as the first true second with the grid
+  up and the generator off begins. The other choice is to log a refusal and drop the timer, but that
+  leaves the customer in the dark until someone sends `RECONNECT`.
+
 ## Rules that must always hold
 1. **My totals grow by exactly the energy that passed through the meter, and the intervals add up to
    that,** for each tariff and each direction, whatever the drift, whatever is done to the clock and
@@ -20,6 +27,8 @@
    `clock_forward`, `clock_back` or `billing` exactly when `WHY` gives me an event for that flag.
 10. **An event that I've read never changes or goes missing,** and the numbers have no gaps. It's
     saved together with what it tells of, or neither is.
+11. **The supply never comes back by itself early,** or when my latest `DISCONNECT` gave no time.
+12. **A restart neither loses the timer nor starts it again.**
 
 ## Other rules that a user would notice
 - Anyone who can connect may read the meter, with no login. Anything that changes it needs a token.
@@ -59,6 +68,10 @@
   If that time can't be saved, the command isn't run, and gets `not_saved` or `maybe_saved`.
 - `DISCONNECT` or `RECONNECT` succeeds if the switch is already that way. Solar panels put no voltage
   on a disconnected house, since their inverter stops without the grid.
+- A repeated `DISCONNECT seconds` starts the timer again, so retrying one lengthens the disconnection.
+  A refused `RECONNECT` leaves the timer running.
+- A timer that runs out just as a quarter-hour ends doesn't flag the next interval, unless a fast
+  clock ticked in that during the timer's last second.
 - Parts of a second in a request's time are dropped.
 - An outage lasts until a true second passes with the grid up. `OUTAGE`s, restarts and stalls with no
   such second between them are one outage, whatever other commands come between, and whether or not
@@ -69,7 +82,8 @@
   once its event is on disk. If that fails, the reply is `not_saved` or `maybe_saved`.
 - `WHY` gives an event even if the interval had that flag already, or got it from an interval that
   wasn't recorded. It never gives a `CLOSE` that flagged nothing.
-- An event keeps the name that its token had then, whatever `TOKENS` says later.
+- An event keeps the name that its token had then, whatever `TOKENS` says later. A timer keeps the
+  name from when it was set.
 - Data from before the log gets no events for its past. Its log begins with the outage of that
   restart, and a switch that was already open goes on flagging intervals with no event.
 - A number in a request that's 2^63 or more gets `bad_arguments`, in `WHY` as in any other.

@@ -27,7 +27,8 @@ fn joules(device: Meter, direction: Direction) -> i128 {
 // ## Flags
 
 // Whether the interval that was open keeps its flags, and all time with the switch open is flagged.
-// This can't see when in a change the switch moved, so one that moves it shouldn't count time too.
+// Only a timer says when in a change the switch moved, so one that moves it in any other way
+// shouldn't count time too.
 pub fn flags_are_fair(before: State, after: State) -> Bool {
   claim if keeps_intervals(before, after) and keeps_flags_fair(before, after) { result }
 
@@ -85,8 +86,21 @@ spec fn every_new_interval(
 fn is_flagged_fairly(before: State, after: State, number: IntervalNumber, it: Interval) -> Bool {
   was_open = number == before.history.next_number()
   if was_open and not has_all(it.flags, before.meter.open.flags) { return false }
-  was_supplied = before.meter.is_connected and after.meter.is_connected
+  was_supplied =
+    after.meter.is_connected and (before.meter.is_connected or follows_timer(before, it))
   was_supplied or it.flags.disconnected or not has_gained_time(before, after, number, it)
+}
+
+// Whether there was a timer, and the seconds left on it neither began nor ticked in the interval.
+fn follows_timer(before: State, it: Interval) -> Bool {
+  timer = before.timer else return false
+  left = timer.due - before.site.now
+  left <= 0 or (it.start > clock_after(before, left - 1) and it.start >= clock_after(before, left))
+}
+
+// What the meter's clock will show after that many true seconds.
+fn clock_after(state: State, seconds: Int) -> Int {
+  state.meter.now() + (state.site.phase + seconds * (1_000_000 + state.site.drift)) / 1_000_000
 }
 
 // Whether the interval has gained a second of the clock's, or a true one. It can only have the
@@ -105,6 +119,17 @@ fn has_all(flags: Flags, earlier: Flags) -> Bool {
     and (flags.clock_forward or not earlier.clock_forward)
     and (flags.clock_back or not earlier.clock_back)
     and (flags.billing or not earlier.billing)
+}
+
+// ## The timer
+
+// Whether the timer goes when the switch closes, and passing time leaves both alone until it's due.
+pub fn timer_is_fair(before: State, after: State) -> Bool {
+  is_instant = after.site.now == before.site.now
+  was_reconnected = after.meter.is_connected and not before.meter.is_connected
+  if not was_reconnected { return is_instant or after.timer == before.timer }
+  is_due = before.timer is some(timer) and timer.due <= after.site.now
+  after.timer is none and (is_instant or is_due)
 }
 
 // ## The peak

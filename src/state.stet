@@ -12,6 +12,10 @@ import ./intervals { IntervalNumber }
 import ./meter { Grid, Meter }
 import ./site { Site }
 
+// When the supply is due back, and who said so. `due` is the true time, so neither drift nor a
+// correction moves it, and an outage brings it nearer.
+pub data Timer { due: Time, by: Text }
+
 pub type State {
   pub readonly is_installed: Bool = false,
   pub synced_at: Int = 0,  // the second, on this machine's clock, that has been accounted for
@@ -20,6 +24,7 @@ pub type State {
   pub readonly history: History = History(),
   pub readonly billing: Billing = Billing(),
   pub readonly log: EventLog = EventLog(),
+  pub readonly timer: Timer? = none,  // Only an open switch has one.
 }
 
 pub State is store.Tables
@@ -63,6 +68,10 @@ pub State is saved_state.Stored {
 
     kept_flags = tx.keeps_rule("no flag is lost or left off", audit.flags_are_fair(before, after))
     proved require kept_flags
+
+    kept_timer =
+      tx.keeps_rule("no timer is cut short, lost or restarted", audit.timer_is_fair(before, after))
+    proved require kept_timer
 
     kept_periods =
       tx.keeps_rule("each period begins where the last ended", audit.periods_join_up(before, after))
@@ -159,6 +168,9 @@ pub fn State.install(edit self, now: Time, seed: Int) {
 // What an event that happened now would be stamped with.
 fn State.stamp(self) -> Stamp { Stamp { at: @meter.now(), interval: @history.next_number() } }
 
+// The true seconds that are left on the timer, if there is one.
+pub fn State.reconnect_in(self) -> Int? { @timer.map(timer => max(timer.due - @site.now, 0)) }
+
 // Lets that many seconds pass.
 pub fn State.run(edit self, seconds: Size) {
   claim only_counted(old self, self)
@@ -168,6 +180,10 @@ pub fn State.run(edit self, seconds: Size) {
   // totals gain just what the customer drew or exported, to the joule and whatever the drift. The
   // peak becomes the most that they've drawn in 900 true seconds.
   claim has_run(old self, self, seconds)
+
+  if seconds == 0 { return }
+  if @log.outage is some(outage) { @log.end_outage(@stamp(), @site.now - outage.began) }
+  @reconnect_if_due()  // The timer may have been waiting for the grid, or the generator.
 
   var flow = @site.flow()
   for done in 0..seconds {
@@ -182,6 +198,14 @@ pub fn State.run(edit self, seconds: Size) {
     prove (old @site).watts_at(old @site.now + done, :exported) == max(-flow, 0)
     @count_second(:up(flow))
     prove @meter.demand.window() == window_after(old self, done + 1, old @meter.is_connected)
+    @reconnect_if_due()
+  }
+}
+
+// A timer that has run out waits for as long as the customer's side is live.
+fn State.reconnect_if_due(edit self) {
+  if @timer is some(timer) and timer.due <= @site.now and not @site.is_generator_on {
+    @reconnect(timer.by) catch _ { panic("only the generator can stop the switch closing") }
   }
 }
 
@@ -207,6 +231,7 @@ pub fn State.black_out(edit self, seconds: Size) {
 }
 
 fn State.count_second(edit self, grid: Grid) {
+  proved require grid is :down or @log.outage is none
   claim only_counted(old self, self)
   claim explained.keeps_up(old self, self)
   claim has_passed(old self, self, 1)
@@ -242,8 +267,7 @@ fn State.count_second(edit self, grid: Grid) {
 fn State.log_second(edit self, grid: Grid) {
   flags = @meter.open.flags
   match (grid, @log.outage) {
-    (:up(_), none) => {}
-    (:up(_), some(outage)) => @log.end_outage(@stamp(), @site.now - outage.began)
+    (:up(_), _) => {}
     (:down, none) => @log.begin_outage(@stamp(), @site.now)
     (:down, some(_)) => if not flags.outage { @log.blame_outage(@history.next_number()) }
   }
@@ -308,12 +332,14 @@ pub fn State.set_clock(edit self, to: Time, by: Str) {
   @log.add_cut(stamp, :clock_set(to, by), @history.next_number())
 }
 
-pub fn State.disconnect(edit self, by: Str) {
+// With `seconds`, this sets a timer. Either way, any earlier one is gone.
+pub fn State.disconnect(edit self, by: Str, seconds: Size? = none) {
   claim explained.keeps_up(old self, self)
 
   if @meter.is_connected { @log.begin_disconnection(@stamp(), by) }
   @meter.disconnect()
   @log.blame_disconnection(@history.next_number())  // Even a repeat flags the open interval.
+  @timer = seconds.map(length => Timer { due: @site.now + length, by })
 }
 
 // If this fails, it has logged the refusal, which the caller has to save.
@@ -333,6 +359,7 @@ pub fn State.reconnect(edit self, by: Str) {
   }
 
   @log.end_disconnection(@stamp(), by)
+  @timer = none
 }
 
 // Closes the period if it's the open one. Naming it makes the request safe to repeat.

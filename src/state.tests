@@ -245,3 +245,63 @@ test "a switch that was opened before the log began goes on flagging intervals, 
   expect state.meter.open.flags.disconnected
   expect state.log.from_number(1, 9) == [] and state.log.causes.size() == 0
 }
+
+// ## The timer
+
+// A meter whose supply has just been cut off for that many seconds.
+fn disconnected_for(seconds: Size) -> State {
+  var state = State.new()
+  state.site.fixed_load = Load { use: 3_600, solar: 0 }
+  state.disconnect("utility", seconds)
+  state
+}
+
+test "a timer closes the switch in the middle of a run, and the rules allow that" {
+  var state = disconnected_for(1_000)
+  expect broken_rule(state, draft => draft.run(2_700)) is none
+  state.run(2_700)
+  expect state.meter.is_connected and state.timer is none
+  rows = state.history.from_number(1, 9)
+  expect rows.map(((_, row)) => (Int(row.energy.imported), row.flags.disconnected))
+    == [(0, true), (800, true), (900, false)]
+}
+
+test "a timer that has run out waits for a second with the grid up and the generator off" {
+  var state = disconnected_for(10)
+  state.black_out(20)
+  state.run(0)
+  state.site.is_generator_on = true
+  state.run(20)
+  expect not state.meter.is_connected and state.reconnect_in() == 0
+
+  state.site.is_generator_on = false
+  state.run(1)
+  expect state.meter.is_connected and state.meter.open.energy.imported == 1
+}
+
+test "the rules refuse an unflagged interval that even the timer's last second belongs to" {
+  var before = disconnected_for(901)
+  before.run(900)
+  before.site = Site { now: 900, drift: each(-1, 0), phase: 0 }  // It may not tick in that second.
+  expect broken_rule(before, state => state.run(2_000)) is none
+  expect "no flag is lost or left off" == broken_rule(before, state => {
+    state.reconnect("utility")
+    state.run(2_000)
+  })
+}
+
+test "the rules refuse a timer that ends early, is lost, starts again or outlasts the disconnection" {
+  before = disconnected_for(100)
+  rule = "no timer is cut short, lost or restarted"
+  expect broken_rule(before, state => state.meter.reconnect(false)) == rule
+  expect rule == broken_rule(before, state => {
+    state.run(99)
+    state.reconnect("utility")
+  })
+
+  seconds: Size? = each(none, 100)
+  expect rule == broken_rule(before, state => {
+    state.black_out(1)
+    state.disconnect("utility", seconds)
+  })
+}

@@ -44,7 +44,7 @@ pub fn run(edit state: State, command: Command, by: Str) -> Outcome {
   }
 
   claim state.meter.is_connected == match command {
-    :disconnect => false
+    :disconnect(_) => false
     :reconnect => can_close
     else => old state.meter.is_connected
   }
@@ -62,7 +62,7 @@ pub fn run(edit state: State, command: Command, by: Str) -> Outcome {
       state.close_period(period, by)
       return :done(records.bill(period, state.billing.bill(period)))
     }
-    :disconnect => state.disconnect(by)
+    :disconnect(seconds) => state.disconnect(by, seconds)
     :reconnect => state.reconnect(by) catch reason { return :refused(reason) }
     :run(seconds) => state.run(seconds)
     :outage(seconds) => state.black_out(seconds)

@@ -972,3 +972,144 @@ test "the events that flagged an interval come in pages of 1000" {
     }
   })
 }
+
+// ## A disconnection that ends by itself
+
+// Checks the switch, and the seconds that STATUS says are left on the timer.
+fn expect_supply(supply: Str, left: Int?) {
+  status = send("auditor", "STATUS")
+  expect status.contains(" supply={supply} ")
+  match left {
+    some(seconds) => expect status.ends_with(" reconnect_in={seconds}")
+    none => expect not status.contains("reconnect_in")
+  }
+}
+
+test "the supply comes back in the middle of a RUN, and the next quarter-hour has no flag" {
+  with_log(() => {
+    command(["LOAD 1200 0", "RUN 300", "DISCONNECT 1500", "RUN 2400"])
+    expect send("reader", "INTERVALS 1 10") == """
+      OK 3
+      interval number=1 start=2027-06-01T06:45:00Z end=2027-06-01T07:00:00Z tariff=off_peak import_wh=100 export_wh=0 flags=disconnected
+      interval number=2 start=2027-06-01T07:00:00Z end=2027-06-01T07:15:00Z tariff=shoulder import_wh=0 export_wh=0 flags=disconnected
+      interval number=3 start=2027-06-01T07:15:00Z end=2027-06-01T07:30:00Z tariff=shoulder import_wh=300 export_wh=0 flags=none
+      """
+    expect send("reader", "EVENTS 1 10") == """
+      OK 2
+      event number=1 at=2027-06-01T06:50:00Z interval=1 kind=disconnect by=utility
+      event number=2 at=2027-06-01T07:15:00Z interval=3 kind=reconnect by=utility
+      """
+    expect causes() == [[1], [1], [], []]
+  })
+}
+
+test "STATUS counts the timer down, and the supply is back as its last second ends" {
+  with_log(() => {
+    command(["LOAD 0 0", "DISCONNECT 60", "RUN 59"])
+    expect send("reader", "STATUS") == """
+      OK 1
+      meter clock=2027-06-01T06:45:59Z tariff=off_peak period=1 supply=disconnected customer_voltage=absent import_w=0 export_w=0 demand_w=0 peak_w=0 peak_at=none reconnect_in=1
+      """
+
+    command(["RUN 1"])
+    expect send("reader", "STATUS") == """
+      OK 1
+      meter clock=2027-06-01T06:46:00Z tariff=off_peak period=1 supply=connected customer_voltage=present import_w=0 export_w=0 demand_w=0 peak_w=0 peak_at=none
+      """
+  })
+}
+
+test "the timer counts true seconds, whatever is done to the clock" {
+  with_drift(10_000, () => {
+    command(["LOAD 3600 0", "DISCONNECT 1000", "RUN 500"])
+    set_clock("09:00:00")
+    expect_supply("disconnected", 500)
+
+    command(["RUN 600"])
+    expect send("reader", "EVENTS 3 10")
+      == "OK 1\nevent number=3 at=2027-06-01T09:08:25Z interval=2 kind=reconnect by=utility"
+    expect send("reader", "TOTALS").contains("total tariff=shoulder import_wh=100 ")
+    expect send("reader", "STATUS").contains(" demand_w=400 ")
+  })
+}
+
+test "the timer goes on through a restart, and if it ends in an outage, waits for the power" {
+  with_log(() => {
+    command(["LOAD 3600 0", "DISCONNECT 100", "RUN 30"])
+    restart()
+    expect_supply("disconnected", 69)
+    command(["OUTAGE 200"])
+    expect_supply("disconnected", 0)
+
+    command(["RUN 1"])
+    expect send("reader", "TOTALS").contains("total tariff=off_peak import_wh=1 ")
+    expect send("reader", "EVENTS 3 10") == """
+      OK 2
+      event number=3 at=2027-06-01T06:48:51Z interval=1 kind=power_up seconds=201
+      event number=4 at=2027-06-01T06:48:51Z interval=1 kind=reconnect by=utility
+      """
+  })
+}
+
+test "a new timer replaces the old one, and its reconnection names a caller who has hung up" {
+  with_log(() => {
+    command(["DISCONNECT 600", "RUN 100"])
+    for request in ["LOGIN {night_token}", "DISCONNECT 50"] {
+      expect send("night", request) == "OK 0"
+    }
+
+    scenarios.close("night")
+    command(["RUN 900"])
+    expect send("reader", "EVENTS 1 10") == """
+      OK 2
+      event number=1 at=2027-06-01T06:45:00Z interval=1 kind=disconnect by=utility
+      event number=2 at=2027-06-01T06:47:30Z interval=1 kind=reconnect by=night%20shift
+      """
+  })
+}
+
+test "a plain DISCONNECT removes the timer, and so does RECONNECT" {
+  with_log(() => {
+    command(["DISCONNECT 60", "DISCONNECT", "RUN 120"])
+    expect_supply("disconnected", none)
+    command(["DISCONNECT 60", "RUN 10", "RECONNECT"])
+    expect_supply("connected", none)
+
+    command(["RUN 120"])
+    expect send("reader", "EVENTS 1 10") == """
+      OK 2
+      event number=1 at=2027-06-01T06:45:00Z interval=1 kind=disconnect by=utility
+      event number=2 at=2027-06-01T06:47:10Z interval=1 kind=reconnect by=utility
+      """
+  })
+}
+
+test "a DISCONNECT with a bad time or no login leaves the timer alone" {
+  with_log(() => {
+    command(["DISCONNECT 2678400"])
+    for seconds in ["0", "-5", "1.5", "2678401", "60 60"] {
+      expect send("operator", "DISCONNECT {seconds}") == "ERR bad_arguments"
+    }
+
+    expect send("stranger", "DISCONNECT 60") == "ERR login_required"
+    expect_supply("disconnected", 2_678_400)
+  })
+}
+
+test "a timer never closes the switch onto the generator, and outlasts a refused RECONNECT" {
+  with_log(() => {
+    command(["LOAD 3600 0", "DISCONNECT 60", "GENERATOR ON", "RUN 120"])
+    expect send("operator", "RECONNECT") == "ERR voltage_present"
+    command(["GENERATOR OFF"])
+    expect_supply("disconnected", 0)
+
+    command(["RUN 1"])
+    expect_supply("connected", none)
+    expect audit() == 1
+    expect send("reader", "EVENTS 2 10") == """
+      OK 2
+      event number=2 at=2027-06-01T06:47:00Z interval=1 kind=reconnect_refused by=utility
+      event number=3 at=2027-06-01T06:47:00Z interval=1 kind=reconnect by=utility
+      """
+  })
+}

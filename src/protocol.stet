@@ -14,7 +14,7 @@ pub const max_page_size = 1_000
 
 pub type PageSize = Int where 1 <= it <= max_page_size
 
-// How much time one command can let pass.
+// How much time one command can let pass, or set a timer for.
 pub type Seconds = Int where 1 <= it <= clock.max_step_seconds
 
 pub type Request = login(token: Text) | query(Query) | command(Command)
@@ -34,7 +34,7 @@ pub type Query =
 pub type Command =
   | set_clock(Time)
   | close_period(PeriodNumber)
-  | disconnect
+  | disconnect(Seconds?)
   | reconnect
   | run(Seconds)
   | outage(Seconds)
@@ -59,7 +59,7 @@ pub fn parse(line: [u8]) -> Request {
     "BILL" => parse_period(arguments).map(period => Request.query(:bill(period)))
     "CLOSE" => parse_period(arguments).map(period => Request.command(:close_period(period)))
     "SETCLOCK" => parse_set_clock(arguments)
-    "DISCONNECT" => alone(:command(:disconnect), arguments)
+    "DISCONNECT" => parse_disconnect(arguments)
     "RECONNECT" => alone(:command(:reconnect), arguments)
     "RUN" => parse_seconds(arguments).map(seconds => Request.command(:run(seconds)))
     "OUTAGE" => parse_seconds(arguments).map(seconds => Request.command(:outage(seconds)))
@@ -119,6 +119,11 @@ fn parse_period(arguments: [Str]) -> PeriodNumber? {
 fn parse_set_clock(arguments: [Str]) -> Request? {
   [to] = arguments else return none
   :command(:set_clock(try clock.settable(try parse_time(to))))
+}
+
+fn parse_disconnect(arguments: [Str]) -> Request? {
+  if arguments.is_empty() { return :command(:disconnect(none)) }
+  :command(:disconnect(try parse_seconds(arguments)))
 }
 
 fn parse_seconds(arguments: [Str]) -> Seconds? {

@@ -2,6 +2,8 @@ expect parse("INTERVALS 7 1000") == :query(:intervals(7, 1000))
 expect parse("  INTERVALS   7 1 ") == :query(:intervals(7, 1))
 expect parse("EVENTS 7 1000") == :query(:events(7, 1000))
 expect parse("RUN 2678400") == :command(:run(2_678_400))
+expect parse("DISCONNECT") == :command(:disconnect(none))
+expect parse("DISCONNECT 1") == :command(:disconnect(1))
 expect parse("DRIFT -10000") == :command(:set_drift(-10_000))
 expect parse("SETCLOCK 1970-01-01T02:00:01.9+01:00") == :command(:set_clock(3_601))
 expect parse("LOAD AUTO") == :command(:set_load(none))

@@ -9,7 +9,9 @@ import ./state { State }
 // Returns the reply's records.
 pub fn run(state: State, query: Query) -> List<Text> {
   match query {
-    :status => [records.status(state.meter, state.site, state.billing.open_period())]
+    :status => [
+      records.status(state.meter, state.site, state.billing.open_period(), state.reconnect_in()),
+    ]
     :totals => {
       open = state.history.flag_repeat(state.meter.open)
       records.totals(state.meter.totals)

@@ -21,16 +21,17 @@ pub fn totals(readings: Totals) -> List<Text> {
   Tariff.all.map(tariff => "total tariff={tariff.name} {energy_fields(readings.under(tariff))}")
 }
 
-pub fn status(device: Meter, place: Site, period: PeriodNumber) -> Text {
+pub fn status(device: Meter, place: Site, period: PeriodNumber, reconnect_in: Int?) -> Text {
   flow = device.flow(place.flow())
   supply = if device.is_connected { "connected" } else { "disconnected" }
   voltage = if device.is_connected or place.is_generator_on { "present" } else { "absent" }
-  [
+  line = [
     "meter clock={clock.format(device.now())} tariff={device.open.tariff.name} period={period}",
     "supply={supply} customer_voltage={voltage}",
     "import_w={max(flow, 0)} export_w={max(-flow, 0)}",
     "demand_w={demand.average_watts(device.demand.joules)} {peak_fields(device.demand.peak)}",
   ].join(" ")
+  if reconnect_in is some(seconds) { "{line} reconnect_in={seconds}" } else { line }
 }
 
 pub fn bill(period: PeriodNumber, closed: Bill) -> List<Text> {

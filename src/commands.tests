@@ -1,6 +1,7 @@
 // Compares the meter's replies with those of a slow model, which logs every true second and works
 // each answer out from the log. It calls none of the meter's code, and only shares its household.
 import time
+import server/saved_state
 import ./household { Load }
 import ./protocol
 import ./queries
@@ -24,6 +25,7 @@ type Step =
   | close_period
   | close_again
   | disconnect
+  | disconnect_for(Span)
   | reconnect
   | generator(Bool)
   | read_everything
@@ -57,6 +59,7 @@ data Model {
   billed_intervals: Int = 0,
   bills: List<List<Text>> = [],
   is_connected: Bool = true,
+  countdown: Int? = none,  // the true seconds left on the timer
   is_generator_on: Bool = false,
   events: List<Text> = [],
   latest: Map<Text, Int> = Map(),  // the number of the latest event of each kind
@@ -137,6 +140,7 @@ fn Model.count_second(edit self, is_outage: Bool) {
   if is_outage and @seconds_down == 0 { @log_event("power_down") }
   if not is_outage and @seconds_down > 0 { @log_event("power_up seconds={@seconds_down}") }
   @seconds_down = if is_outage { @seconds_down + 1 } else { 0 }
+  if not is_outage { @check_countdown() }
 
   @mark_supply(is_outage)
   began = @now
@@ -155,6 +159,25 @@ fn Model.count_second(edit self, is_outage: Bool) {
   })
 
   @true_time += 1
+  if @countdown is some(left) and left > 0 { @countdown = left - 1 }
+  if not is_outage { @check_countdown() }
+}
+
+fn Model.check_countdown(edit self) {
+  if @countdown == 0 and not @is_generator_on { @reconnect() }
+}
+
+fn Model.disconnect(edit self, seconds: Int?) {
+  if @is_connected { @log_event("disconnect by=utility") }
+  @is_connected = false
+  @countdown = seconds
+  @mark("disconnected")
+}
+
+fn Model.reconnect(edit self) {
+  if not @is_connected { @log_event("reconnect by=utility") }
+  @is_connected = true
+  @countdown = none
 }
 
 fn Model.mark_supply(edit self, is_outage: Bool) {
@@ -241,9 +264,10 @@ fn Model.status(self) -> Text {
   window = @joules(@log.size).0 - @joules(max(@log.size - 900, @period_start())).0
   supply = if @is_connected { "connected" } else { "disconnected" }
   voltage = if @is_connected or @is_generator_on { "present" } else { "absent" }
+  timer = @countdown.map(left => " reconnect_in={left}") else ""
   "meter clock={stamp(@now)} tariff={tariff_name(@now)} period={@period} supply={supply} "
     + "customer_voltage={voltage} import_w={max(@flow(), 0)} export_w={max(-@flow(), 0)} "
-    + "demand_w={window / 900} {@peak()}"
+    + "demand_w={window / 900} {@peak()}{timer}"
 }
 
 fn Model.site(self) -> Text {
@@ -268,7 +292,14 @@ fn Model.close_period(edit self) {
 fn ask(edit state: State, line: Str) -> List<Text> {
   match protocol.parse(line) {
     :query(query) => queries.run(state, query)
-    :command(command) => run(edit state, command, "utility").records()
+    :command(command) => {
+      before = copy state
+      outcome = run(edit state, command, "utility")
+      var tx = saved_state.fake_tx("", Moment.epoch())
+      saved_state.run_rules(before, state, edit tx)
+      expect tx.broken_rule is none
+      outcome.records()
+    }
     :login(_) => panic("these tests don't log in")
   }
 }
@@ -318,9 +349,11 @@ fn take_step(edit state: State, edit model: Model, step: Step) {
     }
     :disconnect => {
       _ = ask(edit state, "DISCONNECT")
-      if model.is_connected { model.log_event("disconnect by=utility") }
-      model.is_connected = false
-      model.mark("disconnected")
+      model.disconnect(none)
+    }
+    :disconnect_for(seconds) => {
+      _ = ask(edit state, "DISCONNECT {seconds}")
+      model.disconnect(seconds)
     }
     :reconnect if model.is_generator_on and not model.is_connected => {
       expect ask(edit state, "RECONNECT") fails :voltage_present
@@ -328,8 +361,7 @@ fn take_step(edit state: State, edit model: Model, step: Step) {
     }
     :reconnect => {
       _ = ask(edit state, "RECONNECT")
-      if not model.is_connected { model.log_event("reconnect by=utility") }
-      model.is_connected = true
+      model.reconnect()
     }
     :generator(is_on) => {
       _ = ask(edit state, if is_on { "GENERATOR ON" } else { "GENERATOR OFF" })
@@ -397,6 +429,8 @@ const brief_steps: List<Step> = [
   :shift_clock(900),
   :close_period,
   :disconnect,
+  :disconnect_for(1),
+  :disconnect_for(2),
   :reconnect,
 ]
 
@@ -414,6 +448,22 @@ test "the meter agrees with the log around a second in which the clock ticks twi
     :read_everything,
     :reconnect,
     :shift_clock(-2),
+    :run(4, 3_600, 0),
+  ])
+}
+
+test "the meter agrees with the log when a timer ends around such a second and a quarter-hour" {
+  (ppm, regular_seconds) = each((10_000, 49), (-10_000, 50))
+  seconds = regular_seconds - each(0, 1)
+  compare_after([
+    :drift(ppm),
+    :disconnect_for(seconds + each(1..=3)),
+    :run(seconds, 3_600, 0),
+    :shift_clock(600 - seconds - each(0..=2)),
+    :generator(each(false, true)),
+    each(brief_steps),
+    :read_everything,
+    :generator(false),
     :run(4, 3_600, 0),
   ])
 }
@@ -467,8 +517,15 @@ test "splitting a RUN or an OUTAGE changes no later reply" (ppm: Ppm, spans: Len
   expect replies_after(setup, verb, lengths) == replies_after(setup, verb, [lengths.sum()])
 }
 
+test "splitting changes no reply while a timer runs out" (ppm: Ppm, timer: Span, spans: Lengths) {
+  verb = each("RUN", "OUTAGE")
+  setup: List<Text> = ["DRIFT {ppm}", "DISCONNECT {timer}"]
+  lengths = spans.map(span => Int(span))
+  expect replies_after(setup, verb, lengths) == replies_after(setup, verb, [lengths.sum()])
+}
+
 test "splitting changes no reply where a quarter-hour meets a second with two ticks, or none" {
-  (verb, switch) = (each("RUN", "OUTAGE"), each("RECONNECT", "DISCONNECT"))
+  (verb, switch) = (each("RUN", "OUTAGE"), each("RECONNECT", "DISCONNECT", "DISCONNECT 2"))
   setup: List<Text> = [
     "DRIFT {each(10_000, -10_000)}",
     "LOAD 7200 0",

@@ -142,6 +142,7 @@ const every_command: List<Text> = [
   "SETCLOCK 2027-06-01T06:00:00Z",
   "DISCONNECT",
   "RECONNECT",
+  "DISCONNECT 50",
   "GENERATOR ON",
   "GENERATOR OFF",
   "LOAD AUTO",
@@ -1111,5 +1112,65 @@ test "a timer never closes the switch onto the generator, and outlasts a refused
       event number=2 at=2027-06-01T06:47:00Z interval=1 kind=reconnect_refused by=utility
       event number=3 at=2027-06-01T06:47:00Z interval=1 kind=reconnect by=utility
       """
+  })
+}
+
+test "a timer ends on the same true second at any speed" {
+  (speed, seconds) = each(("1", 101), ("7", 16), ("3600", 2))
+  with_speed(speed, () => {
+    command(["DISCONNECT 100"])
+    wait(Duration.from_seconds(seconds))
+    expect send("reader", "EVENTS 2 10")
+      == "OK 1\nevent number=2 at=2027-06-01T06:41:40Z interval=1 kind=reconnect by=utility"
+  })
+}
+
+test "a timer that runs out while the server is down ends once the meter runs again" {
+  with_speed("1", () => {
+    command(["DISCONNECT 100"])
+    power_loss()
+    wait(10m)
+    start([])
+    wait(2s)
+    expect send("reader", "EVENTS 3 10") == """
+      OK 2
+      event number=3 at=2027-06-01T06:50:00Z interval=2 kind=power_up seconds=600
+      event number=4 at=2027-06-01T06:50:00Z interval=2 kind=reconnect by=utility
+      """
+  })
+}
+
+test "whatever fails, a timer runs out once, and on time" {
+  with_log(() => {
+    due = time_of(send("reader", "SITE"), "time") + 100s
+    command(["LOAD 3600 0", "DISCONNECT 100"])
+    _ = simulate(() => send("operator", "RUN 150"))
+    restart()
+
+    // If the RUN was lost, only the restarts have used any of the time.
+    left = (due - time_of(send("auditor", "SITE"), "time")).seconds()
+    if left > 0 {
+      expect_supply("disconnected", left)
+      command(["RUN {left + 50}"])
+    }
+
+    expect_supply("connected", none)
+    expect audit() == 50 and count_logged("reconnect ") == 1
+    expect send("auditor", "EVENTS 1 10").contains("T06:46:40Z interval=1 kind=reconnect ")
+  })
+}
+
+test "a plain DISCONNECT that races the end of a timer always leaves the supply off" {
+  with_log(() => {
+    command(["DISCONNECT 60"])
+    log_in("other")
+    replies = simulate(only: [], () => {
+      tasks.all(() => send("operator", "RUN 60"), () => send("other", "DISCONNECT"))
+    })
+
+    expect replies == ("OK 0", "OK 0")
+    command(["RUN 60"])
+    expect_supply("disconnected", none)
+    expect count_logged("disconnect ") == count_logged("reconnect ") + 1
   })
 }

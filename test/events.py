@@ -61,6 +61,7 @@ def check_old_data(client):
     assert client.ask("EVENTS 1 10") == [power_down]
     assert client.ask("INTERVALS 1 1")[0].endswith(" flags=disconnected")
     assert client.ask("WHY 1") == [] and client.ask("WHY 2") == [power_down]
+    assert "reconnect_in" not in client.ask("STATUS")[0]
 
     assert client.ask("DISCONNECT") == [] and client.ask("RECONNECT") == []
     assert client.ask("WHY 2") == [power_down]

@@ -69,6 +69,15 @@ def audit(client):
     return rows
 
 
+def check_longest_timer(client):
+    client.ask(f"DISCONNECT {LONGEST_STEP}")
+    client.ask(f"RUN {LONGEST_STEP - 1}")
+    assert client.ask("STATUS")[0]["reconnect_in"] == "1"
+    client.ask(f"DISCONNECT {LONGEST_STEP}")
+    client.ask(f"RUN {LONGEST_STEP}")
+    assert client.ask("STATUS")[0]["supply"] == "connected"
+
+
 def main():
     server = start("0")
     client = Client()
@@ -79,6 +88,7 @@ def main():
         bills.append(client.ask(f"CLOSE {month}"))
         client.ask(f"SETCLOCK {2027 + month // 12}-{month % 12 + 1:02}-01T00:00:07Z")
 
+    check_longest_timer(client)
     rows = audit(client)
     assert len(rows) > 13 * 31 * 96 and all(sums(rows).values())
     assert client.by_time() == sorted(rows, key=lambda row: row["start"])

@@ -98,6 +98,46 @@ fn follows_timer(before: State, it: Interval) -> Bool {
   left <= 0 or (it.start > clock_after(before, left - 1) and it.start >= clock_after(before, left))
 }
 
+// Whether the open interval has any flag that it's owed for the timer, and no later one is owed it.
+pub spec fn has_left_timer_behind(before: State, after: State) -> Bool {
+  timer = before.timer else return false
+  left = timer.due - before.site.now
+  (after.meter.open.flags.disconnected or follows_timer(before, after.meter.open))
+    and (left <= 0
+      or clock_after(before, left - 1) <= clock_after(before, left) <= after.meter.now())
+}
+
+// Whether the open interval has either gone on, or been recorded and followed by a later one.
+pub spec fn moves_on(before: State, after: State) -> Bool {
+  (number, start) = (before.history.next_number(), before.meter.open.start)
+  if after.history.next_number() == number { return after.meter.open.start == start }
+  after.history.next_number() == number + 1
+    and after.history.intervals.row(number)?.start == start
+    and after.meter.open.start > before.meter.now()
+}
+
+// One more true second keeps the flags fair, on either side of a timer's end.
+pub proof fn second_keeps_flags_fair(first: State, before: State, after: State) {
+  require keeps_intervals(first, before) and keeps_flags_fair(first, before)
+  require keeps_intervals(before, after) and keeps_flags_fair(before, after)
+  require moves_on(before, after) and after.meter.is_connected == before.meter.is_connected
+  require after.site.now > before.site.now and after.meter.now() >= before.meter.now()
+
+  spec was_reconnected = before.meter.is_connected and not first.meter.is_connected
+
+  require if was_reconnected { has_left_timer_behind(first, before) }
+
+  claim if was_reconnected { has_left_timer_behind(first, after) }
+  claim keeps_flags_fair(first, after)
+}
+
+pub proof fn reconnecting_keeps_flags_fair(first: State, before: State, after: State) {
+  require keeps_flags_fair(first, before)
+  require identical(after.history, before.history) and after.meter.open == before.meter.open
+  require after.site == before.site and (after.meter.is_connected or not before.meter.is_connected)
+  claim keeps_flags_fair(first, after)
+}
+
 // What the meter's clock will show after that many true seconds.
 fn clock_after(state: State, seconds: Int) -> Int {
   state.meter.now() + (state.site.phase + seconds * (1_000_000 + state.site.drift)) / 1_000_000

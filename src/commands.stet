@@ -5,7 +5,7 @@ import ./explained
 import ./protocol { Command }
 import ./records
 import ./rejection { Rejection }
-import ./state { has_run, State }
+import ./state { has_run, keeps_switch, obeys_timer, State }
 
 // What to reply once the draft has been saved.
 pub type Outcome =
@@ -33,20 +33,29 @@ pub fn run(edit state: State, command: Command, by: Str) -> Outcome {
     state.site.now == old state.site.now + seconds and audit.is_all_outage(old state, state)
   }
 
+  claim if command is not :run(_) | :outage(_) { state.site.now == old state.site.now }
+
   // **Retries.** A period is closed only by a request that names the open one.
   spec open = (old state).billing.open_period()
   claim state.billing.open_period() == if command == :close_period(open) { open + 1 } else { open }
 
-  // **The switch** moves only when it's asked to, and only the generator can stop it closing.
+  // **The switch** moves only when it's asked to or its timer runs out, and only the generator can
+  // stop it closing. The timer is always that of the latest DISCONNECT.
   spec can_close = old state.meter.is_connected or not old state.site.is_generator_on
   claim if succeeds {
     (result is :refused(_)) == (command is :reconnect and not can_close)
   }
 
-  claim state.meter.is_connected == match command {
-    :disconnect(_) => false
-    :reconnect => can_close
-    else => old state.meter.is_connected
+  claim match command {
+    :disconnect(none) => not state.meter.is_connected and state.timer is none
+    :disconnect(some(seconds)) => not state.meter.is_connected
+      and state.timer is some(timer)
+      and timer.due == old state.site.now + seconds
+      and timer.by == by
+    :reconnect if can_close and not old state.meter.is_connected =>
+      state.meter.is_connected and state.timer is none
+    :run(seconds) => obeys_timer(old state, state, seconds)
+    else => keeps_switch(old state, state)
   }
 
   // Nothing else is refused but the closing of a period that isn't open.

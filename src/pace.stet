@@ -4,7 +4,7 @@ import tasks
 import server/rules
 import ./audit
 import ./clock { Time }
-import ./state { database, State }
+import ./state { database, keeps_switch, State }
 
 // How many of the site's seconds pass in each real one. At 0, only commands move time.
 pub type Speed = Int where 0 <= it <= 3_600
@@ -80,6 +80,7 @@ fn catch_up(edit state: State, now: Int, speed: Speed) -> Bool {
 // false if that was too much for one change, and some is left.
 fn count_downtime(edit state: State, now: Int) -> Bool {
   claim audit.is_all_outage(old state, state) and state.site.now > old state.site.now
+  claim keeps_switch(old state, state)
 
   seconds = (now - state.synced_at).clamp(1, clock.max_step_seconds)
   state.black_out(seconds)

@@ -139,7 +139,7 @@ pub proof fn reconnecting_keeps_flags_fair(first: State, before: State, after: S
 }
 
 // What the meter's clock will show after that many true seconds.
-fn clock_after(state: State, seconds: Int) -> Int {
+pub fn clock_after(state: State, seconds: Int) -> Int {
   state.meter.now() + (state.site.phase + seconds * (1_000_000 + state.site.drift)) / 1_000_000
 }
 

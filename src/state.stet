@@ -217,11 +217,10 @@ pub fn State.run(edit self, seconds: Size) {
     prove only_counted(old self, self)
     prove @meter.demand.window() == window_after(old self, done + 1, dark)
     prove has_counted(old self, self, done + 1, dark)
-    prove @meter.now()
-      == old @meter.now()
-        + (old @site.phase + (done + 1) * (1_000_000 + old @site.drift)) / 1_000_000
-    prove previous.meter.now()
-      == old @meter.now() + (old @site.phase + done * (1_000_000 + old @site.drift)) / 1_000_000
+
+    // If that was the timer's last second, the open interval is flagged, or began as it ended.
+    prove previous.meter.now() == audit.clock_after(old self, done)
+    prove @meter.now() == audit.clock_after(old self, done + 1)
     prove @meter.is_connected
       or @meter.open.flags.disconnected
       or (previous.meter.now() < @meter.open.start and @meter.open.start == @meter.now())
@@ -314,7 +313,7 @@ fn State.count_second(edit self, grid: Grid) {
 fn State.log_second(edit self, grid: Grid) {
   flags = @meter.open.flags
   match (grid, @log.outage) {
-    (:up(_), _) => {}
+    (:up(_), _) => {}  // `run` has already ended any outage.
     (:down, none) => @log.begin_outage(@stamp(), @site.now)
     (:down, some(_)) => if not flags.outage { @log.blame_outage(@history.next_number()) }
   }

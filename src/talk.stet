@@ -97,7 +97,8 @@ fn Session.respond(
       name = @name else fail Rejection.login_required
 
       // Time that has already passed comes before the command. It needs a change of its own, since
-      // the rules refuse one that both counts time and moves the switch or closes a period.
+      // the rules refuse one that both counts time and closes a period, or moves the switch other
+      // than by its timer.
       pace.bring_up_to_date(speed)
       outcome =
         database.change(rules.no_caller(), (state, _) => commands.run(edit state, command, name))

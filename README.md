@@ -36,7 +36,7 @@ Anyone who can connect may read:
 
 | Request | Records |
 |-|-|
-| `STATUS` | `meter`: the clock, tariff, open period, switch, customer-side voltage, power, rolling demand and its peak |
+| `STATUS` | `meter`: the clock, tariff, open period, switch, customer-side voltage, power, rolling demand and its peak. While there's a timer, it ends with `reconnect_in=N`, the true seconds left. |
 | `TOTALS` | A `total` for each tariff, and the `open` interval. That and the intervals numbered below it add up to those totals. |
 | `INTERVALS first count` | Up to `count` (at most 1000) of the finished intervals, in the order that they were recorded. They're numbered from 1. |
 | `RANGE from to [after]` | Up to 1000 intervals that start at or after `from` and before `to`, by start and then by number. For the next page, pass the last one's number as `after`. If the clock has been set back, a new interval can land on a page that you've already read, so use `INTERVALS` to collect them all. |
@@ -52,6 +52,7 @@ Commands need `LOGIN token` on the same connection, and are answered once they'r
 | `SETCLOCK time` | Corrects the clock, to a time in the years 1970 to 2999. A `clock` record says what it showed before. |
 | `CLOSE period` | Closes the open billing period and returns its bill. A period that's already closed just returns its bill, so it's safe to retry. |
 | `DISCONNECT`, `RECONNECT` | Operate the supply switch. Reconnection gets `ERR voltage_present` while the customer's generator is on. |
+| `DISCONNECT seconds` | Opens the switch, and sets a timer that closes it after 1 to 2678400 true seconds. |
 
 These commands control the world around the meter:
 
@@ -75,6 +76,15 @@ src/rejection.stet explains the reasons. The server closes the connection after 
 | `repeated` | An earlier interval covers some of the same clock time. |
 | `billing` | The end of a billing period cut its quarter-hour in two. |
 
+## A disconnection that ends by itself
+After `DISCONNECT 3600`, the meter reconnects as the 3600th true second ends, even in the middle of a `RUN`, and whatever the drift, the speed or `SETCLOCK` does. That's logged as a `reconnect` by the caller who set the timer.
+
+- If the switch is already open, `DISCONNECT seconds` sets a new timer from now, and a plain `DISCONNECT` removes it. Neither is logged. The timer also goes when the switch closes.
+- Seconds of outage count, and so does a restart. If the last one is in an outage, the supply comes back just after the `power_up`.
+- **The timer never closes the switch while the generator is on.** It waits at `reconnect_in=0` and logs nothing, until a true second begins with the grid up and the generator off.
+
+Older data opens with no timer. Once this version has started on it, earlier ones refuse it.
+
 ## The event log
 
     event number=4 at=2027-06-01T07:17:05Z interval=3 kind=power_up seconds=1800
@@ -87,7 +97,7 @@ Events are numbered from 1 in the order that they happened, whatever the clock d
 | `power_up seconds=N` | The first true second with the grid up begins, after N true seconds of outage. | |
 | `clock_set to=TIME by=NAME` | `SETCLOCK` moves the clock. | `clock_forward` or `clock_back` |
 | `disconnect by=NAME` | The switch opens. | `disconnected` |
-| `reconnect by=NAME` | The switch closes. | |
+| `reconnect by=NAME` | The switch closes, by `RECONNECT` or its timer. | |
 | `reconnect_refused by=NAME` | `RECONNECT` gets `ERR voltage_present`, which is sent only once this is on disk. | |
 | `period_closed period=N by=NAME` | `CLOSE` closes a period. | `billing` |
 
@@ -106,7 +116,8 @@ The proofs take the word of the libraries that store rows and check tokens. Over
 - A finished interval or a bill is never changed or removed.
 - An event is never changed or removed, and new ones take the next numbers, with no gaps.
 - An open switch never closes while the generator is on.
-- The open interval keeps its flags until it's recorded, except that `repeated` is worked out afresh. If the switch is open before or after a change, each interval that gains a true second or a tick of the clock in it is flagged `disconnected`.
+- The open interval keeps its flags until it's recorded, except that `repeated` is worked out afresh. If the switch is open before or after a change, each interval that gains a true second or a tick of the clock in it is flagged `disconnected`. If the change closes a switch that had a timer, that only goes for the intervals that the timer's remaining seconds began or ticked in.
+- A change in which true time passes closes the switch only if it had a timer that has run out by the change's end. Otherwise it leaves the timer as it was. That includes the outage of a restart. The timer goes whenever the switch closes.
 - Within a period, the peak never falls. It rises to no more than the window held before plus what the change imported, so a change with no import leaves it alone.
 - A change closes at most one period. The bill gets the meter's peak, and runs from the reading that opened the period to the meter's reading now. The next period starts from that reading, with no peak and an empty interval. If that's inside a quarter-hour, or the interval that was open held watt-hours, the new one is flagged `billing`.
 
@@ -121,12 +132,13 @@ The proofs take the word of the libraries that store rows and check tokens. Over
 **Of data from before the log.** An interval is only linked to events of the kinds that earn its flags. Each flag that it gains has such an event, except `disconnected` from a switch that was already open.
 
 **Of the meter's operations.**
-- `RUN` lets just that many true seconds pass. The clock ticks as often as its drift says, and the intervals gain that many seconds. For each true second, whatever the drift, the totals gain one second of the customer's power at that moment, to the joule and in its own direction, or nothing if the switch is open.
+- `RUN` lets just that many true seconds pass. The clock ticks as often as its drift says, and the intervals gain that many seconds. For each true second, whatever the drift, the totals gain one second of the customer's power at that moment, to the joule and in its own direction, or nothing if the switch is open in that second.
 - Each watt-hour goes to the interval and the tariff in which the true second that completes it began, though the tariffs' hours are only tested.
-- An outage keeps the clock running, counts no energy, leaves the peak alone, and flags each interval that gains a true second or a tick in it. That a restart or a stall starts one, and for how long, is only tested.
+- An outage keeps the clock running, counts no energy, leaves the peak, the switch and its timer alone, and flags each interval that gains a true second or a tick in it. That a restart or a stall starts one, and for how long, is only tested.
 - Setting the clock leaves the totals and the demand as they were.
 - After a `RUN` or an outage, whatever the drift, the window holds what the customer drew in the last 900 true seconds, and the peak is the higher of what it was and the most that the window held on the way. The first of equal peaks stays, and a new one is dated by the clock as its last second ended. Closing a period empties both.
-- `DISCONNECT` opens the switch. `RECONNECT` closes it, and is refused only when it's open with the generator on. No other command moves it. A refusal adds a `reconnect_refused`, and changes nothing but the log.
+- `DISCONNECT` opens the switch. `RECONNECT` closes it, and is refused only when it's open with the generator on. A refusal adds a `reconnect_refused`, and changes nothing but the log.
+- `DISCONNECT seconds` sets the timer to just that many true seconds from now, in the caller's name, and a plain `DISCONNECT` leaves none. A `RUN` closes the switch exactly when its timer has run out by the end and the generator is off, and energy counts from the first second that's past the timer. No other command moves the switch or the timer.
 - No command closes a period but a `CLOSE` that names the open one, and that always does. Closing any other changes nothing.
 - The meter refuses no command but a `RECONNECT`, or a `CLOSE` of a period that isn't open. Saving one can still fail.
 - A connection changes nothing until a token that it sent has been accepted.
@@ -136,8 +148,9 @@ The proofs take the word of the libraries that store rows and check tokens. Over
 - Parsing requests, and finding and printing records. The proofs stop at the stored values.
 - When `clock_forward` and `clock_back` are set, which other intervals get `billing`, and that a regular interval has no flags.
 - When each event is logged and what its fields say, and that it's on disk before the reply.
+- That the timer is read back from disk after a restart.
 - That splitting a `RUN` or an `OUTAGE` changes no later reply.
 - That the other commands call the right operation, and that a good token is accepted and isn't logged or saved.
 - What the household does, `--seed` and `--start`, keeping pace with real time and catching up before a command, when a connection is closed, and surviving crashes and bad disks.
 
-One test compares the reply to every kind of read with a model that logs every true second, under drift, outages, corrections, bills and disconnection. Another sends each command just after a stall. test/run.py drives the built server through a year. test/events.py starts it on data from before the log, and grows that to ten years and 100,000 events. test/busy.py fills it with connections, and checks that the next caller gets `ERR busy` and is closed while the others are still answered. No test gets the `ERR busy` that follows too many wrong tokens.
+One test compares the reply to every kind of read with a model that logs every true second, under drift, outages, corrections, bills, disconnection and timers. Another sends each command just after a stall. test/run.py drives the built server through a year. test/events.py starts it on data from before the log, and grows that to ten years and 100,000 events. test/busy.py fills it with connections, and checks that the next caller gets `ERR busy` and is closed while the others are still answered. No test gets the `ERR busy` that follows too many wrong tokens.

@@ -83,7 +83,7 @@ After `DISCONNECT 3600`, the meter reconnects as the 3600th true second ends, ev
 - Seconds of outage count, and so does a restart. If the last one is in an outage, the supply comes back just after the `power_up`.
 - **The timer never closes the switch while the generator is on.** It waits at `reconnect_in=0` and logs nothing, until a true second begins with the grid up and the generator off.
 
-Older data opens with no timer. Once this version has started on it, earlier ones refuse it.
+Older data opens with no timer. The version before this one refuses the data while there's a timer, so remove that with a plain `DISCONNECT` or a `RECONNECT` before you go back.
 
 ## The event log
 

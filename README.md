@@ -108,7 +108,9 @@ Nothing else is logged: no other refusal, and no command that finds its work alr
 **Data from before the log** opens as it was, and no events are made up for its past. Its log begins with the outage of that restart. Flags that come from before then have no events, and nor do those that a switch that was already open goes on setting. Once this version has started on the data, earlier ones refuse it.
 
 ## What's proved
-The proofs take the word of the libraries that store rows and check tokens. Overflow is checked at run time.
+The proofs trust the libraries that store rows, check tokens and accept connections. They don't rule out a panic, such as an overflow.
+
+The rules below count in true seconds, which `SITE` shows. Above speed 0, those follow the server's own clock, and that part isn't proved. If that clock is stepped forward, true seconds pass too soon, and a timer can end early (see REVIEWS.md).
 
 **Of every change that's saved.** These are also checked as each change is saved.
 - For each tariff and direction, the intervals, with the open one, grow by exactly as much as the total.
@@ -116,41 +118,45 @@ The proofs take the word of the libraries that store rows and check tokens. Over
 - A finished interval or a bill is never changed or removed.
 - An event is never changed or removed, and new ones take the next numbers, with no gaps.
 - An open switch never closes while the generator is on.
-- The open interval keeps its flags until it's recorded, except that `repeated` is worked out afresh. If the switch is open before or after a change, each interval that gains a true second or a tick of the clock in it is flagged `disconnected`. If the change closes a switch that had a timer, that only goes for the intervals that the timer's remaining seconds began or ticked in.
-- A change in which true time passes closes the switch only if it had a timer that has run out by the change's end. Otherwise it leaves the timer as it was. That includes the outage of a restart. The timer goes whenever the switch closes.
-- Within a period, the peak never falls. It rises to no more than the window held before plus what the change imported, so a change with no import leaves it alone.
+- The open interval keeps its flags until it's recorded, except that `repeated` is worked out afresh.
+- An interval is flagged `disconnected` if a true second begins in it, or the clock ticks in it, while the switch is open.
+- As time passes, even in a restart's outage, the switch only closes if its timer has run out. Until the switch closes, passing time neither removes the timer nor starts it again. Once it closes, the timer is gone.
+- Within a period, the peak never falls, and only an import can raise it. It rises to no more than that import plus what the demand's 900-second window already held.
 - A change closes at most one period. The bill gets the meter's peak, and runs from the reading that opened the period to the meter's reading now. The next period starts from that reading, with no peak and an empty interval. If that's inside a quarter-hour, or the interval that was open held watt-hours, the new one is flagged `billing`.
 
 **Of all the saved data.** These hold for a new meter, and every change keeps them true. Nothing checks them at run time, or of data that an earlier version saved.
 - An interval with no flags is one whole quarter-hour of the clock, and no earlier interval covers any of its time.
 - A finished interval is flagged `repeated` exactly when an earlier one covers some of its time.
-- An interval, finished or open, has `outage`, `disconnected`, `clock_forward`, `clock_back` or `billing` exactly when the log links it to an event of the kind that earns that flag. It's linked to no other kind. That they're the right events of that kind, and that `WHY` finds them, is only tested.
+- An interval, finished or open, has `outage`, `disconnected`, `clock_forward`, `clock_back` or `billing` exactly when the log links it to an event of the kind that earns that flag. That it's the right event of that kind, and that `WHY` finds it, is only tested.
 - All the intervals, with the open one, add up to the totals.
 - A bill's usage is the sum of the intervals that it names, for each tariff and direction. The first period starts at interval 1, and each later one with the reading and the interval where the last one stopped.
 - The energy in a bill's peak window is less than what the bill imported, plus the one watt-hour that may have been carried.
 
 **Of data from before the log.** An interval is only linked to events of the kinds that earn its flags. Each flag that it gains has such an event, except `disconnected` from a switch that was already open.
 
-**Of the meter's operations.**
+**Of the meter's operations.** These say what each operation does by itself. That nothing else, such as a `DISCONNECT`, adds energy or disturbs the demand's window is only tested.
 - `RUN` lets just that many true seconds pass. The clock ticks as often as its drift says, and the intervals gain that many seconds. For each true second, whatever the drift, the totals gain one second of the customer's power at that moment, to the joule and in its own direction, or nothing if the switch is open in that second.
 - Each watt-hour goes to the interval and the tariff in which the true second that completes it began, though the tariffs' hours are only tested.
 - An outage keeps the clock running, counts no energy, leaves the peak, the switch and its timer alone, and flags each interval that gains a true second or a tick in it. That a restart or a stall starts one, and for how long, is only tested.
 - Setting the clock leaves the totals and the demand as they were.
-- After a `RUN` or an outage, whatever the drift, the window holds what the customer drew in the last 900 true seconds, and the peak is the higher of what it was and the most that the window held on the way. The first of equal peaks stays, and a new one is dated by the clock as its last second ended. Closing a period empties both.
+- In each true second of a `RUN` or an outage, whatever the drift, the demand's window gains what the customer drew, and drops the oldest of its 900 seconds. The peak is the most that it has held in the period. The first of equal peaks stays, and a new one is dated by the clock as its last second ended. Closing a period empties both.
 - `DISCONNECT` opens the switch. `RECONNECT` closes it, and is refused only when it's open with the generator on. A refusal adds a `reconnect_refused`, and changes nothing but the log.
-- `DISCONNECT seconds` sets the timer to just that many true seconds from now, in the caller's name, and a plain `DISCONNECT` leaves none. A `RUN` closes the switch exactly when its timer has run out by the end and the generator is off, and energy counts from the first second that's past the timer. No other command moves the switch or the timer.
+- `DISCONNECT seconds` sets the timer to just that many true seconds from now, and a plain `DISCONNECT` leaves none.
+- A `RUN` closes the switch exactly when its timer has run out by the end and the generator is off. Energy counts from the first second that's past the timer. That the supply comes back in the same way when the meter runs by itself is only tested.
+- No command but `DISCONNECT`, `RECONNECT` and `RUN` moves the switch or the timer.
 - No command closes a period but a `CLOSE` that names the open one, and that always does. Closing any other changes nothing.
-- The meter refuses no command but a `RECONNECT`, or a `CLOSE` of a period that isn't open. Saving one can still fail.
+- Given a login and good arguments, the meter refuses no command but a `RECONNECT`, or a `CLOSE` of a period that isn't open. Saving one can still fail.
 - A connection changes nothing until a token that it sent has been accepted.
 - The last message to a caller that the server has no room for is `ERR busy`. When it has no room is only tested.
 
 ## What's only tested
 - Parsing requests, and finding and printing records. The proofs stop at the stored values.
 - When `clock_forward` and `clock_back` are set, which other intervals get `billing`, and that a regular interval has no flags.
-- When each event is logged and what its fields say, and that it's on disk before the reply.
+- When each event is logged and what its fields say, including whose name a timer keeps, and that it's on disk before the reply.
 - That the timer is read back from disk after a restart.
 - That splitting a `RUN` or an `OUTAGE` changes no later reply.
-- That the other commands call the right operation, and that a good token is accepted and isn't logged or saved.
+- That `OUTAGE`, `SETCLOCK`, `LOAD`, `DRIFT` and `GENERATOR` call just the right operation.
+- That a good token is accepted and isn't logged or saved.
 - What the household does, `--seed` and `--start`, keeping pace with real time and catching up before a command, when a connection is closed, and surviving crashes and bad disks.
 
 One test compares the reply to every kind of read with a model that logs every true second, under drift, outages, corrections, bills, disconnection and timers. Another sends each command just after a stall. test/run.py drives the built server through a year. test/events.py starts it on data from before the log, and grows that to ten years and 100,000 events. test/busy.py fills it with connections, and checks that the next caller gets `ERR busy` and is closed while the others are still answered. No test gets the `ERR busy` that follows too many wrong tokens.

@@ -63,3 +63,72 @@ README.md or NOTES.md allows each of these. I saw each in the built server.
 - Data that was missing, damaged, replaced while in use, reached through a link, or from before the log.
 - 50 years of history, which took 95 MB and restarted in 2 seconds. Cutting one quarter-hour into 40,000
   intervals slows each command to about 2 ms.
+
+## 2027-01-07, second review, of ea01469
+The code is the same as in the review above, so its bug is still open, and I looked where it didn't.
+I found two more in the built server. Both need it to be started more than once a second, above
+speed 0, and neither needs its clock to be stepped. I found none that a caller can cause.
+
+### Bug 1: starts that fail make up an outage, and end a timer early
+**Input.** With `--speed 1 --start 2027-06-01T06:45:00Z`, send `LOAD 3600 0` and `DISCONNECT 180`.
+Stop the server, and have another program hold its port for 30 seconds. Meanwhile retry, as a script
+or a supervisor would, with the same data. Each try exits with 1, since it can't listen:
+
+    until tmp/main --listen 127.0.0.1:4059 --speed 1; do sleep 0.1; done
+
+Once it's been up for 3 seconds, send `STATUS` and `EVENTS 1 10`.
+
+**The right answer.** One outage of about 30 seconds, and `supply=disconnected` with `reconnect_in` at
+about 147. Rule 11 says that the supply never comes back early. NOTES.md makes a restart an outage of
+its real length and of at least a second, but the meter was down just once, and no try ever served.
+
+**What it did.** After 267 tries, the supply was back about 30 seconds into a timer of 180:
+
+    event number=3 at=2027-06-01T06:49:29Z interval=1 kind=power_up seconds=268
+    event number=4 at=2027-06-01T06:49:29Z interval=1 kind=reconnect by=utility
+
+`SITE` and the meter's clock were four minutes ahead, and ran on from there. With no pause between
+tries, 20 real seconds were recorded for good as an outage of 3,475, over four intervals.
+
+### Bug 2: after quick restarts the meter stands still, and nothing says so
+**Input.** At speed 1, stop the server and start it again 20 times in a row, as a test of collection
+software might. That took 0.2 seconds. Then send `LOAD 3600 0` and `DISCONNECT 2`, and poll `STATUS`.
+
+**The right answer.** The supply is back after about 2 seconds. README.md says that `--speed` seconds
+pass in each real one, and neither it nor NOTES.md gives a pause after a restart.
+
+**What it did.** 15 seconds later, `STATUS` still had the same `clock=2027-06-01T06:45:20Z` and
+`reconnect_in=2`. The supply came back after 21.6 seconds, and the log shows a disconnection of 2.
+At speed 3600 it also stood still for about 20 real seconds, in which 20 hours should have passed.
+
+### For the owner to decide
+README.md or NOTES.md allows each of these, or doesn't say. I saw each in the built server.
+- **A first start that fails still makes the meter.** If its port is in use, the next start ignores
+  `--start` with no warning, and the log begins with a `power_down`.
+- **With a full disk, a server that has stopped can't be started,** so no history or bill can be read.
+- **Callers with no login can keep the utility out.** Silent ones are dropped to make room, but those
+  that have sent one `STATUS` aren't. Once they fill the server from a local address, a new `LOGIN`
+  gets `ERR busy`, and so can't send `RECONNECT`. A connection that was already open goes on working.
+- **A slow disk can use up a timer before its `OK`.** With one sync held for 20 seconds,
+  `DISCONNECT 10` was answered after 18. `STATUS` then had `reconnect_in=10`, and a second later the
+  supply was on. The log dates the ten seconds from when the command arrived.
+- **A timer can be up to one real second short.** Sent late in a second, `DISCONNECT 1` at speed 1
+  lasted 0.05 seconds, and so did `DISCONNECT 3600` at speed 3600. The true seconds are right.
+- **A token with a space in it, or too long for a line, is accepted in `TOKENS` but can't log in.**
+  `LOGIN correct horse battery staple` gets `ERR bad_arguments`.
+- **A blank line closes the connection,** with `ERR unknown_command`.
+
+### What else I tried
+- Upgrades, with builds of e3e7214, 55329e2 and 9dea9ed: 150 random histories, each passed up through
+  some of those to this version, with kills and clean stops. Intervals, totals and the first bill were
+  kept, and the sums held. Going back is allowed and refused just as README.md says.
+- 60 runs of six callers while real writes and syncs failed or were slow, each ending in a kill. Of
+  216,000 corrections, every `OK` was saved once and no `not_saved` was saved. No event or bill that
+  had been read changed, and commands worked again once the disk did.
+- 2,000 callers who each sent `RUN 2678400` at once, at speed 1. All were answered, with no false
+  outage. Those 170 years took 313 MB, and restarted in 7 seconds.
+- 2,000 strangers who asked for pages and never read them, which held up no command for over 0.3
+  seconds. 2,000 pages in one pipeline all arrived, and so did a page of events with 254-byte names.
+- SIGTERM during 400 pipelined `RUN`s. Just the 78 that got `OK` were saved.
+- Tokens that look like paths or URLs, CR LF, a byte order mark, an HTTP request, dates that don't
+  exist, and offsets that cross 1970 and 3000. I didn't get the `ERR busy` for wrong tokens either.

@@ -1174,3 +1174,90 @@ test "a plain DISCONNECT that races the end of a timer always leaves the supply 
     expect count_logged("disconnect ") == count_logged("reconnect ") + 1
   })
 }
+
+// ## Starts and stops
+
+// Starts the server at this speed, and logs "operator" in.
+fn start_at(speed: Speed) {
+  start(["--listen", "127.0.0.1:8090", "--speed", "{speed}", "--start", "2027-06-01T06:45:00Z"])
+  log_in("operator")
+}
+
+type Stop = clean | killed | power_cut
+
+fn stop(how: Stop) {
+  match how {
+    :clean => scenarios.send_sigterm()
+    :killed => scenarios.kill()
+    :power_cut => power_loss()
+  }
+
+  scenarios.close("operator")
+}
+
+// Like `with_meter`, but the scenario makes the first start too.
+fn with_no_meter(scenario: fn()) {
+  scenarios.run(main, autostart: false, settings: ["TOKENS=utility:{token}"], scenario)
+}
+
+// Tries to start the server while another program has its port.
+fn fail_to_start(speed: Speed) {
+  scenarios.listen_at("squatter", 8090)
+  tried = scenarios.run_command("--listen 127.0.0.1:8090 --speed {speed}")
+  expect tried.exit_code == 1 and tried.stderr.contains("already in use")
+  scenarios.close("squatter")
+}
+
+fn seconds_left() -> Int {
+  sum_of(send("operator", "STATUS"), ["meter"], "reconnect_in")
+}
+
+// Returns the seconds of each outage that has ended.
+fn outages() -> List<Int> {
+  ends = send("operator", "EVENTS 1 1000").lines().filter(line => line.contains(" kind=power_up "))
+  ends.map(line => sum_of(line, ["event"], "seconds"))
+}
+
+test "at speed 0, starts that can't listen add nothing to the outage" {
+  with_log(() => {
+    command(["DISCONNECT 10"])
+    stop(:clean)
+    for _ in 0..20 { fail_to_start(0) }
+    start_at(0)
+    command(["RUN 1"])
+    expect_supply("disconnected", 8)
+    expect send("reader", "EVENTS 1 10") == """
+      OK 3
+      event number=1 at=2027-06-01T06:45:00Z interval=1 kind=disconnect by=utility
+      event number=2 at=2027-06-01T06:45:00Z interval=1 kind=power_down
+      event number=3 at=2027-06-01T06:45:01Z interval=1 kind=power_up seconds=1
+      """
+  })
+}
+
+test "five seconds of starts that can't listen are an outage of five seconds" {
+  with_no_meter(() => {
+    start_at(1)
+    command(["DISCONNECT 180"])
+    stop(:clean)
+    stopped = Clock.monotonic()
+    while Clock.monotonic() - stopped < 5s {
+      fail_to_start(1)
+      wait(50ms)
+    }
+
+    start_at(1)
+    wait(2s)
+    expect outages() is [seconds] and 4 <= seconds <= 7
+    expect count_logged("reconnect") == 0 and 170 <= seconds_left() <= 175
+  })
+}
+
+test "a first start that can't listen makes no meter" {
+  with_no_meter(() => {
+    fail_to_start(1)
+    start_at(0)
+    expect send("reader", "STATUS").contains(" clock=2027-06-01T06:45:00Z ")
+    expect send("reader", "EVENTS 1 10") == "OK 0"
+  })
+}

@@ -1261,3 +1261,94 @@ test "a first start that can't listen makes no meter" {
     expect send("reader", "EVENTS 1 10") == "OK 0"
   })
 }
+
+// ## Keeping to real time
+
+// What a meter with no drift and a load of a watt-hour a second has counted, in true seconds.
+data Tally { real_time: Duration, powered: Int, outage: Int }
+
+// Unlike `send`, this returns as soon as the reply is whole, so that restarts can be quick.
+fn tally() -> Tally {
+  reply = scenarios.write_bytes_until("operator", "TOTALS\n", 10s, it => {
+    it.bytes().count(byte => byte == '\n') == 5
+  })
+
+  totals = reply.bytes().utf8_lossy()
+  powered = sum_of(totals, ["total"], "import_wh")
+  Tally {
+    real_time: Duration.from_ms(checkpoint().since),
+    powered,
+    outage: time_of(totals, "end").seconds() - powered,
+  }
+}
+
+fn Tally.since(self, earlier: Tally) -> Tally {
+  Tally {
+    real_time: @real_time - earlier.real_time,
+    powered: @powered - earlier.powered,
+    outage: @outage - earlier.outage,
+  }
+}
+
+// The meter counts whole real seconds, and a reader sees each one only once it's saved.
+const resolution = 1s + 50ms
+
+fn is_about(counted: Duration, real: Duration) -> Bool { (counted - real).abs() <= resolution }
+
+table Rate  | speed: Speed {
+  real_time | 1
+  fastest   | 3_600
+}
+
+type Milliseconds = Int where 0 <= it <= 3_000
+type Tries = Int where 0 <= it <= 4
+data Restart { how: Stop, down: Milliseconds, failed_starts: Tries, rate: Rate }
+
+// Something that happens to the server or its machine.
+type Happening = pass(Milliseconds) | restart(Restart)
+type Happenings = List<Happening> where it.size <= 12
+
+// Restarts a server that had this speed, and checks the outage against how long it really took.
+fn check_restart(speed: Speed, plan: Restart) {
+  before = tally()
+  stop(plan.how)
+  for _ in 0..plan.failed_starts { fail_to_start(plan.rate.speed) }
+  down = 2s + Duration.from_ms(plan.down)
+  wait(down)
+  start_at(plan.rate.speed)
+
+  gained = tally().since(before)
+  expect gained.powered <= speed + plan.rate.speed
+  expect gained.outage >= max(down.seconds(), 1)
+  expect Duration.from_seconds(gained.outage) <= gained.real_time + resolution
+}
+
+fn check_life(first: Rate, life: [Happening]) {
+  with_no_meter(() => {
+    start_at(first.speed)
+    command(["DRIFT 0", "LOAD 3600 0"])
+    var speed = first.speed, started = tally()
+    for happening in life {
+      match happening {
+        :pass(ms) => wait(Duration.from_ms(ms))
+        :restart(plan) => {
+          check_restart(speed, plan)
+          speed = plan.rate.speed
+          started = tally()
+        }
+      }
+
+      // Since it started, it has had no outage, and has kept pace.
+      gained = tally().since(started)
+      expect gained.outage == 0
+      expect is_about(Duration.from_seconds(gained.powered) / speed, gained.real_time)
+    }
+  })
+}
+
+test "the meter counts the time that really passed, and only downtime as outage" (
+  first: Rate,
+  life: Happenings,
+) {
+  check_life(first, life)
+}

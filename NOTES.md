@@ -64,6 +64,8 @@
   whatever the speed, and of at least a second. At speed 0 it's always one second. A stall of over
   a minute, as from a full disk, is an outage too.
 - If the server can't save that outage as it starts, it exits.
+- A start that can't listen changes nothing about the meter, and makes none. The start that does
+  listen records all of the downtime, before it answers anyone.
 - A command takes effect after all the time that passed before it arrived, even just after a stall.
   If that time can't be saved, the command isn't run, and gets `not_saved` or `maybe_saved`.
 - `DISCONNECT` or `RECONNECT` succeeds if the switch is already that way. Solar panels put no voltage

@@ -38,8 +38,7 @@ fn main() {
   folder: Path = options.data?.path() else "data"
   start: Time? = if options.start is some(moment) { starting_time(moment) } else { none }
   with saved_state.Store = database.open_in(folder) {
-    pace.power_up(start, options.seed, options.speed)
-    database.upkeep().run(() => serve(options.listen, tokens, options.speed))
+    database.upkeep().run(() => serve(options, start, tokens))
   }
 }
 
@@ -48,12 +47,22 @@ fn starting_time(moment: Moment) -> Time {
   fail cli.invalid("meter", "--start has to be in the years 1970 to 2999")
 }
 
-fn serve(address: net.Address, tokens: config.Tokens, speed: Speed) {
+fn serve(options: Options, start: Time?, tokens: config.Tokens) {
+  (address, speed) = (options.listen, options.speed)
   has_listened = listener.serve(
     address.host,
     address.port,
     talk.options,
-    port => Console.line("listening on {address.line_with_port(port)}"),
+    // This runs once the port is ours, and before any caller is let in. A start that can't listen
+    // has to leave the meter alone.
+    port => {
+      pace.power_up(start, options.seed, speed) catch e {
+        Log.line("the meter can't save, so it can't start: {e}")
+        tasks.quit(1)
+      }
+
+      Console.line("listening on {address.line_with_port(port)}")
+    },
     connection => talk.handle_connection(edit connection, tokens, speed),
     talk.send_goodbye,
     background: () => pace.keep_running(speed),

@@ -1262,6 +1262,45 @@ test "a first start that can't listen makes no meter" {
   })
 }
 
+test "a start that can't save its outage exits, and the next one records it" {
+  with_no_meter(() => {
+    start_at(1)
+    stop(:clean)
+    wait(10s)
+    set_disk_fault(:full)
+    tried = scenarios.run_command("--listen 127.0.0.1:8090")
+    expect tried.exit_code == 1 and tried.stdout == ""
+
+    set_disk_fault(:ok)
+    start_at(1)
+    wait(2s)
+    expect outages() == [10]
+  })
+}
+
+test "a caller who connects during a slow start sees the meter only after its outage" {
+  (downtime, shown) = each((0s, "2027-06-01T06:45:0"), (24h * 32, "2027-07-03T06:45:0"))
+  with_no_meter(() => {
+    if downtime > 0s {
+      start_at(1)
+      stop(:clean)
+      move_clock(downtime)
+    }
+
+    set_disk_fault(:slow(300ms))
+    server = scenarios.start_command("--listen 127.0.0.1:8090 --start 2027-06-01T06:45:00Z")
+    var reply = "", tries = 0
+    while reply == "" and tries < 1_000 {
+      wait(10ms)
+      tries += 1
+      reply = send("reader-{tries}", "SITE")
+    }
+
+    expect reply.contains(" time={shown}")
+    server.signal(:kill)
+  })
+}
+
 // ## Keeping to real time
 
 // What a meter with no drift and a load of a watt-hour a second has counted, in true seconds.

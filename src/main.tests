@@ -1301,6 +1301,21 @@ test "a caller who connects during a slow start sees the meter only after its ou
   })
 }
 
+test "time spent idle at speed 0 isn't an outage when the server restarts at speed 1" {
+  how = each(Stop.all)
+  with_log(() => {
+    wait(5s)
+    command(["DISCONNECT 60"])
+    wait(3s)
+    stop(how)
+    start_at(1)
+    wait(2s)
+    expect send("reader", "EVENTS 3 10")
+      == "OK 1\nevent number=3 at=2027-06-01T06:45:01Z interval=1 kind=power_up seconds=1"
+    expect 56 <= seconds_left() <= 58
+  })
+}
+
 // ## Keeping to real time
 
 // What a meter with no drift and a load of a watt-hour a second has counted, in true seconds.

@@ -1347,9 +1347,8 @@ fn Tally.since(self, earlier: Tally) -> Tally {
 // The meter counts whole real seconds, and a reader sees each one only once it's saved.
 const resolution = 1s + 50ms
 
-fn is_about(counted: Duration, real: Duration) -> Bool { (counted - real).abs() <= resolution }
-
 table Rate  | speed: Speed {
+  paused    | 0
   real_time | 1
   fastest   | 3_600
 }
@@ -1373,8 +1372,12 @@ fn check_restart(speed: Speed, plan: Restart) {
 
   gained = tally().since(before)
   expect gained.powered <= speed + plan.rate.speed
-  expect gained.outage >= max(down.seconds(), 1)
-  expect Duration.from_seconds(gained.outage) <= gained.real_time + resolution
+  if speed == 0 or plan.rate.speed == 0 {
+    expect gained.outage == 1
+  } else {
+    expect gained.outage >= max(down.seconds(), 1)
+    expect Duration.from_seconds(gained.outage) <= gained.real_time + resolution
+  }
 }
 
 fn check_life(first: Rate, life: [Happening]) {
@@ -1395,7 +1398,8 @@ fn check_life(first: Rate, life: [Happening]) {
       // Since it started, it has had no outage, and has kept pace.
       gained = tally().since(started)
       expect gained.outage == 0
-      expect is_about(Duration.from_seconds(gained.powered) / speed, gained.real_time)
+      expect (Duration.from_seconds(gained.powered) - gained.real_time * speed).abs()
+        <= resolution * speed
     }
   })
 }

@@ -61,8 +61,9 @@
   whether it's in a total, an interval, a bill, the peak or the window of demand.
 - The clock keeps running through an outage, and the switch stays as it was.
 - A restart is an outage as long as the real time since the meter last ran by itself or started,
-  whatever the speed, and of at least a second. At speed 0 it's always one second. A stall of over
-  a minute, as from a full disk, is an outage too.
+  whatever the speed, and of at least a second. It's exactly one second if the speed was 0 either
+  before it or after it. Data from a version that didn't save its speed counts as above 0.
+- A stall of over a minute, as from a full disk, is an outage too.
 - If the server can't save that outage as it starts, it exits.
 - A start that can't listen changes nothing about the meter, and makes none. The start that does
   listen records all of the downtime, before it answers anyone.

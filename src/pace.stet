@@ -18,15 +18,15 @@ pub fn power_up(start: Time?, seed: Int, speed: Speed) {
     return database.change(rules.no_caller(), (state, tx) => {
       state.install(start else Time(tx.now.seconds()), seed)
       state.synced_at = tx.now.seconds()
+      state.is_paused = speed == 0
     })
   }
 
   loop {
-    is_done = database.change(rules.no_caller(), (state, tx) => {
-      if speed == 0 { state.synced_at = tx.now.seconds() }
-      count_downtime(edit state, tx.now.seconds())
-    })
-
+    is_done = database.change(
+      rules.no_caller(),
+      (state, tx) => restart(edit state, tx.now.seconds(), speed),
+    )
     if is_done { return }
   }
 }
@@ -59,6 +59,14 @@ pub fn bring_up_to_date(speed: Speed) {
     )
     if is_done { return }
   }
+}
+
+// Records the outage of a restart. Returns false if some is left for another change.
+fn restart(edit state: State, now: Int, speed: Speed) -> Bool {
+  // At speed 0 real time means nothing to the meter, so it doesn't say how long the outage was.
+  if state.is_paused or speed == 0 { state.synced_at = now - 1 }
+  state.is_paused = speed == 0
+  count_downtime(edit state, now)
 }
 
 // Accounts for the real time up to `now`. Returns false if some is left for another change.

@@ -25,3 +25,12 @@ test "a long downtime is recorded a month at a time" {
   expect state.site.now == 32 * clock.day
   expect state.history.next_number() == 32 * 96 + 1
 }
+
+test "data that doesn't say its speed restarts by the date, unless the new speed is 0" {
+  (speed, outage) = each((0, 1), (1, 12))
+
+  // An earlier version's data has the defaults of the fields that it lacks.
+  var state = State.new()
+  expect restart(edit state, 12, speed)
+  expect state.site.now == outage
+}

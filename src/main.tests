@@ -1316,6 +1316,45 @@ test "time spent idle at speed 0 isn't an outage when the server restarts at spe
   })
 }
 
+// Starts a new meter, and restarts it 20 times as fast as it will go.
+fn with_quick_restarts(speed: Speed, scenario: fn()) {
+  with_no_meter(() => {
+    start_at(speed)
+    stop(:clean)
+    for _ in 0..19 { start([]) }
+    start_at(speed)
+    scenario()
+  })
+}
+
+test "after quick restarts a timer runs at once, and each restart was a second of outage" {
+  with_quick_restarts(1, () => {
+    command(["DISCONNECT 2"])
+    wait(2.8s)
+    expect_supply("connected", none)
+    expect outages().sum() >= 20
+  })
+}
+
+test "quick restarts don't shorten a later outage" {
+  with_quick_restarts(1, () => {
+    wait(2s)
+    stop(:clean)
+    wait(5s)
+    start_at(1)
+    wait(2s)
+    expect outages().last() is some(seconds) and 4 <= seconds <= 7
+  })
+}
+
+test "after quick restarts the meter runs on at its full speed" {
+  with_quick_restarts(3_600, () => {
+    began = time_of(send("reader", "SITE"), "time")
+    wait(1.8s)
+    expect time_of(send("reader", "SITE"), "time") - began >= 1h
+  })
+}
+
 // ## Keeping to real time
 
 // What a meter with no drift and a load of a watt-hour a second has counted, in true seconds.

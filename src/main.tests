@@ -1397,7 +1397,7 @@ type Tries = Int where 0 <= it <= 4
 data Restart { how: Stop, down: Milliseconds, failed_starts: Tries, rate: Rate }
 
 // Something that happens to the server or its machine.
-type Happening = pass(Milliseconds) | restart(Restart)
+type Happening = pass(Milliseconds) | restart(Restart) | quick_restarts(Tries, Stop)
 type Happenings = List<Happening> where it.size <= 12
 
 // Restarts a server that had this speed, and checks the outage against how long it really took.
@@ -1405,7 +1405,7 @@ fn check_restart(speed: Speed, plan: Restart) {
   before = tally()
   stop(plan.how)
   for _ in 0..plan.failed_starts { fail_to_start(plan.rate.speed) }
-  down = 2s + Duration.from_ms(plan.down)
+  down = Duration.from_ms(plan.down)
   wait(down)
   start_at(plan.rate.speed)
 
@@ -1423,13 +1423,17 @@ fn check_life(first: Rate, life: [Happening]) {
   with_no_meter(() => {
     start_at(first.speed)
     command(["DRIFT 0", "LOAD 3600 0"])
-    var speed = first.speed, started = tally()
-    for happening in life {
+    var rate = first, started = tally()
+    for happening in life + [:pass(2_000)] {
       match happening {
         :pass(ms) => wait(Duration.from_ms(ms))
         :restart(plan) => {
-          check_restart(speed, plan)
-          speed = plan.rate.speed
+          check_restart(rate.speed, plan)
+          rate = plan.rate
+          started = tally()
+        }
+        :quick_restarts(times, how) => for _ in 0..times {
+          check_restart(rate.speed, Restart { how, down: 0, failed_starts: 0, rate })
           started = tally()
         }
       }
@@ -1437,8 +1441,8 @@ fn check_life(first: Rate, life: [Happening]) {
       // Since it started, it has had no outage, and has kept pace.
       gained = tally().since(started)
       expect gained.outage == 0
-      expect (Duration.from_seconds(gained.powered) - gained.real_time * speed).abs()
-        <= resolution * speed
+      expect (Duration.from_seconds(gained.powered) - gained.real_time * rate.speed).abs()
+        <= resolution * rate.speed
     }
   })
 }

@@ -63,6 +63,9 @@ pub fn bring_up_to_date(speed: Speed) {
 
 // Records the outage of a restart. Returns false if some is left for another change.
 fn restart(edit state: State, now: Int, speed: Speed) -> Bool {
+  // **Time runs on at once.** The meter is left neither ahead of real time nor behind it.
+  claim if result { state.synced_at == now }
+
   // At speed 0 real time means nothing to the meter, so it doesn't say how long the outage was.
   if state.is_paused or speed == 0 { state.synced_at = now - 1 }
   state.is_paused = speed == 0

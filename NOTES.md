@@ -63,6 +63,8 @@
 - A restart is an outage as long as the real time since the meter last ran by itself or started,
   whatever the speed, and of at least a second. It's exactly one second if the speed was 0 either
   before it or after it. Data from a version that didn't save its speed counts as above 0.
+- Quick restarts put the true time ahead, by up to a second each. That's never paid back, by waiting
+  or by shortening a later outage.
 - A stall of over a minute, as from a full disk, is an outage too.
 - If the server can't save that outage as it starts, it exits.
 - A start that can't listen changes nothing about the meter, and makes none. The start that does

@@ -67,7 +67,8 @@ fn restart(edit state: State, now: Int, speed: Speed) -> Bool {
   claim if result { state.synced_at == now }
 
   // At speed 0 real time means nothing to the meter, so it doesn't say how long the outage was.
-  if state.is_paused or speed == 0 { state.synced_at = now - 1 }
+  downtime = if state.is_paused or speed == 0 { 1 } else { max(now - state.synced_at, 1) }
+  state.synced_at = now - downtime
   state.is_paused = speed == 0
   count_downtime(edit state, now)
 }
@@ -87,14 +88,15 @@ fn catch_up(edit state: State, now: Int, speed: Speed) -> Bool {
   true
 }
 
-// Records the real time up to `now` as an outage, which is never shorter than a second. Returns
-// false if that was too much for one change, and some is left.
+// Records the real time up to `now` as an outage. Returns false if that was too much for one
+// change, and some is left.
 fn count_downtime(edit state: State, now: Int) -> Bool {
+  require state.synced_at < now
   claim audit.is_all_outage(old state, state) and state.site.now > old state.site.now
   claim keeps_switch(old state, state)
 
-  seconds = (now - state.synced_at).clamp(1, clock.max_step_seconds)
+  seconds = min(now - state.synced_at, clock.max_step_seconds)
   state.black_out(seconds)
   state.synced_at += seconds
-  state.synced_at >= now
+  state.synced_at == now
 }

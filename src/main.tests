@@ -479,10 +479,18 @@ test "a clock that's corrected just after a stall stays right" {
   })
 }
 
+// Has this much time pass on both of the machine's clocks, with none of the server's sleeps ending.
+// That's a suspension in which the next command is the first to wake the server.
+fn suspend(length: Duration) {
+  scenarios.main_host().set_clock_speed(100 * (length / 1ms))
+  wait(1ms)
+  scenarios.main_host().set_clock_speed(100)
+}
+
 test "a reconnection just after a stall doesn't bill the time that the supply was off" {
   with_speed("60", () => {
     command(["DISCONNECT", "LOAD 3600 0"])
-    move_clock(50s)  // This is what a server sees when it's been suspended.
+    suspend(50s)
     command(["RECONNECT"])
     wait(2s)
     expect flags_of("INTERVALS 2 3") == ["disconnected", "disconnected", "disconnected"]
@@ -505,7 +513,7 @@ fn reply_of(edit twin: State, request: Str) -> Text {
   (["OK {records.size}"] + records).join("\n")
 }
 
-type Stall = full_disk | suspension
+type Stall = full_disk | suspension | freeze
 
 fn stall(cause: Stall, length: Duration) {
   match cause {
@@ -514,7 +522,11 @@ fn stall(cause: Stall, length: Duration) {
       wait(length)
       set_disk_fault(:ok)
     }
-    :suspension => move_clock(length)
+    :suspension => suspend(length)
+    :freeze => {
+      scenarios.main_host().pause(length)
+      wait(length)
+    }
   }
 }
 
@@ -540,7 +552,7 @@ test "every command comes after the time that passed before it, however the serv
 
 test "a command waits for all of a stall that's too long for one change" {
   with_speed("1", () => {
-    move_clock(24h * 32)
+    suspend(24h * 32)
     expect send("operator", "CLOSE 1").contains(" end=2027-07-03T06:41:09Z ")
   })
 }
@@ -728,7 +740,7 @@ test "whatever fails, a correction and a close lose nothing, and a retry makes o
 test "whatever fails, callers that correct the clock after a stall don't leave it fast" {
   with_speed("1", () => {
     for i in 0..2 { log_in("collector-{i}") }
-    move_clock(2m)
+    suspend(2m)
     _ = simulate(() => {
       tasks.map_index(2, i => send("collector-{i}", "SETCLOCK 2027-06-01T06:42:00Z"))
     })
@@ -816,7 +828,7 @@ test "an outage is dated by the clock, and measured in true seconds" {
 test "an OUTAGE, a stall and a restart are one outage, which ends when the meter runs by itself" {
   with_speed("1", () => {
     command(["OUTAGE 5"])
-    move_clock(2m)
+    suspend(2m)
     command(["DRIFT 0"])
     power_loss()
     wait(10m)

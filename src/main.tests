@@ -1367,6 +1367,56 @@ test "after quick restarts the meter runs on at its full speed" {
   })
 }
 
+// ## The machine's date
+
+test "setting the machine's date moves neither the meter nor its next restart" {
+  size = each(1h, 30s)
+  (first, second) = each((-size, size), (-size, 0s), (0s, size))
+  with_meter("2027-06-01T06:45:00Z", "1", () => {
+    began = time_of(send("reader", "SITE"), "time")
+    command(["DISCONNECT 1800"])
+    for step in [first, second] {
+      wait(5s)
+      move_clock(step)
+    }
+
+    wait(5s)
+    expect 1_784 <= seconds_left() <= 1_786
+    expect 14s <= time_of(send("reader", "SITE"), "time") - began <= 16s
+    expect send("reader", "EVENTS 1 10")
+      == "OK 1\nevent number=1 at=2027-06-01T06:45:00Z interval=1 kind=disconnect by=utility"
+
+    restart()
+    wait(2s)
+    expect outages() is [1 | 2]
+  })
+}
+
+test "a step of the date just before a clean stop, or before a command and a kill, isn't downtime" {
+  (step, how) = (each(1h, -1h, 30s, -30s), each(Stop.all))
+  with_speed("1", () => {
+    wait_for_next_second()
+    move_clock(step)
+    if how is not :clean { command(["DRIFT 0"]) }
+    stop(how)
+    wait(10s)
+    start_at(1)
+    wait(2s)
+    expect outages() == [10]
+  })
+}
+
+test "a stall keeps its real length when the date is set during it" {
+  (step, seconds) = (each(1h, -1h), each(50, 70))
+  with_speed("1", () => {
+    move_clock(step)
+    stall(:full_disk, Duration.from_seconds(seconds))
+    command(["DRIFT 0"])
+    wait(2s)
+    expect outages() == if seconds > 60 { [seconds] } else { [] }
+  })
+}
+
 // ## Keeping to real time
 
 // What a meter with no drift and a load of a watt-hour a second has counted, in true seconds.

@@ -1456,10 +1456,16 @@ table Rate  | speed: Speed {
 
 type Milliseconds = Int where 0 <= it <= 3_000
 type Tries = Int where 0 <= it <= 4
+type Scale = Int where -2_000 <= it <= 2_000
 data Restart { how: Stop, down: Milliseconds, failed_starts: Tries, rate: Rate }
 
 // Something that happens to the server or its machine.
-type Happening = pass(Milliseconds) | restart(Restart) | quick_restarts(Tries, Stop)
+type Happening =
+  | pass(Milliseconds)
+  | restart(Restart)
+  | quick_restarts(Tries, Stop)
+  | set_date(by: Milliseconds, times: Scale)
+
 type Happenings = List<Happening> where it.size <= 12
 
 // Restarts a server that had this speed, and checks the outage against how long it really took.
@@ -1497,6 +1503,10 @@ fn check_life(first: Rate, life: [Happening]) {
         :quick_restarts(times, how) => for _ in 0..times {
           check_restart(rate.speed, Restart { how, down: 0, failed_starts: 0, rate })
           started = tally()
+        }
+        :set_date(ms, times) => {
+          move_clock(Duration.from_ms(ms * times))
+          wait(resolution)  // If it were killed sooner, no server could tell this from downtime.
         }
       }
 

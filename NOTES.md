@@ -65,6 +65,9 @@
   before it or after it. Data from a version that didn't save its speed counts as above 0.
 - Quick restarts put the true time ahead, by up to a second each. That's never paid back, by waiting
   or by shortening a later outage.
+- While the server runs, setting the machine's date changes nothing, and a later restart doesn't count
+  the step either, once the server has saved it. It does that each second, before each command and at
+  a clean stop.
 - A stall of over a minute, as from a full disk, is an outage too.
 - If the server can't save that outage as it starts, it exits.
 - A start that can't listen changes nothing about the meter, and makes none. The start that does

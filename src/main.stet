@@ -12,7 +12,7 @@ import server/config
 import server/listener
 import server/saved_state
 import ./clock { Time }
-import ./pace { Speed }
+import ./pace { Pacer, Speed }
 import ./state { database }
 import ./talk
 
@@ -48,7 +48,7 @@ fn starting_time(moment: Moment) -> Time {
 }
 
 fn serve(options: Options, start: Time?, tokens: config.Tokens) {
-  (address, speed) = (options.listen, options.speed)
+  (address, pacer) = (options.listen, Pacer(options.speed))
   has_listened = listener.serve(
     address.host,
     address.port,
@@ -56,16 +56,17 @@ fn serve(options: Options, start: Time?, tokens: config.Tokens) {
     // This runs once the port is ours, and before any caller is let in. A start that can't listen
     // has to leave the meter alone.
     port => {
-      pace.power_up(start, options.seed, speed) catch e {
+      pacer.power_up(start, options.seed) catch e {
         Log.line("the meter can't save, so it can't start: {e}")
         tasks.quit(1)
       }
 
       Console.line("listening on {address.line_with_port(port)}")
     },
-    connection => talk.handle_connection(edit connection, tokens, speed),
+    connection => talk.handle_connection(edit connection, tokens, pacer),
     talk.send_goodbye,
-    background: () => pace.keep_running(speed),
+    background: () => pacer.keep_running(),
   )
   if not has_listened { tasks.quit(1) }
+  pacer.power_down()
 }

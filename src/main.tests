@@ -1406,6 +1406,21 @@ test "a step of the date just before a clean stop, or before a command and a kil
   })
 }
 
+test "the meter runs on when the date is set far back, while the server is up or down" {
+  with_speed("1", () => {
+    move_clock(-24h * 365)
+    wait(10s)
+    expect send("operator", "SITE").contains(" time=2027-06-01T06:40:10Z ")
+
+    stop(:killed)
+    move_clock(-24h * 365)
+    start_at(1)
+    wait(2s)
+    expect send("operator", "SITE").contains(" time=2027-06-01T06:40:13Z ")
+    expect outages() == [1]
+  })
+}
+
 test "a stall keeps its real length when the date is set during it" {
   (step, seconds) = (each(1h, -1h), each(50, 70))
   with_speed("1", () => {

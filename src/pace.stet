@@ -1,5 +1,5 @@
-// Keeps the meter's time in step with this machine's. Time that the server spends stopped is an
-// outage for the meter.
+// Keeps the meter's time in step with real time. Time that the server spends stopped is an outage
+// for the meter, and only that is measured by this machine's date.
 import tasks
 import server/rules
 import ./audit
@@ -12,31 +12,49 @@ pub type Speed = Int where 0 <= it <= 3_600
 // A server that falls further behind than this was suspended, or couldn't save.
 const max_lag_seconds = 60
 
+// The machine's two clocks can't be read at one instant, so a smaller shift between them is noise.
+// Saving it would cost each command a second write.
+const max_jitter = 10ms
+
+// Drives the meter from the server's start to its stop.
+pub type Pacer { speed: Speed, start_date: Moment, started: MonotonicTime }
+
+pub fn Pacer.new(speed: Speed) -> Pacer {
+  Pacer { speed, start_date: Clock.now(), started: Clock.monotonic() }
+}
+
+// The server's own clock. It's set from the machine's date as the server starts, and from then on
+// only time that really passes moves it.
+fn Pacer.now(self) -> Moment { @start_date + (Clock.monotonic() - @started) }
+
 // Installs a new meter, or records the outage that an old one has just been through.
-pub fn power_up(start: Time?, seed: Int, speed: Speed) {
+pub fn Pacer.power_up(self, start: Time?, seed: Int) {
   if not database.state().is_installed {
-    return database.change(rules.no_caller(), (state, tx) => {
-      state.install(start else Time(tx.now.seconds()), seed)
-      state.synced_at = tx.now.seconds()
-      state.is_paused = speed == 0
+    return database.change(rules.no_caller(), (state, _) => {
+      now = @now().seconds()
+      state.install(start else Time(now), seed)
+      state.synced_at = now
+      state.is_paused = @speed == 0
     })
   }
 
   loop {
-    is_done = database.change(
-      rules.no_caller(),
-      (state, tx) => restart(edit state, tx.now.seconds(), speed),
-    )
+    is_done = database.change(rules.no_caller(), (state, _) => restart(edit state, @now(), @speed))
     if is_done { return }
   }
 }
 
+// Saves any step of the date since the last second, which the next start would take for downtime.
+pub fn Pacer.power_down(self) {
+  @bring_up_to_date() catch e { Log.line("the meter couldn't save as it stopped: {e}") }
+}
+
 // Moves time on as each real second begins, until it's canceled.
-pub fn keep_running(speed: Speed) {
-  if speed == 0 { return }
+pub fn Pacer.keep_running(self) {
+  if @speed == 0 { return }
   var is_failing = false
-  while tasks.sleep(1s - Duration.from_ms(Clock.now().ms().floor_mod(1_000))) is :woke {
-    bring_up_to_date(speed) catch e {
+  while tasks.sleep(1s - Duration.from_ms(@now().ms().floor_mod(1_000))) is :woke {
+    @bring_up_to_date() catch e {
       if not is_failing and not tasks.is_canceled() {
         Log.line("the meter can't save, so it has stopped: {e}")
       }
@@ -49,28 +67,38 @@ pub fn keep_running(speed: Speed) {
   }
 }
 
-// Counts and saves all the real time that the meter is behind by.
-pub fn bring_up_to_date(speed: Speed) {
-  if speed == 0 { return }
+// Counts and saves all the real time that the meter is behind by, and any step of the date.
+pub fn Pacer.bring_up_to_date(self) {
+  if @speed == 0 { return }
   loop {
-    is_done = database.change(
-      rules.no_caller(),
-      (state, tx) => catch_up(edit state, tx.now.seconds(), speed),
-    )
+    is_done = database.change(rules.no_caller(), (state, _) => {
+      now = @now()
+      shift = Clock.now() - now  // `tx.now` would hide a small step back.
+      if (shift - state.date_shift).abs() > max_jitter { state.date_shift = shift }
+      catch_up(edit state, now.seconds(), @speed)
+    })
+
     if is_done { return }
   }
 }
 
-// Records the outage of a restart. Returns false if some is left for another change.
-fn restart(edit state: State, now: Int, speed: Speed) -> Bool {
+// Records the outage of a restart, and moves the meter over to the new server's clock, which shows
+// `now`. Returns false if some of the outage is left for another change.
+fn restart(edit state: State, now: Moment, speed: Speed) -> Bool {
   // **Time runs on at once.** The meter is left neither ahead of real time nor behind it.
-  claim if result { state.synced_at == now }
+  claim if result { state.synced_at == now.seconds() }
 
   // At speed 0 real time means nothing to the meter, so it doesn't say how long the outage was.
-  downtime = if state.is_paused or speed == 0 { 1 } else { max(now - state.synced_at, 1) }
-  state.synced_at = now - downtime
+  downtime = if state.is_paused or speed == 0 {
+    1
+  } else {
+    max((now - state.date_shift).seconds() - state.synced_at, 1)
+  }
+
+  state.synced_at = now.seconds() - downtime
+  state.date_shift = 0s
   state.is_paused = speed == 0
-  count_downtime(edit state, now)
+  count_downtime(edit state, now.seconds())
 }
 
 // Accounts for the real time up to `now`. Returns false if some is left for another change.
@@ -79,9 +107,6 @@ fn catch_up(edit state: State, now: Int, speed: Speed) -> Bool {
   if lag > max_lag_seconds { return count_downtime(edit state, now) }
   if lag > 0 {
     state.run(lag * speed)
-    state.synced_at = now
-  } else if lag < -max_lag_seconds {
-    // This machine's clock was set back, by too much to wait for it.
     state.synced_at = now
   }
 

@@ -12,12 +12,6 @@ test "a stall of over a minute is an outage, of its real length" {
   expect state.meter.now() == 181 and state.meter.open.flags.outage
 }
 
-test "the meter runs on when this machine's clock is set far back" {
-  var state = State.new()
-  for now in [10, -5_000, -4_999] { expect catch_up(edit state, now, 1) }
-  expect state.meter.now() == 11
-}
-
 test "a long downtime is recorded a month at a time" {
   var state = State.new()
   expect not count_downtime(edit state, 32 * clock.day)
@@ -31,6 +25,15 @@ test "data that doesn't say its speed restarts by the date, unless the new speed
 
   // An earlier version's data has the defaults of the fields that it lacks.
   var state = State.new()
-  expect restart(edit state, 12, speed)
+  expect restart(edit state, Moment.from_seconds(12), speed)
   expect state.site.now == outage
+}
+
+test "a long restart allows for a step of the date just once" {
+  var state = State.new()
+  state.date_shift = 1h
+  now = Moment.from_seconds(32 * clock.day)
+  expect not restart(edit state, now, 1)
+  expect restart(edit state, now, 1)
+  expect state.site.now == 32 * clock.day - clock.hour
 }

@@ -18,7 +18,8 @@ pub data Timer { due: Time, by: Text }
 
 pub type State {
   pub readonly is_installed: Bool = false,
-  pub synced_at: Int = 0,       // the second, on this machine's clock, that has been accounted for
+  pub synced_at: Int = 0,  // the second, on the server's own clock, that has been accounted for
+  pub date_shift: Duration = 0s,  // how far the machine's date has been set ahead of that clock
   pub is_paused: Bool = false,  // whether the server last started at speed 0
   pub readonly meter: Meter = Meter(0),
   pub site: Site = Site {},

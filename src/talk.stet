@@ -8,7 +8,7 @@ import server/listener
 import server/rules
 import server/saved_state
 import ./commands
-import ./pace { Speed }
+import ./pace { Pacer }
 import ./protocol
 import ./queries
 import ./rejection { Rejection }
@@ -32,7 +32,7 @@ type Session {
 
 spec fn has_sent_valid_token() -> Bool { auth_throttle.verify_token_text returned :valid(_) }
 
-pub fn handle_connection(edit connection: listener.Connection, tokens: Tokens, speed: Speed) {
+pub fn handle_connection(edit connection: listener.Connection, tokens: Tokens, pacer: Pacer) {
   // **Logins.** A connection changes nothing until a token that it sent has been accepted.
   claim before saved_state.Database.change(_, _, _) { has_sent_valid_token() }
 
@@ -43,7 +43,7 @@ pub fn handle_connection(edit connection: listener.Connection, tokens: Tokens, s
 
     connection.mark_idle()  // A shutdown doesn't wait for a connection that is between requests.
     line = connection.read_line(max_line_size)
-    records = session.respond(line, connection.socket, tokens, speed) catch e {
+    records = session.respond(line, connection.socket, tokens, pacer) catch e {
       reason = match e {
         Rejection(rejection) => rejection
         error.Error(failure) => {
@@ -80,7 +80,7 @@ fn Session.respond(
   line: [u8],
   socket: net.Conn,
   tokens: Tokens,
-  speed: Speed,
+  pacer: Pacer,
 ) -> List<Text> {
   match protocol.parse(line) {
     :login(token) => {
@@ -99,7 +99,7 @@ fn Session.respond(
       // Time that has already passed comes before the command. It needs a change of its own, since
       // the rules refuse one that both counts time and closes a period, or moves the switch other
       // than by its timer.
-      pace.bring_up_to_date(speed)
+      pacer.bring_up_to_date()
       outcome =
         database.change(rules.no_caller(), (state, _) => commands.run(edit state, command, name))
       outcome.records()

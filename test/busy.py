@@ -1,5 +1,5 @@
 #!/usr/bin/env python3
-"""Fills the built server with connections, and checks what it tells the next caller.
+"""Fills the built server with connections, and checks who makes room for the next caller.
 
 The test runner sets PROGRAM and PORT, and starts this in an empty folder.
 """
@@ -8,21 +8,51 @@ import resource
 import socket
 import subprocess
 import time
+from contextlib import contextmanager
 
 PROGRAM, PORT = os.environ["PROGRAM"], int(os.environ["PORT"])
+TOKEN = os.urandom(16).hex()
 MAX_FILES = 256
-BUSY = b"ERR busy\n"
+BUSY, DONE = b"ERR busy\n", b"OK 0\n"
+IDLE_SECONDS = 7  # A caller with no login may lose its place after five.
+
+
+@contextmanager
+def new_server():
+    server = subprocess.Popen(
+        [PROGRAM, "--listen", f"127.0.0.1:{PORT}", "--speed", "0"],
+        env={**os.environ, "TOKENS": f"utility:{TOKEN}"},
+        stdout=subprocess.PIPE,
+        preexec_fn=lambda: resource.setrlimit(resource.RLIMIT_NOFILE, (MAX_FILES, MAX_FILES)),
+    )
+    try:
+        assert server.stdout.readline().startswith(b"listening on")
+        yield
+    finally:
+        server.kill()
+        server.wait()
 
 
 def connect():
     return socket.create_connection(("127.0.0.1", PORT), timeout=30).makefile("rwb")
 
 
+def ask(caller, request):
+    """Returns the first line of the reply."""
+    caller.write(f"{request}\n".encode())
+    caller.flush()
+    return caller.readline()
+
+
+def logs_in(caller):
+    reply = ask(caller, f"LOGIN {TOKEN}")
+    assert reply in [DONE, BUSY], reply
+    return reply == DONE
+
+
 def is_answered(caller):
     """Sends STATUS. The server has to answer it, or else say that it's busy and close."""
-    caller.write(b"STATUS\n")
-    caller.flush()
-    reply = caller.readline()
+    reply = ask(caller, "STATUS")
     if reply == BUSY:
         assert caller.read() == b"", "something followed the refusal"
         return False
@@ -31,13 +61,18 @@ def is_answered(caller):
     return True
 
 
-def main():
+def fill(gets_in):
+    """Connects callers until one is turned away, and returns the others."""
     callers = []
-    while is_answered(caller := connect()):
+    while gets_in(caller := connect()):
         callers.append(caller)
         assert len(callers) < MAX_FILES, "the server never filled up"
     assert len(callers) > MAX_FILES // 2, f"the server was full with {len(callers)} callers"
+    return callers
 
+
+def check_refusal():
+    callers = fill(is_answered)
     assert not is_answered(connect())
     assert all(is_answered(caller) for caller in callers)
 
@@ -50,13 +85,26 @@ def main():
     assert all(is_answered(caller) for caller in callers[10:])
 
 
-server = subprocess.Popen(
-    [PROGRAM, "--listen", f"127.0.0.1:{PORT}", "--speed", "0"],
-    stdout=subprocess.PIPE,
-    preexec_fn=lambda: resource.setrlimit(resource.RLIMIT_NOFILE, (MAX_FILES, MAX_FILES)),
-)
-try:
-    assert server.stdout.readline().startswith(b"listening on")
-    main()
-finally:
-    server.kill()
+def check_idle_readers_make_room():
+    first = connect()
+    assert logs_in(first) and ask(first, "DISCONNECT") == DONE
+    readers = fill(is_answered)
+    time.sleep(IDLE_SECONDS)
+
+    late = connect()
+    assert logs_in(late) and ask(late, "RECONNECT") == DONE
+    assert ask(first, "RUN 1") == DONE
+    replies = [ask(reader, "STATUS") for reader in readers]
+    assert replies.count(b"") == 1 and replies.count(b"OK 1\n") == len(readers) - 1
+
+
+def check_logins_keep_their_places():
+    callers = fill(logs_in)
+    time.sleep(IDLE_SECONDS)
+    assert not logs_in(connect())
+    assert all(is_answered(caller) for caller in callers)
+
+
+for check in [check_refusal, check_logins_keep_their_places, check_idle_readers_make_room]:
+    with new_server():
+        check()

@@ -36,6 +36,12 @@ pub fn handle_connection(edit connection: listener.Connection, tokens: Tokens, p
   // **Logins.** A connection changes nothing until a token that it sent has been accepted.
   claim before saved_state.Database.change(_, _, _) { has_sent_valid_token() }
 
+  // **Room.** While it waits for a request, a connection can lose its place to a new caller just if
+  // it hasn't logged in.
+  claim before listener.Connection.read_line(waiting, _) {
+    waiting.evict_when_full == if has_sent_valid_token() { :never } else { :any_idle }
+  }
+
   var session = Session {}
   loop {
     // Only an accepted token sets the name that commands need.

@@ -3,6 +3,7 @@
 
 The test runner sets PROGRAM and PORT, and starts this in an empty folder.
 """
+import itertools
 import os
 import resource
 import socket
@@ -105,6 +106,41 @@ def check_logins_keep_their_places():
     assert all(is_answered(caller) for caller in callers)
 
 
-for check in [check_refusal, check_logins_keep_their_places, check_idle_readers_make_room]:
+def check_every_kind_of_idle_caller():
+    """Whatever callers last sent, new ones get all the places with no login, and no others."""
+    last_words = [b"", b"STATUS\n", b"STA", b"RUN 1\n", b"LOGIN\n", b"EVENTS 1 1\n" * 9]
+    kinds = itertools.cycle(itertools.product([False, True], last_words))
+    members = []
+
+    def settles(caller):
+        has_login, words = next(kinds)
+        if not (logs_in(caller) if has_login else is_answered(caller)):
+            return False
+        caller.write(words)
+        caller.flush()
+        if has_login:
+            members.append(caller)
+        return True
+
+    callers = fill(settles)
+    time.sleep(IDLE_SECONDS)
+    newcomers = []
+    for _ in range(len(callers) - len(members)):
+        newcomers.append(connect())
+        assert logs_in(newcomers[-1])
+    assert not logs_in(connect())
+    assert all(is_answered(caller) for caller in newcomers)
+    for member in members:
+        member.write(b"?\n")  # A connection that's still open refuses this.
+        member.flush()
+        assert member.read().endswith(b"ERR unknown_command\n")
+
+
+for check in [
+    check_refusal,
+    check_logins_keep_their_places,
+    check_idle_readers_make_room,
+    check_every_kind_of_idle_caller,
+]:
     with new_server():
         check()

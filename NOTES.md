@@ -32,6 +32,8 @@
 
 ## Other rules that a user would notice
 - Anyone who can connect may read the meter, with no login. Anything that changes it needs a token.
+- When the server is full, a new caller takes the place of one that hasn't logged in and has been idle
+  for five seconds. That one is closed, with `ERR busy` only if it was partway through a request.
 - Energy stays under the tariff that the meter's clock showed, even if that was wrong. A correction
   never moves energy that is already counted, and the flags show where to look.
 - History is never overwritten, however long it grows.

@@ -45,8 +45,9 @@ pub fn handle_connection(edit connection: listener.Connection, tokens: Tokens, p
   var session = Session {}
   loop {
     // Only an accepted token sets the name that commands need.
-    invariant if session.name is not none { has_sent_valid_token() }
+    invariant (session.name is not none) == has_sent_valid_token()
 
+    connection.evict_when_full = if session.name is none { :any_idle } else { :never }
     connection.mark_idle()  // A shutdown doesn't wait for a connection that is between requests.
     line = connection.read_line(max_line_size)
     records = session.respond(line, connection.socket, tokens, pacer) catch e {

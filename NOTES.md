@@ -1,12 +1,5 @@
 # Notes
 
-## Open question
-- **What should happen if a disconnection's timer runs out while the generator is on?** The ticket
-  says that the meter reconnects, and rule 3 says that it mustn't, so rule 3 wins. The timer waits
-  at `reconnect_in=0` and logs nothing. The supply comes back as the first true second with the grid
-  up and the generator off begins. The other choice is to log a refusal and drop the timer, but that
-  leaves the customer in the dark until someone sends `RECONNECT`.
-
 ## Rules that must always hold
 1. **My totals grow by exactly the energy that passed through the meter, and the intervals add up to
    that,** for each tariff and each direction, whatever the drift, whatever is done to the clock and
@@ -29,6 +22,14 @@
     saved together with what it tells of, or neither is.
 11. **The supply never comes back by itself early,** or when my latest `DISCONNECT` gave no time.
 12. **A restart neither loses the timer nor starts it again.**
+13. **A timer that runs out with the generator on waits, and logs nothing.** The supply comes back as
+    the first true second with the grid up and the generator off begins.
+14. **The meter records no outage that didn't happen,** beyond one second for each restart that
+    listened.
+15. **Above speed 0, a running meter's time neither jumps nor stands still** because of its restarts
+    or the machine's date.
+16. **Idle callers with no login can't keep me out,** and a connection that has logged in is never
+    closed to make room.
 
 ## Other rules that a user would notice
 - Anyone who can connect may read the meter, with no login. Anything that changes it needs a token.

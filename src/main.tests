@@ -1127,6 +1127,19 @@ test "a timer never closes the switch onto the generator, and outlasts a refused
   })
 }
 
+test "a timer that runs out with the generator on waits, and logs nothing" {
+  with_log(() => {
+    command(["GENERATOR ON", "DISCONNECT 10", "RUN 100"])
+    expect_supply("disconnected", 0)
+    expect send("reader", "EVENTS 1 10")
+      == "OK 1\nevent number=1 at=2027-06-01T06:45:00Z interval=1 kind=disconnect by=utility"
+
+    command(["GENERATOR OFF", "RUN 1"])
+    expect send("reader", "EVENTS 2 10")
+      == "OK 1\nevent number=2 at=2027-06-01T06:46:40Z interval=1 kind=reconnect by=utility"
+  })
+}
+
 test "a timer ends on the same true second at any speed" {
   (speed, seconds) = each(("1", 101), ("7", 16), ("3600", 2))
   with_speed(speed, () => {

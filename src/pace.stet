@@ -4,7 +4,7 @@ import tasks
 import server/rules
 import ./audit
 import ./clock { Time }
-import ./state { database, keeps_switch, State }
+import ./state { database, has_run, keeps_switch, State }
 
 // How many of the site's seconds pass in each real one. At 0, only commands move time.
 pub type Speed = Int where 0 <= it <= 3_600
@@ -88,6 +88,12 @@ fn restart(edit state: State, now: Moment, speed: Speed) -> Bool {
   // **Time runs on at once.** The meter is left neither ahead of real time nor behind it.
   claim if result { state.synced_at == now.seconds() }
 
+  // **The outage** is the time since the date of the last second that was counted, or one second.
+  spec gap = (now - old state.date_shift).seconds() - old state.synced_at
+  spec owed = if old state.is_paused or speed == 0 or gap < 1 { 1 } else { gap }
+  claim state.site.now - old state.site.now == owed - (now.seconds() - state.synced_at)
+  claim audit.is_all_outage(old state, state) and keeps_switch(old state, state)
+
   // At speed 0 real time means nothing to the meter, so it doesn't say how long the outage was.
   downtime = if state.is_paused or speed == 0 {
     1
@@ -103,6 +109,19 @@ fn restart(edit state: State, now: Moment, speed: Speed) -> Bool {
 
 // Accounts for the real time up to `now`. Returns false if some is left for another change.
 fn catch_up(edit state: State, now: Int, speed: Speed) -> Bool {
+  spec behind = now - old state.synced_at
+  claim if result and behind >= 0 { state.synced_at == now }
+
+  // Up to a minute passes at the meter's speed, with the grid up.
+  claim if 0 <= behind <= 60 { result and has_run(old state, state, behind * speed) }
+
+  // Any more is an outage, of its real length.
+  claim if behind > 60 {
+    state.site.now - old state.site.now == state.synced_at - old state.synced_at
+      and state.synced_at <= now
+      and audit.is_all_outage(old state, state)
+  }
+
   lag = now - state.synced_at
   if lag > max_lag_seconds { return count_downtime(edit state, now) }
   if lag > 0 {

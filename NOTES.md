@@ -1,5 +1,16 @@
 # Notes
 
+## Open questions
+- **Is a reader idle if it has asked for replies and stopped reading them?** The listener can't give
+  such a reader's place away while it's still writing to it, so enough of them can keep a new `LOGIN`
+  out for a minute, until they time out. To go on, they have to reconnect and ask again, so they're
+  taken for readers who keep talking, whom rule 16 leaves out. The other choice is to drop any reader
+  with no login that stops reading for five seconds, even when there's room, which would cut off a
+  slow collector.
+- **Is it enough that a step of the date is saved within a second?** If the server is killed before it
+  can save one, the next start can't tell that from a step while it was down. Downtime goes by the
+  date, so it's counted, against rule 14.
+
 ## Rules that must always hold
 1. **My totals grow by exactly the energy that passed through the meter, and the intervals add up to
    that,** for each tariff and each direction, whatever the drift, whatever is done to the clock and
@@ -33,8 +44,8 @@
 
 ## Other rules that a user would notice
 - Anyone who can connect may read the meter, with no login. Anything that changes it needs a token.
-- When the server is full, a new caller takes the place of one that hasn't logged in and has been idle
-  for five seconds. That one is closed, with `ERR busy` only if it was partway through a request.
+- A connection that's closed to make room gets `ERR busy` if it has sent no request, or just part of
+  one. Between requests, it's sent nothing.
 - Energy stays under the tariff that the meter's clock showed, even if that was wrong. A correction
   never moves energy that is already counted, and the flags show where to look.
 - History is never overwritten, however long it grows.

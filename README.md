@@ -13,7 +13,7 @@ A TCP server that plays an electricity meter, for trying collection software aga
 | `--data DIR` | The meter's memory, `data` by default. History and events are never dropped. History takes about 2 MB of RAM for each year. |
 | `--speed N` | How many seconds pass in each real one: 1 by default, and up to 3600. At 0, only commands move time. |
 | `--start TIME`, `--seed N` | When a new meter's life begins, and which household it gets. An existing meter ignores them. |
-| `TOKENS` | Who may send commands, as `name:token` pairs with commas between them. Without it, callers can only read. The names go in the event log, which anyone may read. |
+| `TOKENS` | Who may send commands, as `name:token` pairs with commas between them. Without it, callers can only read. The names go in the event log, which anyone may read. A token with a space in it is accepted here, but can't log in. |
 
 Then, from another bash shell, run for 20 minutes, set the clock back by two, and run on:
 
@@ -65,6 +65,10 @@ These commands control the world around the meter:
 
 src/rejection.stet explains the reasons. The server closes the connection after `unknown_command`, `bad_token`, `busy`, `not_saved`, `maybe_saved` and `too_long` (a line of over 1,024 bytes), and after 20 idle minutes. After `maybe_saved` or no reply, a command may or may not have happened.
 
+**When the server is full,** a new caller takes the place of one that hasn't logged in and has been idle for five seconds, which is closed. In a flood, one that has never finished a request can go sooner. A logged-in connection is never closed to make room, and if nobody can make room, the new caller gets `ERR busy`. So readers who keep talking can still fill the server. A reader who stops reading its replies keeps its place for ten seconds, or for a minute if it asked for more than the network can hold.
+
+**While the disk can't be written, reads go stale,** and don't say so. They show what was last saved until the disk is back.
+
 **Tariffs** go by the meter's clock, every day: `peak` is 17:00 to 21:00, `off_peak` is 22:00 to 07:00, and the rest is `shoulder`. **Demand** is the average import over the last 900 true seconds. **Drift** changes how energy is dated, and never how much there is. Intervals end on the clock's quarter-hours, so one may hold more or fewer than 900 true seconds, which earns no flag.
 
 | Flag | Meaning |
@@ -76,14 +80,25 @@ src/rejection.stet explains the reasons. The server closes the connection after 
 | `repeated` | An earlier interval covers some of the same clock time. |
 | `billing` | The end of a billing period cut its quarter-hour in two. |
 
+## Restarts and real time
+While the server runs, only time that really passes moves the meter, whatever is done to the machine's date. A stall of over a minute is an outage.
+
+A restart is an outage as long as the downtime, and of at least a second, so quick restarts put the true time ahead for good. It's exactly one second if the speed was 0 before it or after it. A start that can't listen exits with 1, and neither changes the meter nor makes one.
+
+- **A sleep of the whole machine may count as no time.**
+- **Downtime goes by the machine's date,** so setting that while the server is down lengthens or shortens the outage, and can end a timer early. So does a step that the server couldn't save: one in its last second before a kill, or while the disk couldn't be written.
+
+Data from earlier versions opens as it was. It doesn't say its speed, so its first restart goes by the date unless the new speed is 0. **The last version can still open the data,** unless this one last ran at speed 0 or saw the date set. In those cases it refuses, so start this one above speed 0 and stop it cleanly before you go back.
+
 ## A disconnection that ends by itself
 After `DISCONNECT 3600`, the meter reconnects as the 3600th true second ends, even in the middle of a `RUN`, and whatever the drift, the speed or `SETCLOCK` does. That's logged as a `reconnect` by the caller who set the timer.
 
 - If the switch is already open, `DISCONNECT seconds` sets a new timer from now, and a plain `DISCONNECT` removes it. Neither is logged. The timer also goes when the switch closes.
+- Above speed 0, time moves once in each real second, so a timer can be up to one real second short.
 - Seconds of outage count, and so does a restart. If the last one is in an outage, the supply comes back just after the `power_up`.
 - **The timer never closes the switch while the generator is on.** It waits at `reconnect_in=0` and logs nothing, until a true second begins with the grid up and the generator off.
 
-Older data opens with no timer. The version before this one refuses the data while there's a timer, so remove that with a plain `DISCONNECT` or a `RECONNECT` before you go back.
+Older data opens with no timer. The version before timers refuses the data while there's a timer, so remove that with a plain `DISCONNECT` or a `RECONNECT` before you go back.
 
 ## The event log
 
@@ -105,12 +120,12 @@ Nothing else is logged: no other refusal, and no command that finds its work alr
 
 `WHY` gives the event that began each outage or disconnection that flagged the interval, however long ago, and each correction or close that flagged it from either side. `partial` and `repeated` have no events of their own.
 
-**Data from before the log** opens as it was, and no events are made up for its past. Its log begins with the outage of that restart. Flags that come from before then have no events, and nor do those that a switch that was already open goes on setting. Once this version has started on the data, earlier ones refuse it.
+**Data from before the log** opens as it was, and no events are made up for its past. Its log begins with the outage of that restart. Flags that come from before then have no events, and nor do those that a switch that was already open goes on setting. Once the data has a log, versions from before the log refuse it.
 
 ## What's proved
 The proofs trust the libraries that store rows, check tokens and accept connections. They don't rule out a panic, such as an overflow.
 
-The rules below count in true seconds, which `SITE` shows. Above speed 0, those follow the server's own clock, and that part isn't proved. If that clock is stepped forward, true seconds pass too soon, and a timer can end early (see REVIEWS.md).
+The rules below count in true seconds, which `SITE` shows. Above speed 0, those follow real time, and reading that from the machine's clocks is only tested.
 
 **Of every change that's saved.** These are also checked as each change is saved.
 - For each tariff and direction, the intervals, with the open one, grow by exactly as much as the total.
@@ -137,7 +152,7 @@ The rules below count in true seconds, which `SITE` shows. Above speed 0, those 
 **Of the meter's operations.** These say what each operation does by itself. That nothing else, such as a `DISCONNECT`, adds energy or disturbs the demand's window is only tested.
 - `RUN` lets just that many true seconds pass. The clock ticks as often as its drift says, and the intervals gain that many seconds. For each true second, whatever the drift, the totals gain one second of the customer's power at that moment, to the joule and in its own direction, or nothing if the switch is open in that second.
 - Each watt-hour goes to the interval and the tariff in which the true second that completes it began, though the tariffs' hours are only tested.
-- An outage keeps the clock running, counts no energy, leaves the peak, the switch and its timer alone, and flags each interval that gains a true second or a tick in it. That a restart or a stall starts one, and for how long, is only tested.
+- An outage keeps the clock running, counts no energy, leaves the peak, the switch and its timer alone, and flags each interval that gains a true second or a tick in it.
 - Setting the clock leaves the totals and the demand as they were.
 - In each true second of a `RUN` or an outage, whatever the drift, the demand's window gains what the customer drew, and drops the oldest of its 900 seconds. The peak is the most that it has held in the period. The first of equal peaks stays, and a new one is dated by the clock as its last second ended. Closing a period empties both.
 - `DISCONNECT` opens the switch. `RECONNECT` closes it, and is refused only when it's open with the generator on. A refusal adds a `reconnect_refused`, and changes nothing but the log.
@@ -147,7 +162,12 @@ The rules below count in true seconds, which `SITE` shows. Above speed 0, those 
 - No command closes a period but a `CLOSE` that names the open one, and that always does. Closing any other changes nothing.
 - Given a login and good arguments, the meter refuses no command but a `RECONNECT`, or a `CLOSE` of a period that isn't open. Saving one can still fail.
 - A connection changes nothing until a token that it sent has been accepted.
+- While a connection waits for a request, the listener may close it to make room only if it hasn't logged in, and is told that it may once that connection is idle. That the listener does so is only tested.
 - The last message to a caller that the server has no room for is `ERR busy`. When it has no room is only tested.
+
+**Of keeping pace.** These take as given the time that the server read, and the speed and step of the date that it saved. That it reads and saves the right ones, and starts and catches up when it should, is only tested.
+- A restart is an outage of one second if the speed was 0 before or after it. Otherwise it's the whole seconds since the meter last ran or started, by the date and less any saved step, and at least one. Once that's recorded, the meter has no time to wait for or make up.
+- A meter that's up to a minute behind runs for just that long at its speed, with the grid up. Any more is an outage, of its real length.
 
 ## What's only tested
 - Parsing requests, and finding and printing records. The proofs stop at the stored values.
@@ -157,6 +177,6 @@ The rules below count in true seconds, which `SITE` shows. Above speed 0, those 
 - That splitting a `RUN` or an `OUTAGE` changes no later reply.
 - That `OUTAGE`, `SETCLOCK`, `LOAD`, `DRIFT` and `GENERATOR` call just the right operation.
 - That a good token is accepted and isn't logged or saved.
-- What the household does, `--seed` and `--start`, keeping pace with real time and catching up before a command, when a connection is closed, and surviving crashes and bad disks.
+- What the household does, `--seed` and `--start`, that a start that can't listen changes nothing, that setting the date moves nothing, catching up before a command, when a connection is closed, and surviving crashes and bad disks.
 
-One test compares the reply to every kind of read with a model that logs every true second, under drift, outages, corrections, bills, disconnection and timers. Another sends each command just after a stall. test/run.py drives the built server through a year. test/events.py starts it on data from before the log, and grows that to ten years and 100,000 events. test/busy.py fills it with connections, and checks that the next caller gets `ERR busy` and is closed while the others are still answered. No test gets the `ERR busy` that follows too many wrong tokens.
+One test compares the reply to every kind of read with a model that logs every true second, under drift, outages, corrections, bills, disconnection and timers. Another sends each command just after a stall. A third draws histories of restarts, failed starts, speeds and steps of the date, and checks the outage and the running time against the time that really passed. test/run.py drives the built server through a year. test/events.py starts it on data from before the log, and grows that to ten years and 100,000 events. test/busy.py fills it with connections, and checks that new callers take the places of just the idle ones with no login, and otherwise get `ERR busy`. No test gets the `ERR busy` that follows too many wrong tokens.

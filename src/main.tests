@@ -1553,3 +1553,17 @@ test "the meter counts the time that really passed, and only downtime as outage"
 ) {
   check_life(first, life)
 }
+
+test "a second that begins while a start is being saved is counted at once, and isn't an outage" {
+  early = Duration.from_ms(each(0..100))
+  with_no_meter(() => {
+    start_at(1)
+    command(["DRIFT 0", "LOAD 3600 0"])
+    stop(:killed)
+    wait_for_next_second()
+    wait(990ms - early)
+    start_at(1)
+    wait(500ms)
+    check_restart(1, Restart { how: :killed, down: 400, failed_starts: 0, rate: :real_time })
+  })
+}

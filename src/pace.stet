@@ -52,18 +52,20 @@ pub fn Pacer.power_down(self) {
 // Moves time on as each real second begins, until it's canceled.
 pub fn Pacer.keep_running(self) {
   if @speed == 0 { return }
-  var is_failing = false
-  while tasks.sleep(1s - Duration.from_ms(@now().ms().floor_mod(1_000))) is :woke {
-    @bring_up_to_date() catch e {
-      if not is_failing and not tasks.is_canceled() {
+
+  // The first one may have begun already, while the start was being saved.
+  var due = Moment.from_seconds(database.state().synced_at + 1), is_failing = false
+  while tasks.sleep(due - @now()) is :woke {
+    was_failing = replace(edit is_failing, false)
+    _ = @bring_up_to_date() catch e {
+      if not was_failing and not tasks.is_canceled() {
         Log.line("the meter can't save, so it has stopped: {e}")
       }
 
       is_failing = true
-      continue
     }
 
-    is_failing = false
+    due = @now().round_down(1s) + 1s
   }
 }
 

@@ -1,16 +1,5 @@
 # Notes
 
-## Open questions
-- **Is a reader idle if it has asked for replies and stopped reading them?** The listener can't give
-  such a reader's place away while it's still writing to it, so enough of them can keep a new `LOGIN`
-  out for a minute, until they time out. To go on, they have to reconnect and ask again, so they're
-  taken for readers who keep talking, whom rule 16 leaves out. The other choice is to drop any reader
-  with no login that stops reading for five seconds, even when there's room, which would cut off a
-  slow collector.
-- **Is it enough that a step of the date is saved within a second?** If the server is killed before it
-  can save one, the next start can't tell that from a step while it was down. Downtime goes by the
-  date, so it's counted, against rule 14.
-
 ## Rules that must always hold
 1. **My totals grow by exactly the energy that passed through the meter, and the intervals add up to
    that,** for each tariff and each direction, whatever the drift, whatever is done to the clock and
@@ -36,11 +25,13 @@
 13. **A timer that runs out with the generator on waits, and logs nothing.** The supply comes back as
     the first true second with the grid up and the generator off begins.
 14. **The meter records no outage that didn't happen,** beyond one second for each restart that
-    listened.
+    listened. The limit is that downtime goes by the machine's date, so a step of the date that the
+    server never got to save counts as downtime.
 15. **Above speed 0, a running meter's time neither jumps nor stands still** because of its restarts
     or the machine's date.
 16. **Idle callers with no login can't keep me out,** and a connection that has logged in is never
-    closed to make room.
+    closed to make room. The limit is that a reader who has asked for replies and stopped reading
+    them doesn't count as idle.
 
 ## Other rules that a user would notice
 - Anyone who can connect may read the meter, with no login. Anything that changes it needs a token.

@@ -26,7 +26,7 @@ data Options is cli.Cli {
 
 // The exit code is 2 for a bad setting, 3 if the data is in use, 4 if it's damaged, and 1 for any
 // other failure.
-fn main() {
+pub fn main() {
   system.private_file_modes()  // so that this machine's other users can't read what it saves
   options = cli.read<Options>("meter")
   tokens = if settings.has("TOKENS") {

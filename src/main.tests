@@ -5,47 +5,16 @@ import ./commands
 import ./household
 import ./protocol
 import ./queries
+import ./scenes/helpers {
+  Stop, command, log_in, night_token, restart, send, set_clock, start, stop, token, with_meter,
+  with_no_meter,
+}
 import ./state { State }
 import server/scenarios {
-  DiskFault, checkpoint, count_writes_containing, move_clock, power_loss, set_disk_fault, start,
-  wait, write_bytes,
+  DiskFault, checkpoint, count_writes_containing, move_clock, set_disk_fault, wait, write_bytes,
 }
 
 with scenarios
-
-const token = "0123456789abcdef"
-const night_token = "abcdef0123456789"
-
-// Runs a scenario in which only commands move time.
-fn with_server(scenario: fn()) { with_speed("0", scenario) }
-
-fn with_speed(speed: Str, scenario: fn()) { with_meter("2027-06-01T06:40:00Z", speed, scenario) }
-
-// Starts a new meter, and logs the connection "operator" in.
-fn with_meter(begins: Str, speed: Str, scenario: fn()) {
-  settings: List<Str> = ["--listen", "127.0.0.1:8090", "--start", begins]
-  scenarios.run(
-    main,
-    settings: settings + ["--speed", speed, "TOKENS=utility:{token},night shift:{night_token}"],
-    () => {
-      log_in("operator")
-      scenario()
-    },
-  )
-}
-
-fn log_in(connection: Str) { expect send(connection, "LOGIN {token}") == "OK 0" }
-
-// Sends a request on the named connection, which stays open. Returns the reply, which is empty if
-// there wasn't one.
-fn send(connection: Str, request: Str) -> Text {
-  write_bytes(connection, "{request}\n", 10s).bytes().utf8_lossy().trim_end()
-}
-
-// Sends commands whose replies have no records.
-fn command(requests: [Str]) {
-  for request in requests { expect send("operator", request) == "OK 0" }
-}
 
 // Returns the flags of each interval in the reply.
 fn flags_of(request: Str) -> List<Text> {
@@ -54,14 +23,14 @@ fn flags_of(request: Str) -> List<Text> {
 }
 
 test "a new meter has no intervals, and bad arguments leave the connection open" {
-  with_server(() => {
+  with_meter("06:40:00", () => {
     expect send("reader", "INTERVALS 0 1") == "ERR bad_arguments"
     expect send("reader", "INTERVALS 1 10") == "OK 0"
   })
 }
 
 test "a line that isn't a request closes the connection, and the lines after it aren't run" {
-  with_server(() => {
+  with_meter("06:40:00", () => {
     reply = write_bytes("stranger", "HELLO\nINTERVALS 1 1\n", 1s)
     expect reply.bytes() == "ERR unknown_command\n"
     expect reply.is_closed()
@@ -70,7 +39,7 @@ test "a line that isn't a request closes the connection, and the lines after it 
 }
 
 test "imports and exports show in the intervals and in the totals" {
-  with_server(() => {
+  with_meter("06:40:00", () => {
     command(["LOAD 1200 0", "RUN 600", "LOAD 300 3900", "RUN 660"])
     expect send("reader", "INTERVALS 1 10") == """
       OK 2
@@ -88,11 +57,10 @@ test "imports and exports show in the intervals and in the totals" {
 }
 
 test "what was confirmed survives a power loss" {
-  with_server(() => {
+  with_meter("06:40:00", () => {
     command(["LOAD 1200 0", "RUN 1300"])
     history = send("before", "INTERVALS 1 10")
-    power_loss()
-    start([])
+    restart(:power_cut)
     expect send("after", "INTERVALS 1 10") == history
     expect send("after", "TOTALS").contains("total tariff=shoulder import_wh=33 export_wh=0")
     expect send("after", "TOTALS").ends_with(
@@ -102,7 +70,7 @@ test "what was confirmed survives a power loss" {
 }
 
 test "a command that can't be saved changes nothing, and reads go on" {
-  with_server(() => {
+  with_meter("06:40:00", () => {
     command(["LOAD 1200 0"])
     totals = send("reader", "TOTALS")
     set_disk_fault(:full)
@@ -113,7 +81,7 @@ test "a command that can't be saved changes nothing, and reads go on" {
 
 test "when a command may not have been saved, the connection closes and the next line isn't run" {
   (fault, reason) = each((DiskFault.full, "not_saved"), (DiskFault.error, "maybe_saved"))
-  with_server(() => {
+  with_meter("06:40:00", () => {
     set_disk_fault(fault)
     reply = write_bytes("operator", "RUN 900\nSTATUS\n", 10s)
     expect reply.bytes().utf8() == "ERR {reason}\n"
@@ -122,7 +90,7 @@ test "when a command may not have been saved, the connection closes and the next
 }
 
 test "a command needs a login on its own connection, and a wrong token closes that" {
-  with_server(() => {
+  with_meter("06:40:00", () => {
     totals = send("reader", "TOTALS")
     expect send("reader", "RUN 900") == "ERR login_required"
 
@@ -157,7 +125,7 @@ const every_query: List<Text> = [
 fn everything() -> List<Text> { every_query.map(query => send("reader", query)) }
 
 test "no command does anything without a login, and each one does with it" {
-  with_server(() => {
+  with_meter("06:40:00", () => {
     for request in every_command {
       before = everything()
       expect send("stranger", request) == "ERR login_required"
@@ -169,10 +137,10 @@ test "no command does anything without a login, and each one does with it" {
 }
 
 test "what a stranger is told doesn't depend on the token, and the token isn't logged or saved" {
-  with_server(() => {
+  with_meter("06:40:00", () => {
     for round, secret in ["0123456789abcdef", "fedcba9876543210fedcba"] {
       began = checkpoint()
-      start(["TOKENS=utility:{secret}"])
+      start(more: ["TOKENS=utility:{secret}"])
       expect send("owner-{round}", "LOGIN {secret}") == "OK 0"
       for request in ["DRIFT 0", "DISCONNECT", "RECONNECT"] {
         expect send("owner-{round}", request) == "OK 0"
@@ -191,7 +159,7 @@ test "what a stranger is told doesn't depend on the token, and the token isn't l
 }
 
 test "a connection outlasts a quiet interval, and is closed after 20 idle minutes" {
-  with_server(() => {
+  with_meter("06:40:00", () => {
     wait(19m)
     command(["RUN 1"])
     wait(21m)
@@ -204,21 +172,6 @@ test "without TOKENS, nobody can log in" {
     expect send("operator", "LOGIN {token}") == "ERR bad_token"
     expect send("reader", "TOTALS").starts_with("OK 4")
   })
-}
-
-// Starts the server with a seed, and a time for a new meter's life to begin.
-fn start_with(seed: Int, begins: Time) {
-  start([
-    "--listen",
-    "127.0.0.1:8090",
-    "--speed",
-    "0",
-    "--seed",
-    "{seed}",
-    "--start",
-    clock.format(begins),
-    "TOKENS=utility:{token}",
-  ])
 }
 
 // Runs for a day, and checks each hour that the load is that of the seed's household. One reading
@@ -236,23 +189,23 @@ fn expect_household(seed: Int, from: Time) {
 
 test "a new meter gets the household of its seed, and an old one ignores --seed and --start" {
   (seed, midsummer) = (each(7, 8), 1_813_536_000)
-  scenarios.run(main, autostart: false, () => {
-    start_with(seed, midsummer)
+  with_no_meter(() => {
+    start(begins: clock.format(midsummer), more: ["--seed", "{seed}"])
     expect_household(seed, midsummer)
-    start_with(1, 0)
+    start(begins: clock.format(0), more: ["--seed", "1"])
     expect_household(seed, midsummer + clock.day + 1)
   })
 }
 
 test "a --start that the clock can't be set to is a bad setting" {
   begins = each("1969-12-31T23:59:59Z", "3000-01-01T00:00:00Z")
-  scenarios.run(main, autostart: false, () => {
+  with_no_meter(() => {
     expect scenarios.run_command("--listen 127.0.0.1:8090 --start {begins}").exit_code == 2
   })
 }
 
 test "a clock that has run fast is set back, and the intervals still add up" {
-  with_server(() => {
+  with_meter("06:40:00", () => {
     command(["DRIFT 10000", "LOAD 3600 0", "RUN 500"])
     expect send("reader", "SITE")
       == "OK 1\nsite time=2027-06-01T06:48:20Z drift_ppm=10000 use_w=3600 solar_w=0 generator=off"
@@ -272,15 +225,11 @@ test "a clock that has run fast is set back, and the intervals still add up" {
 
 // Starts a meter on a quarter-hour, with its clock half a second from a tick. At 1% fast, that
 // ticks twice in the 50th second. At 1% slow, it doesn't tick in the 51st.
-fn with_drift(ppm: Int, scenario: fn()) {
-  with_meter("2027-06-01T06:45:00Z", "0", () => {
+fn with_drift(ppm: Int, scene: fn()) {
+  with_meter("06:45:00", () => {
     command(["DRIFT {ppm}"])
-    scenario()
+    scene()
   })
-}
-
-fn set_clock(to: Str) {
-  expect send("operator", "SETCLOCK 2027-06-01T{to}Z").starts_with("OK 1")
 }
 
 test "drift changes neither the energy nor the peak" {
@@ -343,12 +292,12 @@ test "a second in which the clock ticks twice belongs to the tariff that it bega
 }
 
 // Leaves a watt-hour in an interval that opened at 07:00, and in which the clock hasn't ticked yet.
-fn with_energy_before_a_tick(scenario: fn()) {
+fn with_energy_before_a_tick(scene: fn()) {
   with_drift(-10_000, () => {
     command(["LOAD 3600 0", "RUN 50"])
     set_clock("07:00:00")
     command(["RUN 1"])
-    scenario()
+    scene()
   })
 }
 
@@ -383,9 +332,9 @@ test "a correction records an interval that has energy but no clock time, under 
 }
 
 test "a range of times has both passes of a quarter-hour that was repeated" {
-  with_server(() => {
+  with_meter("06:40:00", () => {
     command(["LOAD 400 0", "RUN 2100"])
-    expect send("operator", "SETCLOCK 2027-06-01T06:45:00Z").starts_with("OK 1")
+    set_clock("06:45:00")
     command(["LOAD 800 0", "RUN 1800"])
     expect send("reader", "RANGE 2027-06-01T07:00:00Z 2027-06-01T07:15:00Z") == """
       OK 2
@@ -399,7 +348,7 @@ test "a range of times has both passes of a quarter-hour that was repeated" {
 }
 
 test "an outage flags each interval that it touches, and leaves no gap" {
-  with_server(() => {
+  with_meter("06:40:00", () => {
     command(["LOAD 3600 0", "RUN 1100", "OUTAGE 1100", "RUN 1700"])
     expect send("reader", "INTERVALS 2 10") == """
       OK 4
@@ -430,25 +379,21 @@ test "an interval is flagged if its first second had no supply, though the clock
 }
 
 test "the meter runs by itself, and the time that the server is down is an outage" {
-  with_speed("60", () => {
+  with_meter("06:40:00", speed: 60, () => {
     command(["LOAD 3600 0"])
     wait(21s)
     expect send("reader", "INTERVALS 2 10").ends_with("import_wh=900 export_wh=0 flags=none")
 
-    power_loss()
-    wait(40m)
-    start([])
+    restart(:power_cut, speed: 60, while_down: () => wait(40m))
     wait(20s)
     expect flags_of("INTERVALS 2 5") == ["none", "outage", "outage", "outage", "none"]
   })
 }
 
 test "a restart is an outage of its real length, but of one second at speed 0" {
-  (speed, shown) = each(("0", "06:40:01"), ("1", "07:20:00"), ("3600", "07:20:00"))
-  with_speed(speed, () => {
-    power_loss()
-    wait(40m)
-    start([])
+  (speed, shown) = each((0, "06:40:01"), (1, "07:20:00"), (3_600, "07:20:00"))
+  with_meter("06:40:00", speed, () => {
+    restart(:power_cut, speed, while_down: () => wait(40m))
     expect send("reader", "SITE").contains("time=2027-06-01T{shown}Z")
     expect send("reader", "STATUS").contains("clock=2027-06-01T{shown}Z")
     expect send("reader", "TOTALS").ends_with("import_wh=0 export_wh=0 flags=partial,outage")
@@ -456,7 +401,7 @@ test "a restart is an outage of its real length, but of one second at speed 0" {
 }
 
 test "the meter catches up after the disk has been full for a while" {
-  with_speed("1", () => {
+  with_meter("06:40:00", speed: 1, () => {
     command(["LOAD 3600 0"])
     set_disk_fault(:full)
     wait(2m)
@@ -469,11 +414,11 @@ test "the meter catches up after the disk has been full for a while" {
 }
 
 test "a clock that's corrected just after a stall stays right" {
-  with_speed("1", () => {
+  with_meter("06:40:00", speed: 1, () => {
     set_disk_fault(:full)
     wait(2m)
     set_disk_fault(:ok)
-    expect send("operator", "SETCLOCK 2027-06-01T06:42:00Z").starts_with("OK 1")
+    set_clock("06:42:00")
     wait(2s)
     expect send("reader", "STATUS").contains("clock=2027-06-01T06:42:02Z")
   })
@@ -488,7 +433,7 @@ fn suspend(length: Duration) {
 }
 
 test "a reconnection just after a stall doesn't bill the time that the supply was off" {
-  with_speed("60", () => {
+  with_meter("06:40:00", speed: 60, () => {
     command(["DISCONNECT", "LOAD 3600 0"])
     suspend(50s)
     command(["RECONNECT"])
@@ -535,7 +480,7 @@ fn wait_for_next_second() { wait(1_010ms - Duration.from_ms(Clock.now().ms() % 1
 
 test "every command comes after the time that passed before it, however the server stalled" {
   (cause, seconds) = (each(Stall.all), each(1, 60, 61))
-  with_speed("20", () => {
+  with_meter("06:40:00", speed: 20, () => {
     var twin = State.new()
     twin.install(1_811_832_000, 1)
     for request in every_command {
@@ -551,14 +496,14 @@ test "every command comes after the time that passed before it, however the serv
 }
 
 test "a command waits for all of a stall that's too long for one change" {
-  with_speed("1", () => {
+  with_meter("06:40:00", speed: 1, () => {
     suspend(24h * 32)
     expect send("operator", "CLOSE 1").contains(" end=2027-07-03T06:41:09Z ")
   })
 }
 
 test "the peak outlasts an outage, which empties the window" {
-  with_server(() => {
+  with_meter("06:40:00", () => {
     expect send("reader", "STATUS").ends_with("demand_w=0 peak_w=0 peak_at=none")
     command(["LOAD 6000 0", "RUN 600", "OUTAGE 900", "LOAD 900 0", "RUN 100", "LOAD 200 700"])
     expect send("reader", "STATUS") == """
@@ -569,7 +514,7 @@ test "the peak outlasts an outage, which empties the window" {
 }
 
 test "closing a period splits the interval, and the next period starts with no peak" {
-  with_server(() => {
+  with_meter("06:40:00", () => {
     command(["LOAD 3600 0", "RUN 1260"])
     first_bill = send("operator", "CLOSE 1")
     expect first_bill == """
@@ -597,7 +542,7 @@ test "closing a period splits the interval, and the next period starts with no p
 }
 
 test "a period that's closed straight after a correction still flags the quarter-hour it cuts" {
-  with_server(() => {
+  with_meter("06:40:00", () => {
     command(["RUN 600"])
     for request in ["SETCLOCK 2027-06-01T06:50:02Z", "CLOSE 1", "RUN 600"] {
       expect send("operator", request).starts_with("OK ")
@@ -608,7 +553,7 @@ test "a period that's closed straight after a correction still flags the quarter
 }
 
 test "callers that close the same period at once, or again, all get the one bill" {
-  with_server(() => {
+  with_meter("06:40:00", () => {
     command(["LOAD 3600 0", "RUN 100"])
     for i in 0..3 { log_in("collector-{i}") }
     bills = simulate(only: [], () => tasks.map_index(3, i => send("collector-{i}", "CLOSE 1")))
@@ -623,7 +568,7 @@ test "callers that close the same period at once, or again, all get the one bill
 }
 
 test "nothing flows while the supply is off, and it stays off while the generator runs" {
-  with_server(() => {
+  with_meter("06:40:00", () => {
     command(["LOAD 3600 0", "RUN 300", "DISCONNECT", "RUN 900", "LOAD 0 3600", "RUN 900"])
     expect send("reader", "STATUS")
       .contains("disconnected customer_voltage=absent import_w=0 export_w=0")
@@ -643,17 +588,15 @@ test "nothing flows while the supply is off, and it stays off while the generato
 }
 
 test "the switch stays open through a restart, and the refusal still holds" {
-  with_server(() => {
+  with_meter("06:40:00", () => {
     command(["DISCONNECT", "GENERATOR ON"])
-    power_loss()
-    start([])
-    log_in("after")
-    expect send("after", "RECONNECT") == "ERR voltage_present"
+    restart(:power_cut)
+    expect send("operator", "RECONNECT") == "ERR voltage_present"
   })
 }
 
 test "when a reconnection races the generator, its reply agrees with the switch" {
-  with_server(() => {
+  with_meter("06:40:00", () => {
     command(["DISCONNECT"])
     log_in("customer")
     (reply, started) = simulate(only: [], () => {
@@ -698,7 +641,7 @@ fn audit() -> Int {
 // This runs many times, each with a different fault inside `simulate`: a crash, a power loss, a
 // full disk or a failed sync, at each write and sync in turn.
 test "whatever fails, time passes whole or not at all, and the intervals add up" {
-  with_server(() => {
+  with_meter("06:40:00", () => {
     command(["LOAD 0 3600", "RUN 50", "LOAD 3600 0", "RUN 100"])
     reply = simulate(() => send("operator", "RUN 1000"))
     match reply {
@@ -710,7 +653,7 @@ test "whatever fails, time passes whole or not at all, and the intervals add up"
 }
 
 test "the intervals add up while a command whose caller was cut off is still being saved" {
-  with_server(() => {
+  with_meter("06:40:00", () => {
     command(["LOAD 0 3600", "RUN 50", "LOAD 3600 0", "RUN 100"])
     set_disk_fault(:slow(700ms))
     expect write_bytes("operator", "RUN 1000\n", 100ms).bytes().is_empty()
@@ -722,7 +665,7 @@ test "the intervals add up while a command whose caller was cut off is still bei
 }
 
 test "whatever fails, a correction and a close lose nothing, and a retry makes one bill" {
-  with_server(() => {
+  with_meter("06:40:00", () => {
     command(["LOAD 3600 0", "RUN 400"])
     reply = simulate(() => {
       _ = send("operator", "SETCLOCK 2027-06-01T06:00:00Z")
@@ -738,7 +681,7 @@ test "whatever fails, a correction and a close lose nothing, and a retry makes o
 }
 
 test "whatever fails, callers that correct the clock after a stall don't leave it fast" {
-  with_speed("1", () => {
+  with_meter("06:40:00", speed: 1, () => {
     for i in 0..2 { log_in("collector-{i}") }
     suspend(2m)
     _ = simulate(() => {
@@ -757,7 +700,7 @@ fn time_of(record: Str, field: Str) -> Moment {
 }
 
 test "whatever fails while it runs by itself, an interval that was read stays as it was" {
-  with_speed("900", () => {
+  with_meter("06:40:00", speed: 900, () => {
     wait(1s)
     seen = simulate(() => {
       wait(1s)
@@ -774,17 +717,6 @@ test "whatever fails while it runs by itself, an interval that was read stays as
 
 // ## The event log
 
-// Starts a meter on a quarter-hour, in which only commands move time.
-fn with_log(scenario: fn()) { with_meter("2027-06-01T06:45:00Z", "0", scenario) }
-
-// Kills the server, starts it again and logs "operator" back in.
-fn restart() {
-  scenarios.kill()
-  start([])
-  scenarios.close("operator")
-  log_in("operator")
-}
-
 // Returns the numbers of the events in the reply.
 fn numbers_in(request: Str) -> List<Int> {
   reply = send("auditor", request)
@@ -800,7 +732,7 @@ fn causes() -> List<List<Int>> {
 }
 
 test "each outage is logged as it begins, and with its length once it has ended" {
-  with_log(() => {
+  with_meter("06:45:00", () => {
     expect send("reader", "EVENTS 1 10") == "OK 0"
     command(["RUN 60", "OUTAGE 5", "RUN 60", "OUTAGE 1800", "RUN 1800"])
     expect send("reader", "EVENTS 1 10") == """
@@ -815,7 +747,7 @@ test "each outage is logged as it begins, and with its length once it has ended"
 }
 
 test "an outage is dated by the clock, and measured in true seconds" {
-  with_log(() => {
+  with_meter("06:45:00", () => {
     command(["DRIFT 10000", "OUTAGE 1000", "RUN 1"])
     expect send("reader", "EVENTS 1 10") == """
       OK 2
@@ -826,13 +758,11 @@ test "an outage is dated by the clock, and measured in true seconds" {
 }
 
 test "an OUTAGE, a stall and a restart are one outage, which ends when the meter runs by itself" {
-  with_speed("1", () => {
+  with_meter("06:40:00", speed: 1, () => {
     command(["OUTAGE 5"])
     suspend(2m)
     command(["DRIFT 0"])
-    power_loss()
-    wait(10m)
-    start([])
+    restart(:power_cut, speed: 1, while_down: () => wait(10m))
     wait(2s)
     expect send("reader", "EVENTS 1 10") == """
       OK 2
@@ -843,9 +773,9 @@ test "an OUTAGE, a stall and a restart are one outage, which ends when the meter
 }
 
 test "an outage goes on through a restart and a correction, until a second has power" {
-  with_log(() => {
+  with_meter("06:45:00", () => {
     command(["OUTAGE 100", "OUTAGE 200"])
-    restart()
+    restart(:killed)
     expect send("reader", "EVENTS 1 10")
       == "OK 1\nevent number=1 at=2027-06-01T06:45:00Z interval=1 kind=power_down"
 
@@ -861,7 +791,7 @@ test "an outage goes on through a restart and a correction, until a second has p
 }
 
 test "each correction that moves the clock is logged" {
-  with_log(() => {
+  with_meter("06:45:00", () => {
     command(["RUN 1200"])
     for to in ["07:05:00", "09:00:00", "07:03:00"] { set_clock(to) }
     command(["RUN 1620"])
@@ -876,7 +806,7 @@ test "each correction that moves the clock is logged" {
 }
 
 test "a period's close is logged once, under the name of the connection's latest login" {
-  with_log(() => {
+  with_meter("06:45:00", () => {
     for request in ["RUN 900", "CLOSE 1", "LOGIN {night_token}", "RUN 300", "CLOSE 2", "CLOSE 2"] {
       expect send("operator", request).starts_with("OK ")
     }
@@ -892,13 +822,13 @@ test "a period's close is logged once, under the name of the connection's latest
 }
 
 test "each refused reconnection is logged and outlasts a crash, but a repeated command isn't" {
-  with_log(() => {
+  with_meter("06:45:00", () => {
     command(["RUN 60", "DISCONNECT", "DISCONNECT", "GENERATOR ON", "RUN 900"])
     for _ in 0..2 {
       expect send("operator", "RECONNECT") == "ERR voltage_present"
     }
 
-    restart()
+    restart(:killed)
     command(["GENERATOR OFF", "RECONNECT", "RECONNECT"])
     expect send("reader", "EVENTS 1 10") == """
       OK 5
@@ -914,7 +844,7 @@ test "each refused reconnection is logged and outlasts a crash, but a repeated c
 
 test "a refusal that can't be logged gets the reply of a command that can't be saved" {
   (fault, reason) = each((DiskFault.full, "not_saved"), (DiskFault.error, "maybe_saved"))
-  with_log(() => {
+  with_meter("06:45:00", () => {
     command(["DISCONNECT", "GENERATOR ON"])
     set_disk_fault(fault)
     expect send("operator", "RECONNECT") == "ERR {reason}"
@@ -924,11 +854,10 @@ test "a refusal that can't be logged gets the reply of a command that can't be s
 fn count_logged(kind: Str) -> Int { send("auditor", "EVENTS 1 1000").count(" kind={kind}") }
 
 test "whatever fails, a refusal that was sent is in the log" {
-  with_log(() => {
+  with_meter("06:45:00", () => {
     command(["DISCONNECT", "GENERATOR ON"])
     reply = simulate(() => send("operator", "RECONNECT"))
-    power_loss()
-    start([])
+    restart(:power_cut)
     refusals = count_logged("reconnect_refused")
     match reply {
       "ERR voltage_present" => expect refusals == 1
@@ -939,7 +868,7 @@ test "whatever fails, a refusal that was sent is in the log" {
 }
 
 test "whatever fails, an event is saved with what it tells of, and one that was read stays" {
-  with_log(() => {
+  with_meter("06:45:00", () => {
     expect send("night", "LOGIN {night_token}") == "OK 0"
     (_, _, seen) = simulate(() => {
       tasks.all(
@@ -952,7 +881,7 @@ test "whatever fails, an event is saved with what it tells of, and one that was 
       )
     })
 
-    restart()
+    restart(:killed)
     status = send("auditor", "STATUS")
     expect count_logged("disconnect by=utility") == status.count("supply=disconnected")
     expect count_logged("period_closed period=1 by=night%20shift") == status.count(" period=2 ")
@@ -966,7 +895,7 @@ test "whatever fails, an event is saved with what it tells of, and one that was 
 }
 
 test "the events that flagged an interval come in pages of 1000" {
-  with_log(() => {
+  with_meter("06:45:00", () => {
     for _ in 0..1_001 { command(["DISCONNECT", "RECONNECT"]) }
     expect numbers_in("WHY 1") == List.filled_by(1_000, i => 2 * i + 1)
     expect numbers_in("WHY 1 1999") == [2_001] and numbers_in("WHY 1 1998") == [1_999, 2_001]
@@ -999,7 +928,7 @@ fn expect_supply(supply: Str, left: Int?) {
 }
 
 test "the supply comes back in the middle of a RUN, and the next quarter-hour has no flag" {
-  with_log(() => {
+  with_meter("06:45:00", () => {
     command(["LOAD 1200 0", "RUN 300", "DISCONNECT 1500", "RUN 2400"])
     expect send("reader", "INTERVALS 1 10") == """
       OK 3
@@ -1017,7 +946,7 @@ test "the supply comes back in the middle of a RUN, and the next quarter-hour ha
 }
 
 test "STATUS counts the timer down, and the supply is back as its last second ends" {
-  with_log(() => {
+  with_meter("06:45:00", () => {
     command(["LOAD 0 0", "DISCONNECT 60", "RUN 59"])
     expect send("reader", "STATUS") == """
       OK 1
@@ -1047,9 +976,9 @@ test "the timer counts true seconds, whatever is done to the clock" {
 }
 
 test "the timer goes on through a restart, and if it ends in an outage, waits for the power" {
-  with_log(() => {
+  with_meter("06:45:00", () => {
     command(["LOAD 3600 0", "DISCONNECT 100", "RUN 30"])
-    restart()
+    restart(:killed)
     expect_supply("disconnected", 69)
     command(["OUTAGE 200"])
     expect_supply("disconnected", 0)
@@ -1065,7 +994,7 @@ test "the timer goes on through a restart, and if it ends in an outage, waits fo
 }
 
 test "a new timer replaces the old one, and its reconnection names a caller who has hung up" {
-  with_log(() => {
+  with_meter("06:45:00", () => {
     command(["DISCONNECT 600", "RUN 100"])
     for request in ["LOGIN {night_token}", "DISCONNECT 50"] {
       expect send("night", request) == "OK 0"
@@ -1082,7 +1011,7 @@ test "a new timer replaces the old one, and its reconnection names a caller who 
 }
 
 test "a plain DISCONNECT removes the timer, and so does RECONNECT" {
-  with_log(() => {
+  with_meter("06:45:00", () => {
     command(["DISCONNECT 60", "DISCONNECT", "RUN 120"])
     expect_supply("disconnected", none)
     command(["DISCONNECT 60", "RUN 10", "RECONNECT"])
@@ -1098,7 +1027,7 @@ test "a plain DISCONNECT removes the timer, and so does RECONNECT" {
 }
 
 test "a DISCONNECT with a bad time or no login leaves the timer alone" {
-  with_log(() => {
+  with_meter("06:45:00", () => {
     command(["DISCONNECT 2678400"])
     for seconds in ["0", "-5", "1.5", "2678401", "60 60"] {
       expect send("operator", "DISCONNECT {seconds}") == "ERR bad_arguments"
@@ -1110,7 +1039,7 @@ test "a DISCONNECT with a bad time or no login leaves the timer alone" {
 }
 
 test "a timer never closes the switch onto the generator, and outlasts a refused RECONNECT" {
-  with_log(() => {
+  with_meter("06:45:00", () => {
     command(["LOAD 3600 0", "DISCONNECT 60", "GENERATOR ON", "RUN 120"])
     expect send("operator", "RECONNECT") == "ERR voltage_present"
     command(["GENERATOR OFF"])
@@ -1128,7 +1057,7 @@ test "a timer never closes the switch onto the generator, and outlasts a refused
 }
 
 test "a timer that runs out with the generator on waits, and logs nothing" {
-  with_log(() => {
+  with_meter("06:45:00", () => {
     command(["GENERATOR ON", "DISCONNECT 10", "RUN 100"])
     expect_supply("disconnected", 0)
     expect send("reader", "EVENTS 1 10")
@@ -1141,8 +1070,8 @@ test "a timer that runs out with the generator on waits, and logs nothing" {
 }
 
 test "a timer ends on the same true second at any speed" {
-  (speed, seconds) = each(("1", 101), ("7", 16), ("3600", 2))
-  with_speed(speed, () => {
+  (speed, seconds) = each((1, 101), (7, 16), (3_600, 2))
+  with_meter("06:40:00", speed, () => {
     command(["DISCONNECT 100"])
     wait(Duration.from_seconds(seconds))
     expect send("reader", "EVENTS 2 10")
@@ -1151,11 +1080,9 @@ test "a timer ends on the same true second at any speed" {
 }
 
 test "a timer that runs out while the server is down ends once the meter runs again" {
-  with_speed("1", () => {
+  with_meter("06:40:00", speed: 1, () => {
     command(["DISCONNECT 100"])
-    power_loss()
-    wait(10m)
-    start([])
+    restart(:power_cut, speed: 1, while_down: () => wait(10m))
     wait(2s)
     expect send("reader", "EVENTS 3 10") == """
       OK 2
@@ -1166,11 +1093,11 @@ test "a timer that runs out while the server is down ends once the meter runs ag
 }
 
 test "whatever fails, a timer runs out once, and on time" {
-  with_log(() => {
+  with_meter("06:45:00", () => {
     due = time_of(send("reader", "SITE"), "time") + 100s
     command(["LOAD 3600 0", "DISCONNECT 100"])
     _ = simulate(() => send("operator", "RUN 150"))
-    restart()
+    restart(:killed)
 
     // If the RUN was lost, only the restarts have used any of the time.
     left = (due - time_of(send("auditor", "SITE"), "time")).seconds()
@@ -1186,7 +1113,7 @@ test "whatever fails, a timer runs out once, and on time" {
 }
 
 test "a plain DISCONNECT that races the end of a timer always leaves the supply off" {
-  with_log(() => {
+  with_meter("06:45:00", () => {
     command(["DISCONNECT 60"])
     log_in("other")
     replies = simulate(only: [], () => {
@@ -1201,29 +1128,6 @@ test "a plain DISCONNECT that races the end of a timer always leaves the supply 
 }
 
 // ## Starts and stops
-
-// Starts the server at this speed, and logs "operator" in.
-fn start_at(speed: Speed) {
-  start(["--listen", "127.0.0.1:8090", "--speed", "{speed}", "--start", "2027-06-01T06:45:00Z"])
-  log_in("operator")
-}
-
-type Stop = clean | killed | power_cut
-
-fn stop(how: Stop) {
-  match how {
-    :clean => scenarios.send_sigterm()
-    :killed => scenarios.kill()
-    :power_cut => power_loss()
-  }
-
-  scenarios.close("operator")
-}
-
-// Like `with_meter`, but the scenario makes the first start too.
-fn with_no_meter(scenario: fn()) {
-  scenarios.run(main, autostart: false, settings: ["TOKENS=utility:{token}"], scenario)
-}
 
 // Tries to start the server while another program has its port.
 fn fail_to_start(speed: Speed) {
@@ -1244,11 +1148,9 @@ fn outages() -> List<Int> {
 }
 
 test "at speed 0, starts that can't listen add nothing to the outage" {
-  with_log(() => {
+  with_meter("06:45:00", () => {
     command(["DISCONNECT 10"])
-    stop(:clean)
-    for _ in 0..20 { fail_to_start(0) }
-    start_at(0)
+    restart(:clean, while_down: () => for _ in 0..20 { fail_to_start(0) })
     command(["RUN 1"])
     expect_supply("disconnected", 8)
     expect send("reader", "EVENTS 1 10") == """
@@ -1261,17 +1163,16 @@ test "at speed 0, starts that can't listen add nothing to the outage" {
 }
 
 test "five seconds of starts that can't listen are an outage of five seconds" {
-  with_no_meter(() => {
-    start_at(1)
+  with_meter("06:45:00", speed: 1, () => {
     command(["DISCONNECT 180"])
-    stop(:clean)
-    stopped = Clock.monotonic()
-    while Clock.monotonic() - stopped < 5s {
-      fail_to_start(1)
-      wait(50ms)
-    }
+    restart(:clean, speed: 1, while_down: () => {
+      stopped = Clock.monotonic()
+      while Clock.monotonic() - stopped < 5s {
+        fail_to_start(1)
+        wait(50ms)
+      }
+    })
 
-    start_at(1)
     wait(2s)
     expect outages() is [seconds] and 4 <= seconds <= 7
     expect count_logged("reconnect") == 0 and 170 <= seconds_left() <= 175
@@ -1281,23 +1182,22 @@ test "five seconds of starts that can't listen are an outage of five seconds" {
 test "a first start that can't listen makes no meter" {
   with_no_meter(() => {
     fail_to_start(1)
-    start_at(0)
+    start()
     expect send("reader", "STATUS").contains(" clock=2027-06-01T06:45:00Z ")
     expect send("reader", "EVENTS 1 10") == "OK 0"
   })
 }
 
 test "a start that can't save its outage exits, and the next one records it" {
-  with_no_meter(() => {
-    start_at(1)
-    stop(:clean)
-    wait(10s)
-    set_disk_fault(:full)
-    tried = scenarios.run_command("--listen 127.0.0.1:8090")
-    expect tried.exit_code == 1 and tried.stdout == ""
+  with_meter("06:45:00", speed: 1, () => {
+    restart(:clean, speed: 1, while_down: () => {
+      wait(10s)
+      set_disk_fault(:full)
+      tried = scenarios.run_command("--listen 127.0.0.1:8090")
+      expect tried.exit_code == 1 and tried.stdout == ""
+      set_disk_fault(:ok)
+    })
 
-    set_disk_fault(:ok)
-    start_at(1)
     wait(2s)
     expect outages() == [10]
   })
@@ -1307,7 +1207,7 @@ test "a caller who connects during a slow start sees the meter only after its ou
   (downtime, shown) = each((0s, "2027-06-01T06:45:0"), (24h * 32, "2027-07-03T06:45:0"))
   with_no_meter(() => {
     if downtime > 0s {
-      start_at(1)
+      start(speed: 1)
       stop(:clean)
       move_clock(downtime)
     }
@@ -1328,12 +1228,11 @@ test "a caller who connects during a slow start sees the meter only after its ou
 
 test "time spent idle at speed 0 isn't an outage when the server restarts at speed 1" {
   how = each(Stop.all)
-  with_log(() => {
+  with_meter("06:45:00", () => {
     wait(5s)
     command(["DISCONNECT 60"])
     wait(3s)
-    stop(how)
-    start_at(1)
+    restart(how, speed: 1)
     wait(2s)
     expect send("reader", "EVENTS 3 10")
       == "OK 1\nevent number=3 at=2027-06-01T06:45:01Z interval=1 kind=power_up seconds=1"
@@ -1342,13 +1241,11 @@ test "time spent idle at speed 0 isn't an outage when the server restarts at spe
 }
 
 // Starts a new meter, and restarts it 20 times as fast as it will go.
-fn with_quick_restarts(speed: Speed, scenario: fn()) {
-  with_no_meter(() => {
-    start_at(speed)
-    stop(:clean)
-    for _ in 0..19 { start([]) }
-    start_at(speed)
-    scenario()
+fn with_quick_restarts(speed: Speed, scene: fn()) {
+  with_meter("06:45:00", speed, () => {
+    for _ in 0..19 { start(speed) }  // These don't wait for a login.
+    restart(:clean, speed)
+    scene()
   })
 }
 
@@ -1364,9 +1261,7 @@ test "after quick restarts a timer runs at once, and each restart was a second o
 test "quick restarts don't shorten a later outage" {
   with_quick_restarts(1, () => {
     wait(2s)
-    stop(:clean)
-    wait(5s)
-    start_at(1)
+    restart(:clean, speed: 1, while_down: () => wait(5s))
     wait(2s)
     expect outages().last() is some(seconds) and 4 <= seconds <= 7
   })
@@ -1385,7 +1280,7 @@ test "after quick restarts the meter runs on at its full speed" {
 test "setting the machine's date moves neither the meter nor its next restart" {
   size = each(1h, 30s)
   (first, second) = each((-size, size), (-size, 0s), (0s, size))
-  with_meter("2027-06-01T06:45:00Z", "1", () => {
+  with_meter("06:45:00", speed: 1, () => {
     began = time_of(send("reader", "SITE"), "time")
     command(["DISCONNECT 1800"])
     for step in [first, second] {
@@ -1399,7 +1294,7 @@ test "setting the machine's date moves neither the meter nor its next restart" {
     expect send("reader", "EVENTS 1 10")
       == "OK 1\nevent number=1 at=2027-06-01T06:45:00Z interval=1 kind=disconnect by=utility"
 
-    restart()
+    restart(:killed, speed: 1)
     wait(2s)
     expect outages() is [1 | 2]
   })
@@ -1407,27 +1302,23 @@ test "setting the machine's date moves neither the meter nor its next restart" {
 
 test "a step of the date just before a clean stop, or before a command and a kill, isn't downtime" {
   (step, how) = (each(1h, -1h, 30s, -30s), each(Stop.all))
-  with_speed("1", () => {
+  with_meter("06:40:00", speed: 1, () => {
     wait_for_next_second()
     move_clock(step)
     if how is not :clean { command(["DRIFT 0"]) }
-    stop(how)
-    wait(10s)
-    start_at(1)
+    restart(how, speed: 1, while_down: () => wait(10s))
     wait(2s)
     expect outages() == [10]
   })
 }
 
 test "the meter runs on when the date is set far back, while the server is up or down" {
-  with_speed("1", () => {
+  with_meter("06:40:00", speed: 1, () => {
     move_clock(-24h * 365)
     wait(10s)
     expect send("operator", "SITE").contains(" time=2027-06-01T06:40:10Z ")
 
-    stop(:killed)
-    move_clock(-24h * 365)
-    start_at(1)
+    restart(:killed, speed: 1, while_down: () => move_clock(-24h * 365))
     wait(2s)
     expect send("operator", "SITE").contains(" time=2027-06-01T06:40:13Z ")
     expect outages() == [1]
@@ -1436,7 +1327,7 @@ test "the meter runs on when the date is set far back, while the server is up or
 
 test "a stall keeps its real length when the date is set during it" {
   (step, seconds) = (each(1h, -1h), each(50, 70))
-  with_speed("1", () => {
+  with_meter("06:40:00", speed: 1, () => {
     move_clock(step)
     stall(:full_disk, Duration.from_seconds(seconds))
     command(["DRIFT 0"])
@@ -1499,11 +1390,11 @@ type Happenings = List<Happening> where it.size <= 12
 // Restarts a server that had this speed, and checks the outage against how long it really took.
 fn check_restart(speed: Speed, plan: Restart) {
   before = tally()
-  stop(plan.how)
-  for _ in 0..plan.failed_starts { fail_to_start(plan.rate.speed) }
   down = Duration.from_ms(plan.down)
-  wait(down)
-  start_at(plan.rate.speed)
+  restart(plan.how, plan.rate.speed, while_down: () => {
+    for _ in 0..plan.failed_starts { fail_to_start(plan.rate.speed) }
+    wait(down)
+  })
 
   gained = tally().since(before)
   expect gained.powered <= speed + plan.rate.speed
@@ -1516,8 +1407,7 @@ fn check_restart(speed: Speed, plan: Restart) {
 }
 
 fn check_life(first: Rate, life: [Happening]) {
-  with_no_meter(() => {
-    start_at(first.speed)
+  with_meter("06:45:00", first.speed, () => {
     command(["DRIFT 0", "LOAD 3600 0"])
     var rate = first, started = tally()
     for happening in life + [:pass(2_000)] {
@@ -1556,13 +1446,13 @@ test "the meter counts the time that really passed, and only downtime as outage"
 
 test "a second that begins while a start is being saved is counted at once, and isn't an outage" {
   early = Duration.from_ms(each(0..100))
-  with_no_meter(() => {
-    start_at(1)
+  with_meter("06:45:00", speed: 1, () => {
     command(["DRIFT 0", "LOAD 3600 0"])
-    stop(:killed)
-    wait_for_next_second()
-    wait(990ms - early)
-    start_at(1)
+    restart(:killed, speed: 1, while_down: () => {
+      wait_for_next_second()
+      wait(990ms - early)
+    })
+
     wait(500ms)
     check_restart(1, Restart { how: :killed, down: 400, failed_starts: 0, rate: :real_time })
   })

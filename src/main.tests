@@ -1,13 +1,14 @@
 // These tests run the real main on a simulated network, disk and clock.
 import tasks
-import time
 import ./commands
 import ./household
 import ./protocol
 import ./queries
 import ./scenes/helpers {
-  Stop, command, log_in, night_token, restart, send, set_clock, start, stop, token, with_meter,
-  with_no_meter,
+  Stall, Stop, audited_import, causes, command, count_logged, event_numbers, every_command,
+  every_query, expect_supply, fail_to_start, flags_of, log_in, night_token, number_of, numbers_of,
+  outages, restart, seconds_left, send, set_clock, stall, start, stop, time_of, token,
+  wait_for_next_second, with_meter, with_no_meter,
 }
 import ./state { State }
 import server/scenarios {
@@ -15,12 +16,6 @@ import server/scenarios {
 }
 
 with scenarios
-
-// Returns the flags of each interval in the reply.
-fn flags_of(request: Str) -> List<Text> {
-  reply = send("auditor", request)
-  reply.lines()[1..].map(line => "{line.cut_text(" flags=").1 else "missing"}")
-}
 
 test "a new meter has no intervals, and bad arguments leave the connection open" {
   with_meter("06:40:00", () => {
@@ -100,27 +95,6 @@ test "a command needs a login on its own connection, and a wrong token closes th
     expect send("reader", "TOTALS") == totals
   })
 }
-
-// In this order, each one changes something.
-const every_command: List<Text> = [
-  "LOAD 500 0",
-  "DRIFT 0",
-  "RUN 100",
-  "OUTAGE 100",
-  "SETCLOCK 2027-06-01T06:00:00Z",
-  "DISCONNECT",
-  "RECONNECT",
-  "DISCONNECT 50",
-  "GENERATOR ON",
-  "GENERATOR OFF",
-  "LOAD AUTO",
-  "CLOSE 1",
-]
-
-// These show all that a reader can see of a meter that has closed at most one period.
-const every_query: List<Text> = [
-  "STATUS", "TOTALS", "SITE", "INTERVALS 1 1000", "BILL 1", "EVENTS 1 1000", "WHY 1",
-]
 
 fn everything() -> List<Text> { every_query.map(query => send("reader", query)) }
 
@@ -253,8 +227,8 @@ test "over a month, drift only moves energy between the tariffs" {
   with_drift(ppm, () => {
     command(["LOAD {load}", "RUN 2592000"])
     totals = send("reader", "TOTALS")
-    expect totals.lines()[1..4].map(line => sum_of(line, ["total"], field)) == watt_hours
-    expect sum_of(totals, ["total"], field) == 720_000
+    expect numbers_of(totals, "total", field) == watt_hours
+    expect numbers_of(totals, "total", field).sum() == 720_000
     expect send("reader", "STATUS").contains(" peak_w={peak} ")
   })
 }
@@ -267,7 +241,7 @@ test "a quarter-hour of a drifting clock holds more or fewer seconds, and isn't 
       OK 1
       interval number=1 start=2027-06-01T06:45:00Z end=2027-06-01T07:00:00Z tariff=off_peak import_wh={first} export_wh=0 flags=none
       """
-    expect sum_of(send("reader", "TOTALS"), ["open"], "import_wh") == rest
+    expect number_of(send("reader", "TOTALS"), "open", "import_wh") == rest
     expect send("reader", "STATUS").ends_with(" peak_w=3600 peak_at=2027-06-01T{peak_at}Z")
   })
 }
@@ -415,31 +389,21 @@ test "the meter catches up after the disk has been full for a while" {
 
 test "a clock that's corrected just after a stall stays right" {
   with_meter("06:40:00", speed: 1, () => {
-    set_disk_fault(:full)
-    wait(2m)
-    set_disk_fault(:ok)
+    stall(:full_disk, 2m)
     set_clock("06:42:00")
     wait(2s)
     expect send("reader", "STATUS").contains("clock=2027-06-01T06:42:02Z")
   })
 }
 
-// Has this much time pass on both of the machine's clocks, with none of the server's sleeps ending.
-// That's a suspension in which the next command is the first to wake the server.
-fn suspend(length: Duration) {
-  scenarios.main_host().set_clock_speed(100 * (length / 1ms))
-  wait(1ms)
-  scenarios.main_host().set_clock_speed(100)
-}
-
 test "a reconnection just after a stall doesn't bill the time that the supply was off" {
   with_meter("06:40:00", speed: 60, () => {
     command(["DISCONNECT", "LOAD 3600 0"])
-    suspend(50s)
+    stall(:suspension, 50s)
     command(["RECONNECT"])
     wait(2s)
     expect flags_of("INTERVALS 2 3") == ["disconnected", "disconnected", "disconnected"]
-    expect sum_of(send("reader", "INTERVALS 1 4"), ["interval"], "import_wh") == 0
+    expect numbers_of(send("reader", "INTERVALS 1 4"), "interval", "import_wh").sum() == 0
   })
 }
 
@@ -457,26 +421,6 @@ fn reply_of(edit twin: State, request: Str) -> Text {
 
   (["OK {records.size}"] + records).join("\n")
 }
-
-type Stall = full_disk | suspension | freeze
-
-fn stall(cause: Stall, length: Duration) {
-  match cause {
-    :full_disk => {
-      set_disk_fault(:full)
-      wait(length)
-      set_disk_fault(:ok)
-    }
-    :suspension => suspend(length)
-    :freeze => {
-      scenarios.main_host().pause(length)
-      wait(length)
-    }
-  }
-}
-
-// Waits until just after the next real second has begun.
-fn wait_for_next_second() { wait(1_010ms - Duration.from_ms(Clock.now().ms() % 1_000)) }
 
 test "every command comes after the time that passed before it, however the server stalled" {
   (cause, seconds) = (each(Stall.all), each(1, 60, 61))
@@ -497,7 +441,7 @@ test "every command comes after the time that passed before it, however the serv
 
 test "a command waits for all of a stall that's too long for one change" {
   with_meter("06:40:00", speed: 1, () => {
-    suspend(24h * 32)
+    stall(:suspension, 24h * 32)
     expect send("operator", "CLOSE 1").contains(" end=2027-07-03T06:41:09Z ")
   })
 }
@@ -609,35 +553,6 @@ test "when a reconnection races the generator, its reply agrees with the switch"
   })
 }
 
-// Adds up a field, such as "import_wh", over the records of the given kinds.
-fn sum_of(records: Str, kinds: [Str], field: Str) -> Int {
-  var sum = 0
-  for record in records.lines() {
-    if not kinds.any(kind => record.starts_with("{kind} ")) { continue }
-    word = record.words().first_where(word => word.starts_with("{field}=")) else panic("no field")
-    sum += word.trim_prefix("{field}=").to_int() else panic("not a number")
-  }
-
-  sum
-}
-
-// Checks that the intervals add up to the totals, and returns the total import. A command that got
-// no reply may still be saved between two reads, so this asks for just the intervals that the
-// totals were read with.
-fn audit() -> Int {
-  var records = send("auditor", "TOTALS")
-  finished = sum_of(records, ["open"], "number") - 1
-  if finished > 0 {
-    records.add("\n" + send("auditor", "INTERVALS 1 {finished}"))
-  }
-
-  for field in ["import_wh", "export_wh"] {
-    expect sum_of(records, ["interval", "open"], field) == sum_of(records, ["total"], field)
-  }
-
-  sum_of(records, ["total"], "import_wh")
-}
-
 // This runs many times, each with a different fault inside `simulate`: a crash, a power loss, a
 // full disk or a failed sync, at each write and sync in turn.
 test "whatever fails, time passes whole or not at all, and the intervals add up" {
@@ -645,9 +560,9 @@ test "whatever fails, time passes whole or not at all, and the intervals add up"
     command(["LOAD 0 3600", "RUN 50", "LOAD 3600 0", "RUN 100"])
     reply = simulate(() => send("operator", "RUN 1000"))
     match reply {
-      "OK 0" => expect audit() == 1_100
-      "ERR not_saved" => expect audit() == 100
-      else => expect audit() is 100 | 1_100
+      "OK 0" => expect audited_import() == 1_100
+      "ERR not_saved" => expect audited_import() == 100
+      else => expect audited_import() is 100 | 1_100
     }
   })
 }
@@ -658,7 +573,7 @@ test "the intervals add up while a command whose caller was cut off is still bei
     set_disk_fault(:slow(700ms))
     expect write_bytes("operator", "RUN 1000\n", 100ms).bytes().is_empty()
     scenarios.close("operator")
-    imports = List.filled_by(20, _ => audit())
+    imports = List.filled_by(20, _ => audited_import())
     expect imports.is_sorted() and imports.all(it => it is 100 | 1_100)
     expect imports.first() == 100 and imports.last() == 1_100
   })
@@ -675,7 +590,7 @@ test "whatever fails, a correction and a close lose nothing, and a retry makes o
     log_in("retrier")
     bill = send("retrier", "CLOSE 1")
     if reply.starts_with("OK") { expect bill == reply }
-    expect sum_of(bill, ["usage"], "import_wh") == 400 and audit() == 400
+    expect numbers_of(bill, "usage", "import_wh").sum() == 400 and audited_import() == 400
     expect send("retrier", "STATUS").contains(" period=2 ")
   })
 }
@@ -683,20 +598,15 @@ test "whatever fails, a correction and a close lose nothing, and a retry makes o
 test "whatever fails, callers that correct the clock after a stall don't leave it fast" {
   with_meter("06:40:00", speed: 1, () => {
     for i in 0..2 { log_in("collector-{i}") }
-    suspend(2m)
+    stall(:suspension, 2m)
     _ = simulate(() => {
       tasks.map_index(2, i => send("collector-{i}", "SETCLOCK 2027-06-01T06:42:00Z"))
     })
 
     wait(2s)
-    shown = time_of(send("auditor", "STATUS"), "clock")
-    expect shown <= time_of(send("auditor", "SITE"), "time")
+    shown = time_of(send("auditor", "STATUS"), "meter", "clock")
+    expect shown <= time_of(send("auditor", "SITE"), "site", "time")
   })
-}
-
-fn time_of(record: Str, field: Str) -> Moment {
-  word = record.words().first_where(word => word.starts_with("{field}=")) else panic("no field")
-  time.parse(word.trim_prefix("{field}=")) else panic("not a time")
 }
 
 test "whatever fails while it runs by itself, an interval that was read stays as it was" {
@@ -716,20 +626,6 @@ test "whatever fails while it runs by itself, an interval that was read stays as
 }
 
 // ## The event log
-
-// Returns the numbers of the events in the reply.
-fn numbers_in(request: Str) -> List<Int> {
-  reply = send("auditor", request)
-  expect reply.starts_with("OK ")
-  reply.lines()[1..].map(line => sum_of(line, ["event"], "number"))
-}
-
-// Returns what WHY gives for each interval, up to the open one.
-fn causes() -> List<List<Int>> {
-  open = sum_of(send("auditor", "TOTALS"), ["open"], "number")
-  expect send("auditor", "WHY {open + 1}") == "ERR no_such_interval"
-  List.filled_by(open, i => numbers_in("WHY {i + 1}"))
-}
 
 test "each outage is logged as it begins, and with its length once it has ended" {
   with_meter("06:45:00", () => {
@@ -760,7 +656,7 @@ test "an outage is dated by the clock, and measured in true seconds" {
 test "an OUTAGE, a stall and a restart are one outage, which ends when the meter runs by itself" {
   with_meter("06:40:00", speed: 1, () => {
     command(["OUTAGE 5"])
-    suspend(2m)
+    stall(:suspension, 2m)
     command(["DRIFT 0"])
     restart(:power_cut, speed: 1, while_down: () => wait(10m))
     wait(2s)
@@ -851,8 +747,6 @@ test "a refusal that can't be logged gets the reply of a command that can't be s
   })
 }
 
-fn count_logged(kind: Str) -> Int { send("auditor", "EVENTS 1 1000").count(" kind={kind}") }
-
 test "whatever fails, a refusal that was sent is in the log" {
   with_meter("06:45:00", () => {
     command(["DISCONNECT", "GENERATOR ON"])
@@ -897,9 +791,9 @@ test "whatever fails, an event is saved with what it tells of, and one that was 
 test "the events that flagged an interval come in pages of 1000" {
   with_meter("06:45:00", () => {
     for _ in 0..1_001 { command(["DISCONNECT", "RECONNECT"]) }
-    expect numbers_in("WHY 1") == List.filled_by(1_000, i => 2 * i + 1)
-    expect numbers_in("WHY 1 1999") == [2_001] and numbers_in("WHY 1 1998") == [1_999, 2_001]
-    expect numbers_in("EVENTS 2002 5") == [2_002]
+    expect event_numbers("WHY 1") == List.filled_by(1_000, i => 2 * i + 1)
+    expect event_numbers("WHY 1 1999") == [2_001] and event_numbers("WHY 1 1998") == [1_999, 2_001]
+    expect event_numbers("EVENTS 2002 5") == [2_002]
     for request in [
       "WHY 1 5000",
       "EVENTS 2003 5",
@@ -916,16 +810,6 @@ test "the events that flagged an interval come in pages of 1000" {
 }
 
 // ## A disconnection that ends by itself
-
-// Checks the switch, and the seconds that STATUS says are left on the timer.
-fn expect_supply(supply: Str, left: Int?) {
-  status = send("auditor", "STATUS")
-  expect status.contains(" supply={supply} ")
-  match left {
-    some(seconds) => expect status.ends_with(" reconnect_in={seconds}")
-    none => expect not status.contains("reconnect_in")
-  }
-}
 
 test "the supply comes back in the middle of a RUN, and the next quarter-hour has no flag" {
   with_meter("06:45:00", () => {
@@ -1047,7 +931,7 @@ test "a timer never closes the switch onto the generator, and outlasts a refused
 
     command(["RUN 1"])
     expect_supply("connected", none)
-    expect audit() == 1
+    expect audited_import() == 1
     expect send("reader", "EVENTS 2 10") == """
       OK 2
       event number=2 at=2027-06-01T06:47:00Z interval=1 kind=reconnect_refused by=utility
@@ -1094,20 +978,20 @@ test "a timer that runs out while the server is down ends once the meter runs ag
 
 test "whatever fails, a timer runs out once, and on time" {
   with_meter("06:45:00", () => {
-    due = time_of(send("reader", "SITE"), "time") + 100s
+    due = time_of(send("reader", "SITE"), "site", "time") + 100s
     command(["LOAD 3600 0", "DISCONNECT 100"])
     _ = simulate(() => send("operator", "RUN 150"))
     restart(:killed)
 
     // If the RUN was lost, only the restarts have used any of the time.
-    left = (due - time_of(send("auditor", "SITE"), "time")).seconds()
+    left = (due - time_of(send("auditor", "SITE"), "site", "time")).seconds()
     if left > 0 {
       expect_supply("disconnected", left)
       command(["RUN {left + 50}"])
     }
 
     expect_supply("connected", none)
-    expect audit() == 50 and count_logged("reconnect ") == 1
+    expect audited_import() == 50 and count_logged("reconnect ") == 1
     expect send("auditor", "EVENTS 1 10").contains("T06:46:40Z interval=1 kind=reconnect ")
   })
 }
@@ -1128,24 +1012,6 @@ test "a plain DISCONNECT that races the end of a timer always leaves the supply 
 }
 
 // ## Starts and stops
-
-// Tries to start the server while another program has its port.
-fn fail_to_start(speed: Speed) {
-  scenarios.listen_at("squatter", 8090)
-  tried = scenarios.run_command("--listen 127.0.0.1:8090 --speed {speed}")
-  expect tried.exit_code == 1 and tried.stderr.contains("already in use")
-  scenarios.close("squatter")
-}
-
-fn seconds_left() -> Int {
-  sum_of(send("operator", "STATUS"), ["meter"], "reconnect_in")
-}
-
-// Returns the seconds of each outage that has ended.
-fn outages() -> List<Int> {
-  ends = send("operator", "EVENTS 1 1000").lines().filter(line => line.contains(" kind=power_up "))
-  ends.map(line => sum_of(line, ["event"], "seconds"))
-}
 
 test "at speed 0, starts that can't listen add nothing to the outage" {
   with_meter("06:45:00", () => {
@@ -1269,9 +1135,9 @@ test "quick restarts don't shorten a later outage" {
 
 test "after quick restarts the meter runs on at its full speed" {
   with_quick_restarts(3_600, () => {
-    began = time_of(send("reader", "SITE"), "time")
+    began = time_of(send("reader", "SITE"), "site", "time")
     wait(1.8s)
-    expect time_of(send("reader", "SITE"), "time") - began >= 1h
+    expect time_of(send("reader", "SITE"), "site", "time") - began >= 1h
   })
 }
 
@@ -1281,7 +1147,7 @@ test "setting the machine's date moves neither the meter nor its next restart" {
   size = each(1h, 30s)
   (first, second) = each((-size, size), (-size, 0s), (0s, size))
   with_meter("06:45:00", speed: 1, () => {
-    began = time_of(send("reader", "SITE"), "time")
+    began = time_of(send("reader", "SITE"), "site", "time")
     command(["DISCONNECT 1800"])
     for step in [first, second] {
       wait(5s)
@@ -1290,7 +1156,7 @@ test "setting the machine's date moves neither the meter nor its next restart" {
 
     wait(5s)
     expect 1_784 <= seconds_left() <= 1_786
-    expect 14s <= time_of(send("reader", "SITE"), "time") - began <= 16s
+    expect 14s <= time_of(send("reader", "SITE"), "site", "time") - began <= 16s
     expect send("reader", "EVENTS 1 10")
       == "OK 1\nevent number=1 at=2027-06-01T06:45:00Z interval=1 kind=disconnect by=utility"
 
@@ -1348,11 +1214,11 @@ fn tally() -> Tally {
   })
 
   totals = reply.bytes().utf8_lossy()
-  powered = sum_of(totals, ["total"], "import_wh")
+  powered = numbers_of(totals, "total", "import_wh").sum()
   Tally {
     real_time: Duration.from_ms(checkpoint().since),
     powered,
-    outage: time_of(totals, "end").seconds() - powered,
+    outage: time_of(totals, "open", "end").seconds() - powered,
   }
 }
 

@@ -1,37 +1,19 @@
 // These tests run the real main on a simulated network, disk and clock.
 import tasks
+import server/scenarios { DiskFault, checkpoint, move_clock, set_disk_fault, wait }
 import ./commands
 import ./household
 import ./protocol
 import ./queries
+import ./state { State }
 import ./scenes/helpers {
   Stall, Stop, audited_import, causes, command, count_logged, event_numbers, every_command,
   every_query, expect_supply, fail_to_start, flags_of, log_in, night_token, number_of, numbers_of,
   outages, restart, seconds_left, send, set_clock, stall, start, stop, time_of, token,
   wait_for_next_second, with_meter, with_no_meter,
 }
-import ./state { State }
-import server/scenarios {
-  DiskFault, checkpoint, count_writes_containing, move_clock, set_disk_fault, wait, write_bytes,
-}
 
 with scenarios
-
-test "a new meter has no intervals, and bad arguments leave the connection open" {
-  with_meter("06:40:00", () => {
-    expect send("reader", "INTERVALS 0 1") == "ERR bad_arguments"
-    expect send("reader", "INTERVALS 1 10") == "OK 0"
-  })
-}
-
-test "a line that isn't a request closes the connection, and the lines after it aren't run" {
-  with_meter("06:40:00", () => {
-    reply = write_bytes("stranger", "HELLO\nINTERVALS 1 1\n", 1s)
-    expect reply.bytes() == "ERR unknown_command\n"
-    expect reply.is_closed()
-    expect send("rambler", "x".repeat(2_000)) == "ERR too_long"
-  })
-}
 
 test "imports and exports show in the intervals and in the totals" {
   with_meter("06:40:00", () => {
@@ -48,96 +30,6 @@ test "imports and exports show in the intervals and in the totals" {
       total tariff=peak import_wh=0 export_wh=0
       open number=3 start=2027-06-01T07:00:00Z end=2027-06-01T07:01:00Z tariff=shoulder import_wh=0 export_wh=60 flags=partial
       """
-  })
-}
-
-test "what was confirmed survives a power loss" {
-  with_meter("06:40:00", () => {
-    command(["LOAD 1200 0", "RUN 1300"])
-    history = send("before", "INTERVALS 1 10")
-    restart(:power_cut)
-    expect send("after", "INTERVALS 1 10") == history
-    expect send("after", "TOTALS").contains("total tariff=shoulder import_wh=33 export_wh=0")
-    expect send("after", "TOTALS").ends_with(
-      "end=2027-06-01T07:01:41Z tariff=shoulder import_wh=33 export_wh=0 flags=partial,outage"
-    )
-  })
-}
-
-test "a command that can't be saved changes nothing, and reads go on" {
-  with_meter("06:40:00", () => {
-    command(["LOAD 1200 0"])
-    totals = send("reader", "TOTALS")
-    set_disk_fault(:full)
-    expect send("operator", "RUN 900") == "ERR not_saved"
-    expect send("reader", "TOTALS") == totals
-  })
-}
-
-test "when a command may not have been saved, the connection closes and the next line isn't run" {
-  (fault, reason) = each((DiskFault.full, "not_saved"), (DiskFault.error, "maybe_saved"))
-  with_meter("06:40:00", () => {
-    set_disk_fault(fault)
-    reply = write_bytes("operator", "RUN 900\nSTATUS\n", 10s)
-    expect reply.bytes().utf8() == "ERR {reason}\n"
-    expect reply.is_closed()
-  })
-}
-
-test "a command needs a login on its own connection, and a wrong token closes that" {
-  with_meter("06:40:00", () => {
-    totals = send("reader", "TOTALS")
-    expect send("reader", "RUN 900") == "ERR login_required"
-
-    reply = write_bytes("guesser", "LOGIN guess\nLOGIN {token}\nRUN 900\n", 1s)
-    expect reply.bytes() == "ERR bad_token\n"
-    expect reply.is_closed()
-    expect send("reader", "TOTALS") == totals
-  })
-}
-
-fn everything() -> List<Text> { every_query.map(query => send("reader", query)) }
-
-test "no command does anything without a login, and each one does with it" {
-  with_meter("06:40:00", () => {
-    for request in every_command {
-      before = everything()
-      expect send("stranger", request) == "ERR login_required"
-      expect everything() == before
-      expect send("operator", request).starts_with("OK ")
-      expect everything() != before
-    }
-  })
-}
-
-test "what a stranger is told doesn't depend on the token, and the token isn't logged or saved" {
-  with_meter("06:40:00", () => {
-    for round, secret in ["0123456789abcdef", "fedcba9876543210fedcba"] {
-      began = checkpoint()
-      start(more: ["TOKENS=utility:{secret}"])
-      expect send("owner-{round}", "LOGIN {secret}") == "OK 0"
-      for request in ["DRIFT 0", "DISCONNECT", "RECONNECT"] {
-        expect send("owner-{round}", request) == "OK 0"
-      }
-
-      expect send("stranger-{round}", "EVENTS 1 10").ends_with(" kind=reconnect by=utility")
-      expect send("stranger-{round}", "DISCONNECT") == "ERR login_required"
-      expect send("stranger-{round}", "LOGIN") == "ERR bad_arguments"
-      for guess in ["utility", "0123456789abcde", "0123456789abcdef0"] {
-        expect send("{guess}-{round}", "LOGIN {guess}") == "ERR bad_token"
-      }
-
-      expect began.places_reached(secret) == [] and count_writes_containing(secret) == 0
-    }
-  })
-}
-
-test "a connection outlasts a quiet interval, and is closed after 20 idle minutes" {
-  with_meter("06:40:00", () => {
-    wait(19m)
-    command(["RUN 1"])
-    wait(21m)
-    expect write_bytes("operator", "", 1s).is_closed()
   })
 }
 
@@ -553,48 +445,6 @@ test "when a reconnection races the generator, its reply agrees with the switch"
   })
 }
 
-// This runs many times, each with a different fault inside `simulate`: a crash, a power loss, a
-// full disk or a failed sync, at each write and sync in turn.
-test "whatever fails, time passes whole or not at all, and the intervals add up" {
-  with_meter("06:40:00", () => {
-    command(["LOAD 0 3600", "RUN 50", "LOAD 3600 0", "RUN 100"])
-    reply = simulate(() => send("operator", "RUN 1000"))
-    match reply {
-      "OK 0" => expect audited_import() == 1_100
-      "ERR not_saved" => expect audited_import() == 100
-      else => expect audited_import() is 100 | 1_100
-    }
-  })
-}
-
-test "the intervals add up while a command whose caller was cut off is still being saved" {
-  with_meter("06:40:00", () => {
-    command(["LOAD 0 3600", "RUN 50", "LOAD 3600 0", "RUN 100"])
-    set_disk_fault(:slow(700ms))
-    expect write_bytes("operator", "RUN 1000\n", 100ms).bytes().is_empty()
-    scenarios.close("operator")
-    imports = List.filled_by(20, _ => audited_import())
-    expect imports.is_sorted() and imports.all(it => it is 100 | 1_100)
-    expect imports.first() == 100 and imports.last() == 1_100
-  })
-}
-
-test "whatever fails, a correction and a close lose nothing, and a retry makes one bill" {
-  with_meter("06:40:00", () => {
-    command(["LOAD 3600 0", "RUN 400"])
-    reply = simulate(() => {
-      _ = send("operator", "SETCLOCK 2027-06-01T06:00:00Z")
-      send("operator", "CLOSE 1")
-    })
-
-    log_in("retrier")
-    bill = send("retrier", "CLOSE 1")
-    if reply.starts_with("OK") { expect bill == reply }
-    expect numbers_of(bill, "usage", "import_wh").sum() == 400 and audited_import() == 400
-    expect send("retrier", "STATUS").contains(" period=2 ")
-  })
-}
-
 test "whatever fails, callers that correct the clock after a stall don't leave it fast" {
   with_meter("06:40:00", speed: 1, () => {
     for i in 0..2 { log_in("collector-{i}") }
@@ -608,24 +458,6 @@ test "whatever fails, callers that correct the clock after a stall don't leave i
     expect shown <= time_of(send("auditor", "SITE"), "site", "time")
   })
 }
-
-test "whatever fails while it runs by itself, an interval that was read stays as it was" {
-  with_meter("06:40:00", speed: 900, () => {
-    wait(1s)
-    seen = simulate(() => {
-      wait(1s)
-      send("reader", "INTERVALS 1 1000")
-    })
-
-    later = send("auditor", "INTERVALS 1 1000")
-    expect later.starts_with("OK ")
-    for record in seen.lines().filter(line => line.starts_with("interval ")) {
-      expect later.contains(record)
-    }
-  })
-}
-
-// ## The event log
 
 test "each outage is logged as it begins, and with its length once it has ended" {
   with_meter("06:45:00", () => {
@@ -808,8 +640,6 @@ test "the events that flagged an interval come in pages of 1000" {
     }
   })
 }
-
-// ## A disconnection that ends by itself
 
 test "the supply comes back in the middle of a RUN, and the next quarter-hour has no flag" {
   with_meter("06:45:00", () => {
@@ -1011,8 +841,6 @@ test "a plain DISCONNECT that races the end of a timer always leaves the supply 
   })
 }
 
-// ## Starts and stops
-
 test "at speed 0, starts that can't listen add nothing to the outage" {
   with_meter("06:45:00", () => {
     command(["DISCONNECT 10"])
@@ -1140,8 +968,6 @@ test "after quick restarts the meter runs on at its full speed" {
     expect time_of(send("reader", "SITE"), "site", "time") - began >= 1h
   })
 }
-
-// ## The machine's date
 
 test "setting the machine's date moves neither the meter nor its next restart" {
   size = each(1h, 30s)

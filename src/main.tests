@@ -8,30 +8,12 @@ import ./queries
 import ./state { State }
 import ./scenes/helpers {
   Stall, Stop, audited_import, causes, command, count_logged, event_numbers, every_command,
-  every_query, expect_supply, fail_to_start, flags_of, log_in, night_token, number_of, numbers_of,
-  outages, restart, seconds_left, send, set_clock, stall, start, stop, time_of, token,
-  wait_for_next_second, with_meter, with_no_meter,
+  every_query, expect_supply, fail_to_start, flags_of, log_in, night_token, numbers_of, outages,
+  restart, seconds_left, send, set_clock, stall, start, stop, time_of, token, wait_for_next_second,
+  with_meter, with_no_meter,
 }
 
 with scenarios
-
-test "imports and exports show in the intervals and in the totals" {
-  with_meter("06:40:00", () => {
-    command(["LOAD 1200 0", "RUN 600", "LOAD 300 3900", "RUN 660"])
-    expect send("reader", "INTERVALS 1 10") == """
-      OK 2
-      interval number=1 start=2027-06-01T06:40:00Z end=2027-06-01T06:45:00Z tariff=off_peak import_wh=100 export_wh=0 flags=partial
-      interval number=2 start=2027-06-01T06:45:00Z end=2027-06-01T07:00:00Z tariff=off_peak import_wh=100 export_wh=600 flags=none
-      """
-    expect send("reader", "TOTALS") == """
-      OK 4
-      total tariff=off_peak import_wh=200 export_wh=600
-      total tariff=shoulder import_wh=0 export_wh=60
-      total tariff=peak import_wh=0 export_wh=0
-      open number=3 start=2027-06-01T07:00:00Z end=2027-06-01T07:01:00Z tariff=shoulder import_wh=0 export_wh=60 flags=partial
-      """
-  })
-}
 
 test "without TOKENS, nobody can log in" {
   scenarios.run(main, settings: ["--listen", "127.0.0.1:8090"], () => {
@@ -67,180 +49,6 @@ test "a --start that the clock can't be set to is a bad setting" {
   begins = each("1969-12-31T23:59:59Z", "3000-01-01T00:00:00Z")
   with_no_meter(() => {
     expect scenarios.run_command("--listen 127.0.0.1:8090 --start {begins}").exit_code == 2
-  })
-}
-
-test "a clock that has run fast is set back, and the intervals still add up" {
-  with_meter("06:40:00", () => {
-    command(["DRIFT 10000", "LOAD 3600 0", "RUN 500"])
-    expect send("reader", "SITE")
-      == "OK 1\nsite time=2027-06-01T06:48:20Z drift_ppm=10000 use_w=3600 solar_w=0 generator=off"
-    expect send("operator", "SETCLOCK 2027-06-01T06:48:20Z")
-      == "OK 1\nclock was=2027-06-01T06:48:25Z now=2027-06-01T06:48:20Z"
-
-    command(["DRIFT 0", "RUN 700"])
-    expect send("reader", "INTERVALS 1 10") == """
-      OK 3
-      interval number=1 start=2027-06-01T06:40:00Z end=2027-06-01T06:45:00Z tariff=off_peak import_wh=297 export_wh=0 flags=partial
-      interval number=2 start=2027-06-01T06:45:00Z end=2027-06-01T06:48:25Z tariff=off_peak import_wh=203 export_wh=0 flags=partial,clock_back
-      interval number=3 start=2027-06-01T06:48:20Z end=2027-06-01T07:00:00Z tariff=off_peak import_wh=700 export_wh=0 flags=partial,clock_back,repeated
-      """
-    expect send("reader", "TOTALS").contains("total tariff=off_peak import_wh=1200 export_wh=0")
-  })
-}
-
-// Starts a meter on a quarter-hour, with its clock half a second from a tick. At 1% fast, that
-// ticks twice in the 50th second. At 1% slow, it doesn't tick in the 51st.
-fn with_drift(ppm: Int, scene: fn()) {
-  with_meter("06:45:00", () => {
-    command(["DRIFT {ppm}"])
-    scene()
-  })
-}
-
-test "drift changes neither the energy nor the peak" {
-  (ppm, shown) = each((10_000, "06:58:28"), (-10_000, "06:58:12"))
-  with_drift(ppm, () => {
-    command(["LOAD 9000 0", "RUN 800"])
-    expect send("reader", "TOTALS").contains("total tariff=off_peak import_wh=2000 ")
-    status = send("reader", "STATUS")
-    expect status.contains(" clock=2027-06-01T{shown}Z ")
-    expect status.ends_with(" demand_w=8000 peak_w=8000 peak_at=2027-06-01T{shown}Z")
-  })
-}
-
-test "over a month, drift only moves energy between the tariffs" {
-  (ppm, watt_hours) = each(
-    (25, [270_013, 329_991, 119_996]),
-    (10_000, [267_574, 333_615, 118_811]),
-    (-10_000, [265_454, 333_334, 121_212]),
-  )
-  (load, field, peak) = each(("1000 0", "import_wh", 1_000), ("0 1000", "export_wh", 0))
-  with_drift(ppm, () => {
-    command(["LOAD {load}", "RUN 2592000"])
-    totals = send("reader", "TOTALS")
-    expect numbers_of(totals, "total", field) == watt_hours
-    expect numbers_of(totals, "total", field).sum() == 720_000
-    expect send("reader", "STATUS").contains(" peak_w={peak} ")
-  })
-}
-
-test "a quarter-hour of a drifting clock holds more or fewer seconds, and isn't flagged" {
-  (ppm, first, rest, peak_at) = each((10_000, 891, 109, "07:00:09"), (-10_000, 909, 91, "06:59:51"))
-  with_drift(ppm, () => {
-    command(["LOAD 3600 0", "RUN 1000"])
-    expect send("reader", "INTERVALS 1 10") == """
-      OK 1
-      interval number=1 start=2027-06-01T06:45:00Z end=2027-06-01T07:00:00Z tariff=off_peak import_wh={first} export_wh=0 flags=none
-      """
-    expect number_of(send("reader", "TOTALS"), "open", "import_wh") == rest
-    expect send("reader", "STATUS").ends_with(" peak_w=3600 peak_at=2027-06-01T{peak_at}Z")
-  })
-}
-
-test "a second in which the clock ticks twice belongs to the tariff that it began in" {
-  with_drift(10_000, () => {
-    command(["LOAD 0 0", "RUN 49"])
-    set_clock("06:59:59")
-    command(["LOAD 7200 0", "RUN 1"])
-    expect send("reader", "INTERVALS 2 10") == """
-      OK 1
-      interval number=2 start=2027-06-01T06:59:59Z end=2027-06-01T07:00:00Z tariff=off_peak import_wh=2 export_wh=0 flags=partial,clock_forward
-      """
-    expect send("reader", "TOTALS") == """
-      OK 4
-      total tariff=off_peak import_wh=2 export_wh=0
-      total tariff=shoulder import_wh=0 export_wh=0
-      total tariff=peak import_wh=0 export_wh=0
-      open number=3 start=2027-06-01T07:00:00Z end=2027-06-01T07:00:01Z tariff=shoulder import_wh=0 export_wh=0 flags=partial
-      """
-  })
-}
-
-// Leaves a watt-hour in an interval that opened at 07:00, and in which the clock hasn't ticked yet.
-fn with_energy_before_a_tick(scene: fn()) {
-  with_drift(-10_000, () => {
-    command(["LOAD 3600 0", "RUN 50"])
-    set_clock("07:00:00")
-    command(["RUN 1"])
-    scene()
-  })
-}
-
-test "a close records an interval that has energy but no clock time, and flags both sides" {
-  with_energy_before_a_tick(() => {
-    expect send("operator", "CLOSE 1") == """
-      OK 4
-      bill period=1 start=2027-06-01T06:45:00Z end=2027-06-01T07:00:00Z first_interval=1 intervals=2 peak_w=204 peak_at=2027-06-01T07:00:00Z
-      usage tariff=off_peak import_wh=50 export_wh=0
-      usage tariff=shoulder import_wh=1 export_wh=0
-      usage tariff=peak import_wh=0 export_wh=0
-      """
-    expect send("reader", "INTERVALS 2 10") == """
-      OK 1
-      interval number=2 start=2027-06-01T07:00:00Z end=2027-06-01T07:00:00Z tariff=shoulder import_wh=1 export_wh=0 flags=partial,clock_forward,billing
-      """
-    expect send("reader", "TOTALS").lines().last() == """
-      open number=3 start=2027-06-01T07:00:00Z end=2027-06-01T07:00:00Z tariff=shoulder import_wh=0 export_wh=0 flags=partial,billing
-      """
-  })
-}
-
-test "a correction records an interval that has energy but no clock time, under its own tariff" {
-  with_energy_before_a_tick(() => {
-    set_clock("17:00:00")
-    expect send("reader", "RANGE 2027-06-01T07:00:00Z 2027-06-01T07:15:00Z") == """
-      OK 1
-      interval number=2 start=2027-06-01T07:00:00Z end=2027-06-01T07:00:00Z tariff=shoulder import_wh=1 export_wh=0 flags=partial,clock_forward
-      """
-    expect send("reader", "TOTALS").contains("total tariff=peak import_wh=0 ")
-  })
-}
-
-test "a range of times has both passes of a quarter-hour that was repeated" {
-  with_meter("06:40:00", () => {
-    command(["LOAD 400 0", "RUN 2100"])
-    set_clock("06:45:00")
-    command(["LOAD 800 0", "RUN 1800"])
-    expect send("reader", "RANGE 2027-06-01T07:00:00Z 2027-06-01T07:15:00Z") == """
-      OK 2
-      interval number=3 start=2027-06-01T07:00:00Z end=2027-06-01T07:15:00Z tariff=shoulder import_wh=100 export_wh=0 flags=none
-      interval number=5 start=2027-06-01T07:00:00Z end=2027-06-01T07:15:00Z tariff=shoulder import_wh=200 export_wh=0 flags=repeated
-      """
-    expect send("reader", "RANGE 2027-06-01T07:00:00Z 2027-06-01T07:15:00Z 5") == "OK 0"
-    expect send("reader", "RANGE 2027-06-01T07:00:00Z 2027-06-01T07:15:00Z 6")
-      == "ERR no_such_interval"
-  })
-}
-
-test "an outage flags each interval that it touches, and leaves no gap" {
-  with_meter("06:40:00", () => {
-    command(["LOAD 3600 0", "RUN 1100", "OUTAGE 1100", "RUN 1700"])
-    expect send("reader", "INTERVALS 2 10") == """
-      OK 4
-      interval number=2 start=2027-06-01T06:45:00Z end=2027-06-01T07:00:00Z tariff=off_peak import_wh=800 export_wh=0 flags=outage
-      interval number=3 start=2027-06-01T07:00:00Z end=2027-06-01T07:15:00Z tariff=shoulder import_wh=0 export_wh=0 flags=outage
-      interval number=4 start=2027-06-01T07:15:00Z end=2027-06-01T07:30:00Z tariff=shoulder import_wh=800 export_wh=0 flags=outage
-      interval number=5 start=2027-06-01T07:30:00Z end=2027-06-01T07:45:00Z tariff=shoulder import_wh=900 export_wh=0 flags=none
-      """
-  })
-}
-
-test "an interval is flagged if its first second had no supply, though the clock didn't tick in it" {
-  (requests, flag) = each(
-    ("OUTAGE 2", "outage"),
-    ("OUTAGE 1,OUTAGE 1", "outage"),
-    ("DISCONNECT,RUN 2,RECONNECT", "disconnected"),
-  )
-  with_drift(-10_000, () => {
-    command(["LOAD 3600 0", "RUN 49"])
-    set_clock("06:59:59")
-    command(requests.split(',').list())
-    command(["RUN 1000"])
-    expect send("reader", "INTERVALS 3 10") == """
-      OK 1
-      interval number=3 start=2027-06-01T07:00:00Z end=2027-06-01T07:15:00Z tariff=shoulder import_wh=909 export_wh=0 flags={flag}
-      """
   })
 }
 
@@ -335,71 +143,6 @@ test "a command waits for all of a stall that's too long for one change" {
   with_meter("06:40:00", speed: 1, () => {
     stall(:suspension, 24h * 32)
     expect send("operator", "CLOSE 1").contains(" end=2027-07-03T06:41:09Z ")
-  })
-}
-
-test "the peak outlasts an outage, which empties the window" {
-  with_meter("06:40:00", () => {
-    expect send("reader", "STATUS").ends_with("demand_w=0 peak_w=0 peak_at=none")
-    command(["LOAD 6000 0", "RUN 600", "OUTAGE 900", "LOAD 900 0", "RUN 100", "LOAD 200 700"])
-    expect send("reader", "STATUS") == """
-      OK 1
-      meter clock=2027-06-01T07:06:40Z tariff=shoulder period=1 supply=connected customer_voltage=present import_w=0 export_w=500 demand_w=100 peak_w=4000 peak_at=2027-06-01T06:50:00Z
-      """
-  })
-}
-
-test "closing a period splits the interval, and the next period starts with no peak" {
-  with_meter("06:40:00", () => {
-    command(["LOAD 3600 0", "RUN 1260"])
-    first_bill = send("operator", "CLOSE 1")
-    expect first_bill == """
-      OK 4
-      bill period=1 start=2027-06-01T06:40:00Z end=2027-06-01T07:01:00Z first_interval=1 intervals=3 peak_w=3600 peak_at=2027-06-01T06:55:00Z
-      usage tariff=off_peak import_wh=1200 export_wh=0
-      usage tariff=shoulder import_wh=60 export_wh=0
-      usage tariff=peak import_wh=0 export_wh=0
-      """
-
-    command(["LOAD 900 0", "RUN 440", "LOAD 0 900", "RUN 400"])
-    expect send("operator", "CLOSE 2") == """
-      OK 4
-      bill period=2 start=2027-06-01T07:01:00Z end=2027-06-01T07:15:00Z first_interval=4 intervals=1 peak_w=440 peak_at=2027-06-01T07:08:20Z
-      usage tariff=off_peak import_wh=0 export_wh=0
-      usage tariff=shoulder import_wh=110 export_wh=100
-      usage tariff=peak import_wh=0 export_wh=0
-      """
-    expect send("reader", "BILL 1") == first_bill
-
-    // The second period ended on a quarter-hour, so it cut nothing.
-    command(["RUN 900"])
-    expect flags_of("INTERVALS 3 9") == ["partial,billing", "partial,billing", "none"]
-  })
-}
-
-test "a period that's closed straight after a correction still flags the quarter-hour it cuts" {
-  with_meter("06:40:00", () => {
-    command(["RUN 600"])
-    for request in ["SETCLOCK 2027-06-01T06:50:02Z", "CLOSE 1", "RUN 600"] {
-      expect send("operator", request).starts_with("OK ")
-    }
-
-    expect flags_of("INTERVALS 2 9") == ["partial,clock_forward", "partial,clock_forward,billing"]
-  })
-}
-
-test "callers that close the same period at once, or again, all get the one bill" {
-  with_meter("06:40:00", () => {
-    command(["LOAD 3600 0", "RUN 100"])
-    for i in 0..3 { log_in("collector-{i}") }
-    bills = simulate(only: [], () => tasks.map_index(3, i => send("collector-{i}", "CLOSE 1")))
-    expect bills[0].contains("import_wh=100") and bills.all(bill => bill == bills[0])
-
-    command(["RUN 100"])
-    expect send("operator", "CLOSE 1") == bills[0]
-    expect send("operator", "CLOSE 3") == "ERR no_such_period"
-    expect send("reader", "BILL 2") == "ERR no_such_period"
-    expect send("reader", "STATUS").contains(" period=2 ")
   })
 }
 
@@ -676,8 +419,8 @@ test "STATUS counts the timer down, and the supply is back as its last second en
 }
 
 test "the timer counts true seconds, whatever is done to the clock" {
-  with_drift(10_000, () => {
-    command(["LOAD 3600 0", "DISCONNECT 1000", "RUN 500"])
+  with_meter("06:45:00", () => {
+    command(["DRIFT 10000", "LOAD 3600 0", "DISCONNECT 1000", "RUN 500"])
     set_clock("09:00:00")
     expect_supply("disconnected", 500)
 

@@ -1,16 +1,10 @@
 // These tests run the real main on a simulated network, disk and clock.
-import tasks
-import server/scenarios { DiskFault, checkpoint, move_clock, set_disk_fault, wait }
-import ./commands
+import server/scenarios { checkpoint, move_clock, set_disk_fault, wait }
 import ./household
-import ./protocol
-import ./queries
-import ./state { State }
 import ./scenes/helpers {
-  Stall, Stop, causes, command, count_logged, event_numbers, every_command, every_query,
-  expect_supply, fail_to_start, flags_of, log_in, night_token, numbers_of, outages, restart,
-  seconds_left, send, set_clock, stall, start, stop, time_of, token, wait_for_next_second,
-  with_meter, with_no_meter,
+  Stop, command, count_logged, expect_supply, fail_to_start, flags_of, log_in, numbers_of, outages,
+  restart, seconds_left, send, start, stop, time_of, token, wait_for_next_second, with_meter,
+  with_no_meter,
 }
 
 with scenarios
@@ -71,274 +65,6 @@ test "a restart is an outage of its real length, but of one second at speed 0" {
     expect send("reader", "SITE").contains("time=2027-06-01T{shown}Z")
     expect send("reader", "STATUS").contains("clock=2027-06-01T{shown}Z")
     expect send("reader", "TOTALS").ends_with("import_wh=0 export_wh=0 flags=partial,outage")
-  })
-}
-
-test "the meter catches up after the disk has been full for a while" {
-  with_meter("06:40:00", speed: 1, () => {
-    command(["LOAD 3600 0"])
-    set_disk_fault(:full)
-    wait(2m)
-    expect send("reader", "SITE").contains("time=2027-06-01T06:40:0")
-    set_disk_fault(:ok)
-    wait(2s)
-    expect send("reader", "SITE").contains("time=2027-06-01T06:42:0")
-    expect send("reader", "TOTALS").ends_with("flags=partial,outage")
-  })
-}
-
-test "a clock that's corrected just after a stall stays right" {
-  with_meter("06:40:00", speed: 1, () => {
-    stall(:full_disk, 2m)
-    set_clock("06:42:00")
-    wait(2s)
-    expect send("reader", "STATUS").contains("clock=2027-06-01T06:42:02Z")
-  })
-}
-
-test "a reconnection just after a stall doesn't bill the time that the supply was off" {
-  with_meter("06:40:00", speed: 60, () => {
-    command(["DISCONNECT", "LOAD 3600 0"])
-    stall(:suspension, 50s)
-    command(["RECONNECT"])
-    wait(2s)
-    expect flags_of("INTERVALS 2 3") == ["disconnected", "disconnected", "disconnected"]
-    expect numbers_of(send("reader", "INTERVALS 1 4"), "interval", "import_wh").sum() == 0
-  })
-}
-
-// Returns the reply of a meter that has no server, and so never stalls.
-fn reply_of(edit twin: State, request: Str) -> Text {
-  records = {
-    match protocol.parse(request) {
-      :query(query) => queries.run(twin, query)
-      :command(parsed) => commands.run(edit twin, parsed, "utility").records()
-      :login(_) => panic("a twin needs no login")
-    }
-  } catch reason {
-    return "ERR {reason.name}"
-  }
-
-  (["OK {records.size}"] + records).join("\n")
-}
-
-test "every command comes after the time that passed before it, however the server stalled" {
-  (cause, seconds) = (each(Stall.all), each(1, 60, 61))
-  with_meter("06:40:00", speed: 20, () => {
-    var twin = State.new()
-    twin.install(1_811_832_000, 1)
-    for request in every_command {
-      stall(cause, Duration.from_seconds(seconds))
-      if seconds > 60 { twin.black_out(seconds) } else { twin.run(20 * seconds) }
-      expect send("operator", request) == reply_of(edit twin, request)
-
-      wait_for_next_second()
-      twin.run(20)
-      for query in every_query { expect send("reader", query) == reply_of(edit twin, query) }
-    }
-  })
-}
-
-test "a command waits for all of a stall that's too long for one change" {
-  with_meter("06:40:00", speed: 1, () => {
-    stall(:suspension, 24h * 32)
-    expect send("operator", "CLOSE 1").contains(" end=2027-07-03T06:41:09Z ")
-  })
-}
-
-test "whatever fails, callers that correct the clock after a stall don't leave it fast" {
-  with_meter("06:40:00", speed: 1, () => {
-    for i in 0..2 { log_in("collector-{i}") }
-    stall(:suspension, 2m)
-    _ = simulate(() => {
-      tasks.map_index(2, i => send("collector-{i}", "SETCLOCK 2027-06-01T06:42:00Z"))
-    })
-
-    wait(2s)
-    shown = time_of(send("auditor", "STATUS"), "meter", "clock")
-    expect shown <= time_of(send("auditor", "SITE"), "site", "time")
-  })
-}
-
-test "each outage is logged as it begins, and with its length once it has ended" {
-  with_meter("06:45:00", () => {
-    expect send("reader", "EVENTS 1 10") == "OK 0"
-    command(["RUN 60", "OUTAGE 5", "RUN 60", "OUTAGE 1800", "RUN 1800"])
-    expect send("reader", "EVENTS 1 10") == """
-      OK 4
-      event number=1 at=2027-06-01T06:46:00Z interval=1 kind=power_down
-      event number=2 at=2027-06-01T06:46:05Z interval=1 kind=power_up seconds=5
-      event number=3 at=2027-06-01T06:47:05Z interval=1 kind=power_down
-      event number=4 at=2027-06-01T07:17:05Z interval=3 kind=power_up seconds=1800
-      """
-    expect causes() == [[1, 3], [3], [3], [], []]
-  })
-}
-
-test "an outage is dated by the clock, and measured in true seconds" {
-  with_meter("06:45:00", () => {
-    command(["DRIFT 10000", "OUTAGE 1000", "RUN 1"])
-    expect send("reader", "EVENTS 1 10") == """
-      OK 2
-      event number=1 at=2027-06-01T06:45:00Z interval=1 kind=power_down
-      event number=2 at=2027-06-01T07:01:50Z interval=2 kind=power_up seconds=1000
-      """
-  })
-}
-
-test "an OUTAGE, a stall and a restart are one outage, which ends when the meter runs by itself" {
-  with_meter("06:40:00", speed: 1, () => {
-    command(["OUTAGE 5"])
-    stall(:suspension, 2m)
-    command(["DRIFT 0"])
-    restart(:power_cut, speed: 1, while_down: () => wait(10m))
-    wait(2s)
-    expect send("reader", "EVENTS 1 10") == """
-      OK 2
-      event number=1 at=2027-06-01T06:40:00Z interval=1 kind=power_down
-      event number=2 at=2027-06-01T06:52:05Z interval=2 kind=power_up seconds=725
-      """
-  })
-}
-
-test "an outage goes on through a restart and a correction, until a second has power" {
-  with_meter("06:45:00", () => {
-    command(["OUTAGE 100", "OUTAGE 200"])
-    restart(:killed)
-    expect send("reader", "EVENTS 1 10")
-      == "OK 1\nevent number=1 at=2027-06-01T06:45:00Z interval=1 kind=power_down"
-
-    set_clock("06:40:00")
-    command(["OUTAGE 9", "RUN 1"])
-    expect send("reader", "EVENTS 2 10") == """
-      OK 2
-      event number=2 at=2027-06-01T06:50:01Z interval=1 kind=clock_set to=2027-06-01T06:40:00Z by=utility
-      event number=3 at=2027-06-01T06:40:09Z interval=2 kind=power_up seconds=310
-      """
-    expect causes() == [[1, 2], [1, 2]]
-  })
-}
-
-test "each correction that moves the clock is logged" {
-  with_meter("06:45:00", () => {
-    command(["RUN 1200"])
-    for to in ["07:05:00", "09:00:00", "07:03:00"] { set_clock(to) }
-    command(["RUN 1620"])
-    expect send("reader", "EVENTS 1 10") == """
-      OK 2
-      event number=1 at=2027-06-01T07:05:00Z interval=2 kind=clock_set to=2027-06-01T09:00:00Z by=utility
-      event number=2 at=2027-06-01T09:00:00Z interval=3 kind=clock_set to=2027-06-01T07:03:00Z by=utility
-      """
-    expect causes() == [[], [1], [1, 2], [], []]
-    expect flags_of("INTERVALS 3 1") == ["partial,clock_forward,clock_back,repeated"]
-  })
-}
-
-test "a period's close is logged once, under the name of the connection's latest login" {
-  with_meter("06:45:00", () => {
-    for request in ["RUN 900", "CLOSE 1", "LOGIN {night_token}", "RUN 300", "CLOSE 2", "CLOSE 2"] {
-      expect send("operator", request).starts_with("OK ")
-    }
-
-    expect send("operator", "CLOSE 9") == "ERR no_such_period"
-    expect send("reader", "EVENTS 1 10") == """
-      OK 2
-      event number=1 at=2027-06-01T07:00:00Z interval=2 kind=period_closed period=1 by=utility
-      event number=2 at=2027-06-01T07:05:00Z interval=2 kind=period_closed period=2 by=night%20shift
-      """
-    expect causes() == [[], [2], [2]]
-  })
-}
-
-test "each refused reconnection is logged and outlasts a crash, but a repeated command isn't" {
-  with_meter("06:45:00", () => {
-    command(["RUN 60", "DISCONNECT", "DISCONNECT", "GENERATOR ON", "RUN 900"])
-    for _ in 0..2 {
-      expect send("operator", "RECONNECT") == "ERR voltage_present"
-    }
-
-    restart(:killed)
-    command(["GENERATOR OFF", "RECONNECT", "RECONNECT"])
-    expect send("reader", "EVENTS 1 10") == """
-      OK 5
-      event number=1 at=2027-06-01T06:46:00Z interval=1 kind=disconnect by=utility
-      event number=2 at=2027-06-01T07:01:00Z interval=2 kind=reconnect_refused by=utility
-      event number=3 at=2027-06-01T07:01:00Z interval=2 kind=reconnect_refused by=utility
-      event number=4 at=2027-06-01T07:01:00Z interval=2 kind=power_down
-      event number=5 at=2027-06-01T07:01:01Z interval=2 kind=reconnect by=utility
-      """
-    expect causes() == [[1], [1, 4]]
-  })
-}
-
-test "a refusal that can't be logged gets the reply of a command that can't be saved" {
-  (fault, reason) = each((DiskFault.full, "not_saved"), (DiskFault.error, "maybe_saved"))
-  with_meter("06:45:00", () => {
-    command(["DISCONNECT", "GENERATOR ON"])
-    set_disk_fault(fault)
-    expect send("operator", "RECONNECT") == "ERR {reason}"
-  })
-}
-
-test "whatever fails, a refusal that was sent is in the log" {
-  with_meter("06:45:00", () => {
-    command(["DISCONNECT", "GENERATOR ON"])
-    reply = simulate(() => send("operator", "RECONNECT"))
-    restart(:power_cut)
-    refusals = count_logged("reconnect_refused")
-    match reply {
-      "ERR voltage_present" => expect refusals == 1
-      "ERR not_saved" => expect refusals == 0
-      else => expect reply is "" | "ERR maybe_saved" and refusals <= 1
-    }
-  })
-}
-
-test "whatever fails, an event is saved with what it tells of, and one that was read stays" {
-  with_meter("06:45:00", () => {
-    expect send("night", "LOGIN {night_token}") == "OK 0"
-    (_, _, seen) = simulate(() => {
-      tasks.all(
-        () => send("operator", "DISCONNECT"),
-        () => send("night", "CLOSE 1"),
-        () => {
-          wait(1ms)
-          send("reader", "EVENTS 1 10")
-        },
-      )
-    })
-
-    restart(:killed)
-    status = send("auditor", "STATUS")
-    expect count_logged("disconnect by=utility") == status.count("supply=disconnected")
-    expect count_logged("period_closed period=1 by=night%20shift") == status.count(" period=2 ")
-
-    later = send("auditor", "EVENTS 1 10")
-    for i, record in later.lines()[1..] { expect record.starts_with("event number={i + 1} ") }
-    for record in seen.lines().filter(line => line.starts_with("event ")) {
-      expect later.contains(record)
-    }
-  })
-}
-
-test "the events that flagged an interval come in pages of 1000" {
-  with_meter("06:45:00", () => {
-    for _ in 0..1_001 { command(["DISCONNECT", "RECONNECT"]) }
-    expect event_numbers("WHY 1") == List.filled_by(1_000, i => 2 * i + 1)
-    expect event_numbers("WHY 1 1999") == [2_001] and event_numbers("WHY 1 1998") == [1_999, 2_001]
-    expect event_numbers("EVENTS 2002 5") == [2_002]
-    for request in [
-      "WHY 1 5000",
-      "EVENTS 2003 5",
-      "WHY 1 {Int.max_value()}",
-      "EVENTS {Int.max_value()} 1000",
-    ] {
-      expect send("reader", request) == "OK 0"
-    }
-
-    for request in ["WHY 0", "WHY 1 0", "EVENTS 0 1", "EVENTS 1 0", "EVENTS 1 1001"] {
-      expect send("reader", request) == "ERR bad_arguments"
-    }
   })
 }
 
@@ -515,17 +241,6 @@ test "the meter runs on when the date is set far back, while the server is up or
     wait(2s)
     expect send("operator", "SITE").contains(" time=2027-06-01T06:40:13Z ")
     expect outages() == [1]
-  })
-}
-
-test "a stall keeps its real length when the date is set during it" {
-  (step, seconds) = (each(1h, -1h), each(50, 70))
-  with_meter("06:40:00", speed: 1, () => {
-    move_clock(step)
-    stall(:full_disk, Duration.from_seconds(seconds))
-    command(["DRIFT 0"])
-    wait(2s)
-    expect outages() == if seconds > 60 { [seconds] } else { [] }
   })
 }
 

@@ -1,7 +1,7 @@
 // The server's settings. The other scenes are in scenes/, by subject.
 import server/scenarios
 import ./household
-import ./scenes/helpers { log_in, send, start, token, with_no_meter }
+import ./scenes/helpers { command, log_in, restart, send, start, token, with_no_meter }
 
 with scenarios
 
@@ -35,9 +35,24 @@ test "a new meter gets the household of its seed, and an old one ignores --seed 
   })
 }
 
-test "a --start that the clock can't be set to is a bad setting" {
-  begins = each("1969-12-31T23:59:59Z", "3000-01-01T00:00:00Z")
+test "each --data folder holds a meter of its own" {
   with_no_meter(() => {
-    expect scenarios.run_command("--listen 127.0.0.1:8090 --start {begins}").exit_code == 2
+    start(more: ["--data", "one"])
+    log_in("operator")
+    command(["RUN 60"])
+
+    restart(:clean, more: ["--data", "two"])
+    expect send("operator", "SITE").contains(" time=2027-06-01T06:45:00Z ")
+    expect send("operator", "EVENTS 1 10") == "OK 0"
+
+    restart(:clean, more: ["--data", "one"])
+    expect send("operator", "SITE").contains(" time=2027-06-01T06:46:01Z ")
+  })
+}
+
+test "a --start that the clock can't be set to, or a --speed above 3600, is a bad setting" {
+  flag = each("--start 1969-12-31T23:59:59Z", "--start 3000-01-01T00:00:00Z", "--speed 3601")
+  with_no_meter(() => {
+    expect scenarios.run_command("--listen 127.0.0.1:8090 {flag}").exit_code == 2
   })
 }

@@ -1,7 +1,7 @@
 // Closing a billing period.
 import tasks
 import server/scenarios
-import ./helpers { command, flags_of, log_in, send, with_meter }
+import ./helpers { command, flags_of, log_in, number_of, send, with_meter }
 
 with scenarios
 
@@ -41,6 +41,40 @@ test "a period that's closed straight after a correction still flags the quarter
     }
 
     expect flags_of("INTERVALS 2 9") == ["partial,clock_forward", "partial,clock_forward,billing"]
+  })
+}
+
+test "a close in the middle of a load halves its peak on both bills" {
+  with_meter("06:45:00", () => {
+    command(["LOAD 8000 0", "RUN 450"])
+    first = send("operator", "CLOSE 1")
+    command(["RUN 450"])
+    second = send("operator", "CLOSE 2")
+    expect "{first.lines()[1]}\n{second.lines()[1]}" == """
+      bill period=1 start=2027-06-01T06:45:00Z end=2027-06-01T06:52:30Z first_interval=1 intervals=1 peak_w=4000 peak_at=2027-06-01T06:52:30Z
+      bill period=2 start=2027-06-01T06:52:30Z end=2027-06-01T07:00:00Z first_interval=2 intervals=1 peak_w=4000 peak_at=2027-06-01T07:00:00Z
+      """
+    for bill in [first, second] {
+      expect bill.contains("usage tariff=off_peak import_wh=1000 ")
+    }
+  })
+}
+
+test "a period in which no time passes has an empty bill, and its close flags nothing" {
+  with_meter("06:45:00", () => {
+    for period in 1..=2 {
+      expect send("operator", "CLOSE {period}") == """
+        OK 4
+        bill period={period} start=2027-06-01T06:45:00Z end=2027-06-01T06:45:00Z first_interval=1 intervals=0 peak_w=0 peak_at=none
+        usage tariff=off_peak import_wh=0 export_wh=0
+        usage tariff=shoulder import_wh=0 export_wh=0
+        usage tariff=peak import_wh=0 export_wh=0
+        """
+    }
+
+    totals = send("reader", "TOTALS")
+    expect number_of(totals, "open", "number") == 1 and totals.ends_with(" flags=partial")
+    expect send("reader", "WHY 1") == "OK 0"
   })
 }
 

@@ -1,6 +1,8 @@
 // What a connection may send, with a login and without, and when it's closed.
 import server/scenarios { checkpoint, count_writes_containing, wait, write_bytes }
-import ./helpers { command, every_command, every_query, send, start, token, with_meter }
+import ./helpers {
+  command, every_command, every_query, log_in, send, start, token, with_meter, with_no_meter,
+}
 
 with scenarios
 
@@ -12,11 +14,23 @@ test "a new meter has no intervals, and bad arguments leave the connection open"
 }
 
 test "a line that isn't a request closes the connection, and the lines after it aren't run" {
+  lines = each("HELLO\nINTERVALS 1 1\n", "\nSTATUS\n")
   with_meter("06:40:00", () => {
-    reply = write_bytes("stranger", "HELLO\nINTERVALS 1 1\n", 1s)
+    reply = write_bytes("stranger", lines, 1s)
     expect reply.bytes() == "ERR unknown_command\n"
     expect reply.is_closed()
     expect send("rambler", "x".repeat(2_000)) == "ERR too_long"
+  })
+}
+
+test "a line may end in CR LF and have 1,024 bytes, and a longer one closes the connection" {
+  with_meter("06:45:00", () => {
+    expect send("reader", "EVENTS 1 1\r") == "OK 0"
+    expect send("reader", "EVENTS 1 1".pad_end(1_024)) == "OK 0"
+
+    reply = write_bytes("reader", "{"EVENTS 1 1".pad_end(1_025)}\nSTATUS\n", 1s)
+    expect reply.bytes() == "ERR too_long\n"
+    expect reply.is_closed()
   })
 }
 
@@ -40,6 +54,15 @@ test "a command needs a login on its own connection, and a wrong token closes th
     expect reply.bytes() == "ERR bad_token\n"
     expect reply.is_closed()
     expect send("reader", "TOTALS") == totals
+  })
+}
+
+test "a token with spaces can't log in, and trying it leaves the earlier login" {
+  with_no_meter(() => {
+    start(more: ["TOKENS=utility:{token},horse:correct horse battery staple"])
+    log_in("operator")
+    expect send("operator", "LOGIN correct horse battery staple") == "ERR bad_arguments"
+    command(["RUN 1"])
   })
 }
 

@@ -2,8 +2,8 @@
 import tasks
 import server/scenarios { DiskFault, set_disk_fault, wait }
 import ./helpers {
-  causes, command, count_logged, event_numbers, flags_of, night_token, restart, send, set_clock,
-  stall, with_meter,
+  causes, command, count_logged, event_numbers, flags_of, log_in, night_token, restart, send,
+  set_clock, stall, start, token, with_meter, with_no_meter,
 }
 
 with scenarios
@@ -99,6 +99,24 @@ test "a period's close is logged once, under the name of the connection's latest
       event number=2 at=2027-06-01T07:05:00Z interval=2 kind=period_closed period=2 by=night%20shift
       """
     expect causes() == [[], [2], [2]]
+  })
+}
+
+test "an event and a timer keep the name that their token had then" {
+  with_no_meter(() => {
+    start(more: ["TOKENS=night:{token}"])
+    log_in("operator")
+    command(["DISCONNECT 10"])
+    restart(:clean, more: ["TOKENS=day:{token}"])
+    command(["RUN 9", "DISCONNECT"])
+    expect send("reader", "EVENTS 1 10") == """
+      OK 5
+      event number=1 at=2027-06-01T06:45:00Z interval=1 kind=disconnect by=night
+      event number=2 at=2027-06-01T06:45:00Z interval=1 kind=power_down
+      event number=3 at=2027-06-01T06:45:01Z interval=1 kind=power_up seconds=1
+      event number=4 at=2027-06-01T06:45:10Z interval=1 kind=reconnect by=night
+      event number=5 at=2027-06-01T06:45:10Z interval=1 kind=disconnect by=day
+      """
   })
 }
 

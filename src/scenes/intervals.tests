@@ -1,6 +1,6 @@
 // Intervals, totals and demand, through corrections of the clock and outages.
 import server/scenarios
-import ./helpers { command, send, set_clock, with_meter }
+import ./helpers { command, numbers_of, send, set_clock, with_meter }
 
 with scenarios
 
@@ -57,6 +57,22 @@ test "a range of times has both passes of a quarter-hour that was repeated" {
   })
 }
 
+test "after the clock is set back, the next page of RANGE misses an interval that INTERVALS has" {
+  with_meter("06:45:00", () => {
+    range = "RANGE 2027-06-01T06:00:00Z 2027-06-01T08:00:00Z"
+    command(["LOAD 400 0", "RUN 1800"])
+    expect numbers_of(send("reader", range), "interval", "number") == [1, 2]
+
+    set_clock("06:45:00")
+    command(["RUN 900"])
+    expect send("reader", "{range} 2") == "OK 0"
+    expect send("reader", "INTERVALS 3 10") == """
+      OK 1
+      interval number=3 start=2027-06-01T06:45:00Z end=2027-06-01T07:00:00Z tariff=off_peak import_wh=100 export_wh=0 flags=clock_back,repeated
+      """
+  })
+}
+
 test "an outage flags each interval that it touches, and leaves no gap" {
   with_meter("06:40:00", () => {
     command(["LOAD 3600 0", "RUN 1100", "OUTAGE 1100", "RUN 1700"])
@@ -66,6 +82,16 @@ test "an outage flags each interval that it touches, and leaves no gap" {
       interval number=3 start=2027-06-01T07:00:00Z end=2027-06-01T07:15:00Z tariff=shoulder import_wh=0 export_wh=0 flags=outage
       interval number=4 start=2027-06-01T07:15:00Z end=2027-06-01T07:30:00Z tariff=shoulder import_wh=800 export_wh=0 flags=outage
       interval number=5 start=2027-06-01T07:30:00Z end=2027-06-01T07:45:00Z tariff=shoulder import_wh=900 export_wh=0 flags=none
+      """
+  })
+}
+
+test "during an outage, STATUS shows the voltage and the power that the grid would give" {
+  with_meter("06:45:00", () => {
+    command(["LOAD 1200 0", "OUTAGE 100"])
+    expect send("reader", "STATUS") == """
+      OK 1
+      meter clock=2027-06-01T06:46:40Z tariff=off_peak period=1 supply=connected customer_voltage=present import_w=1200 export_w=0 demand_w=0 peak_w=0 peak_at=none
       """
   })
 }

@@ -1,65 +1,45 @@
 #!/usr/bin/env python3
-"""Fills the built server with connections, and checks who makes room for the next caller.
-
-The test runner sets PROGRAM and PORT, and starts this in an empty folder.
-"""
+"""Fills the built server with connections, and checks who makes room for the next caller."""
 import itertools
-import os
-import resource
-import socket
-import subprocess
 import time
-from contextlib import contextmanager
 
-PROGRAM, PORT = os.environ["PROGRAM"], int(os.environ["PORT"])
-TOKEN = os.urandom(16).hex()
+from harness import Client, Closed, Refused, running_server
+
 MAX_FILES = 256
-BUSY, DONE = b"ERR busy\n", b"OK 0\n"
 IDLE_SECONDS = 7  # A caller with no login may lose its place after five.
 
 
-@contextmanager
-def new_server():
-    server = subprocess.Popen(
-        [PROGRAM, "--listen", f"127.0.0.1:{PORT}", "--speed", "0"],
-        env={**os.environ, "TOKENS": f"utility:{TOKEN}"},
-        stdout=subprocess.PIPE,
-        preexec_fn=lambda: resource.setrlimit(resource.RLIMIT_NOFILE, (MAX_FILES, MAX_FILES)),
-    )
-    try:
-        assert server.stdout.readline().startswith(b"listening on")
-        yield
-    finally:
-        server.kill()
-        server.wait()
-
-
 def connect():
-    return socket.create_connection(("127.0.0.1", PORT), timeout=30).makefile("rwb")
-
-
-def ask(caller, request):
-    """Returns the first line of the reply."""
-    caller.write(f"{request}\n".encode())
-    caller.flush()
-    return caller.readline()
+    return Client(timeout=30)
 
 
 def logs_in(caller):
-    reply = ask(caller, f"LOGIN {TOKEN}")
-    assert reply in [DONE, BUSY], reply
-    return reply == DONE
+    try:
+        caller.log_in()
+    except Refused as refusal:
+        assert str(refusal) == "busy", refusal
+        return False
+    return True
 
 
 def is_answered(caller):
     """Sends STATUS. The server has to answer it, or else say that it's busy and close."""
-    reply = ask(caller, "STATUS")
-    if reply == BUSY:
-        assert caller.read() == b"", "something followed the refusal"
+    try:
+        [record] = caller.ask("STATUS")
+    except Refused as refusal:
+        assert str(refusal) == "busy", refusal
+        assert caller.read_until_closed() == "", "something followed the refusal"
         return False
-    assert reply == b"OK 1\n", reply
-    assert caller.readline().startswith(b"meter ")
+    assert record.startswith("meter ")
     return True
+
+
+def has_lost_its_place(caller):
+    try:
+        assert is_answered(caller)
+    except Closed:
+        return True
+    return False
 
 
 def fill(gets_in):
@@ -88,15 +68,14 @@ def check_refusal():
 
 def check_idle_readers_make_room():
     first = connect()
-    assert logs_in(first) and ask(first, "DISCONNECT") == DONE
+    assert logs_in(first) and first.ask("DISCONNECT") == []
     readers = fill(is_answered)
     time.sleep(IDLE_SECONDS)
 
     late = connect()
-    assert logs_in(late) and ask(late, "RECONNECT") == DONE
-    assert ask(first, "RUN 1") == DONE
-    replies = [ask(reader, "STATUS") for reader in readers]
-    assert replies.count(b"") == 1 and replies.count(b"OK 1\n") == len(readers) - 1
+    assert logs_in(late) and late.ask("RECONNECT") == []
+    assert first.ask("RUN 1") == []
+    assert sum(has_lost_its_place(reader) for reader in readers) == 1
 
 
 def check_logins_keep_their_places():
@@ -108,7 +87,7 @@ def check_logins_keep_their_places():
 
 def check_every_kind_of_idle_caller():
     """Whatever callers last sent, new ones get all the places with no login, and no others."""
-    last_words = [b"", b"STATUS\n", b"STA", b"RUN 1\n", b"LOGIN\n", b"EVENTS 1 1\n" * 9]
+    last_words = ["", "STATUS\n", "STA", "RUN 1\n", "LOGIN\n", "EVENTS 1 1\n" * 9]
     kinds = itertools.cycle(itertools.product([False, True], last_words))
     members = []
 
@@ -116,8 +95,7 @@ def check_every_kind_of_idle_caller():
         has_login, words = next(kinds)
         if not (logs_in(caller) if has_login else is_answered(caller)):
             return False
-        caller.write(words)
-        caller.flush()
+        caller.send(words)
         if has_login:
             members.append(caller)
         return True
@@ -131,9 +109,8 @@ def check_every_kind_of_idle_caller():
     assert not logs_in(connect())
     assert all(is_answered(caller) for caller in newcomers)
     for member in members:
-        member.write(b"?\n")  # A connection that's still open refuses this.
-        member.flush()
-        assert member.read().endswith(b"ERR unknown_command\n")
+        member.send("?\n")  # A connection that's still open refuses this.
+        assert member.read_until_closed().endswith("ERR unknown_command\n")
 
 
 for check in [
@@ -142,5 +119,5 @@ for check in [
     check_idle_readers_make_room,
     check_every_kind_of_idle_caller,
 ]:
-    with new_server():
+    with running_server(max_files=MAX_FILES):
         check()

@@ -59,7 +59,7 @@ pub fn handle_connection(edit connection: listener.Connection, tokens: Tokens, p
         }
       }
 
-      connection.send("ERR {reason.name}\n")
+      connection.send(reason.reply())
       if reason.ends_connection() { return }
       continue
     }
@@ -76,8 +76,8 @@ pub fn send_goodbye(socket: net.Conn, reason: listener.EndReason) {
   }
 
   match reason {
-    :full => _ = Net.write(socket, "ERR busy\n")
-    :too_long => _ = Net.write(socket, "ERR too_long\n")
+    :full => _ = Net.write(socket, Rejection.busy.reply())
+    :too_long => _ = Net.write(socket, Rejection.too_long.reply())
     :draining | :idle | :stopped(_) | :closed | :aborted => {}
   }
 }

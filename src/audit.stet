@@ -1,12 +1,65 @@
-// What the rules in state.stet ask of each change, beyond its sums. These only compare the data
-// before and after, and call none of the code that changes it.
+// What the store's rules ask of each change. These only compare the data before and after, and call
+// none of the code that changes it.
 import ./billing { Reading }
 import ./demand { Peak }
-import ./energy { Direction, Energy, Totals }
+import ./energy { Direction, Energy, Tariff, Totals }
 import ./events { EventLog, EventNumber }
 import ./intervals { Flags, Interval, IntervalNumber }
 import ./meter { Meter }
 import ./state { State }
+
+// ## What an operation claims, so that the rules can be proved of it
+
+// Whether nothing that was counted or recorded has been lost or changed, and whatever was added is
+// sound, balanced and fairly flagged. Any operation that may finish intervals claims this.
+pub spec fn keeps_records(before: State, after: State) -> Bool {
+  (if before.is_sound() { after.is_sound() })
+    and keeps_every_joule(before.meter, after.meter)
+    and keeps_flags_fair(before, after)
+    and keeps_events(before.log, after.log)
+    and after.meter.totals.is_at_least(before.meter.totals)
+    and keeps_intervals(before, after)
+    and every tariff: Tariff {
+      every direction: Direction { is_balanced(before, after, tariff, direction) }
+    }
+}
+
+// The same, for an operation that closes no period, and so has to carry the peak on too.
+pub spec fn keeps_records_and_peak(before: State, after: State) -> Bool {
+  keeps_records(before, after) and peak_goes_on(before.meter, after.meter)
+}
+
+// Whether the switch and its timer are as they were.
+pub spec fn keeps_switch(before: State, after: State) -> Bool {
+  after.meter.is_connected == before.meter.is_connected and after.timer == before.timer
+}
+
+// ## Sums
+
+// Whether each total changed by as much as its intervals did, counting the open one.
+pub fn adds_up(before: State, after: State) -> Bool {
+  Tariff.all.all(tariff => {
+    total_adds_up(before, after, tariff, :imported)
+      and total_adds_up(before, after, tariff, :exported)
+  })
+}
+
+fn total_adds_up(before: State, after: State, tariff: Tariff, direction: Direction) -> Bool {
+  claim if is_balanced(before, after, tariff, direction) { result }
+
+  after.history.intervals.total_change(
+    before.history.intervals,
+    interval => interval.share_of(tariff, direction),
+  ) == after.meter.settled(tariff, direction) - before.meter.settled(tariff, direction)
+}
+
+// The same, in the terms that a proof can follow through a loop.
+spec fn is_balanced(before: State, after: State, tariff: Tariff, direction: Direction) -> Bool {
+  after.history.intervals.sum_change(
+    before.history.intervals,
+    interval => interval.share_of(tariff, direction),
+  ) == after.meter.settled(tariff, direction) - before.meter.settled(tariff, direction)
+}
 
 // ## Parts of a watt-hour
 

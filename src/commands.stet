@@ -5,7 +5,8 @@ import ./explained
 import ./protocol { Command }
 import ./records
 import ./rejection { Rejection }
-import ./state { has_run, keeps_switch, obeys_timer, State }
+import ./state { State }
+import ./time_spec
 
 // What to reply once the draft has been saved.
 pub type Outcome =
@@ -28,7 +29,7 @@ pub fn run(edit state: State, command: Command, by: Str) -> Outcome {
   claim if (old state).is_sound() { state.is_sound() }
 
   // Time passes for as long as was asked, with the grid up or down.
-  claim if command is :run(seconds) { has_run(old state, state, seconds) }
+  claim if command is :run(seconds) { time_spec.has_run(old state, state, seconds) }
   claim if command is :outage(seconds) {
     state.site.now == old state.site.now + seconds and audit.is_all_outage(old state, state)
   }
@@ -54,8 +55,8 @@ pub fn run(edit state: State, command: Command, by: Str) -> Outcome {
       and timer.by == by
     :reconnect if can_close and not old state.meter.is_connected =>
       state.meter.is_connected and state.timer is none
-    :run(seconds) => obeys_timer(old state, state, seconds)
-    else => keeps_switch(old state, state)
+    :run(seconds) => time_spec.obeys_timer(old state, state, seconds)
+    else => audit.keeps_switch(old state, state)
   }
 
   // Nothing else is refused but the closing of a period that isn't open.

@@ -4,7 +4,8 @@ import tasks
 import server/rules
 import ./audit
 import ./clock { Time }
-import ./state { database, has_run, keeps_switch, State }
+import ./state { database, State }
+import ./time_spec
 
 // How many of the site's seconds pass in each real one. At 0, only commands move time.
 pub type Speed = Int where 0 <= it <= 3_600
@@ -94,7 +95,7 @@ fn restart(edit state: State, now: Moment, speed: Speed) -> Bool {
   spec gap = (now - old state.date_shift).seconds() - old state.synced_at
   spec owed = if old state.is_paused or speed == 0 or gap < 1 { 1 } else { gap }
   claim state.site.now - old state.site.now == owed - (now.seconds() - state.synced_at)
-  claim audit.is_all_outage(old state, state) and keeps_switch(old state, state)
+  claim audit.is_all_outage(old state, state) and audit.keeps_switch(old state, state)
 
   // At speed 0 real time means nothing to the meter, so it doesn't say how long the outage was.
   downtime = if state.is_paused or speed == 0 {
@@ -115,7 +116,9 @@ fn catch_up(edit state: State, now: Int, speed: Speed) -> Bool {
   claim if result and behind >= 0 { state.synced_at == now }
 
   // Up to a minute passes at the meter's speed, with the grid up.
-  claim if 0 <= behind <= 60 { result and has_run(old state, state, behind * speed) }
+  claim if 0 <= behind <= 60 {
+    result and time_spec.has_run(old state, state, behind * speed)
+  }
 
   // Any more is an outage, of its real length.
   claim if behind > 60 {
@@ -139,7 +142,7 @@ fn catch_up(edit state: State, now: Int, speed: Speed) -> Bool {
 fn count_downtime(edit state: State, now: Int) -> Bool {
   require state.synced_at < now
   claim audit.is_all_outage(old state, state) and state.site.now > old state.site.now
-  claim keeps_switch(old state, state)
+  claim audit.keeps_switch(old state, state)
 
   seconds = min(now - state.synced_at, clock.max_step_seconds)
   state.black_out(seconds)

@@ -11,6 +11,7 @@ import ./history { History }
 import ./intervals { IntervalNumber }
 import ./meter { Grid, Meter }
 import ./site { Site }
+import ./time_spec
 
 // When the supply is due back, and who said so. `due` is the true time, so neither drift nor a
 // correction moves it, and an outage brings it nearer.
@@ -50,8 +51,10 @@ pub State is saved_state.Stored {
       tx.keeps_rule("the log only grows, with no gaps", audit.log_only_grows(before, after))
     proved require kept_events
 
-    kept_sums =
-      tx.keeps_rule("the intervals add up to the change in the totals", adds_up(before, after))
+    kept_sums = tx.keeps_rule(
+      "the intervals add up to the change in the totals",
+      audit.adds_up(before, after),
+    )
     proved require kept_sums
 
     kept_totals =
@@ -111,54 +114,6 @@ pub spec fn State.is_sound(self) -> Bool {
 
 pub proof fn new_state_is_sound() { claim State.new().is_sound() }
 
-// Whether each total changed by as much as its intervals did, counting the open one.
-fn adds_up(before: State, after: State) -> Bool {
-  Tariff.all.all(tariff => {
-    total_adds_up(before, after, tariff, :imported)
-      and total_adds_up(before, after, tariff, :exported)
-  })
-}
-
-fn total_adds_up(before: State, after: State, tariff: Tariff, direction: Direction) -> Bool {
-  claim if is_balanced(before, after, tariff, direction) { result }
-
-  after.history.intervals.total_change(
-    before.history.intervals,
-    interval => interval.share_of(tariff, direction),
-  ) == after.meter.settled(tariff, direction) - before.meter.settled(tariff, direction)
-}
-
-// The same, in the terms that a proof can follow through a loop.
-spec fn is_balanced(before: State, after: State, tariff: Tariff, direction: Direction) -> Bool {
-  after.history.intervals.sum_change(
-    before.history.intervals,
-    interval => interval.share_of(tariff, direction),
-  ) == after.meter.settled(tariff, direction) - before.meter.settled(tariff, direction)
-}
-
-// What the rules need to know of an operation that stays within a billing period.
-spec fn only_counted(before: State, after: State) -> Bool {
-  keeps_records(before, after) and audit.peak_goes_on(before.meter, after.meter)
-}
-
-// What they need to know of any operation that may finish intervals.
-spec fn keeps_records(before: State, after: State) -> Bool {
-  (if before.is_sound() { after.is_sound() })
-    and audit.keeps_every_joule(before.meter, after.meter)
-    and audit.keeps_flags_fair(before, after)
-    and audit.keeps_events(before.log, after.log)
-    and after.meter.totals.is_at_least(before.meter.totals)
-    and audit.keeps_intervals(before, after)
-    and every tariff: Tariff {
-      every direction: Direction { is_balanced(before, after, tariff, direction) }
-    }
-}
-
-// Whether the switch and its timer are as they were.
-pub spec fn keeps_switch(before: State, after: State) -> Bool {
-  after.meter.is_connected == before.meter.is_connected and after.timer == before.timer
-}
-
 // ## Running
 
 // Puts a new meter on the wall, with its clock right.
@@ -179,32 +134,32 @@ pub fn State.reconnect_in(self) -> Int? { @timer.map(timer => max(timer.due - @s
 
 // Lets that many seconds pass.
 pub fn State.run(edit self, seconds: Size) {
-  claim only_counted(old self, self)
+  claim audit.keeps_records_and_peak(old self, self)
   claim explained.keeps_up(old self, self)
 
   // **Nothing is missed.** The clock moves on at its own rate, and while the switch is closed, the
   // totals gain just what the customer drew or exported, to the joule and whatever the drift. The
   // peak becomes the most that they've drawn in 900 true seconds.
-  claim has_run(old self, self, seconds)
+  claim time_spec.has_run(old self, self, seconds)
 
   // **The timer** closes the switch once it has run out, and never sooner.
-  claim obeys_timer(old self, self, seconds)
+  claim time_spec.obeys_timer(old self, self, seconds)
 
-  spec dark = dark_seconds(self, seconds)
+  spec dark = time_spec.dark_seconds(self, seconds)
   if seconds == 0 { return }
   @end_any_outage()
   @reconnect_if_due()  // The timer may have been waiting for the grid, or the generator.
 
   var flow = @site.flow()
   for done in 0..seconds {
-    invariant only_counted(old self, self)
+    invariant audit.keeps_records_and_peak(old self, self)
     invariant explained.keeps_up(old self, self)
-    invariant has_counted(old self, self, done, dark)
+    invariant time_spec.has_counted(old self, self, done, dark)
     invariant @log.outage is none
-    invariant if is_due_back(old self, done) {
+    invariant if time_spec.is_due_back(old self, done) {
       @meter.is_connected and @timer is none and audit.has_left_timer_behind(old self, self)
     } else {
-      keeps_switch(old self, self)
+      audit.keeps_switch(old self, self)
     }
 
     invariant @site.is_new_minute() or (old @site).watts_at(@site.now, :imported) == max(flow, 0)
@@ -216,9 +171,9 @@ pub fn State.run(edit self, seconds: Size) {
     spec previous = self
     @count_second(:up(flow))
     proof audit.second_keeps_flags_fair(old self, previous, self)
-    prove only_counted(old self, self)
-    prove @meter.demand.window() == window_after(old self, done + 1, dark)
-    prove has_counted(old self, self, done + 1, dark)
+    prove audit.keeps_records_and_peak(old self, self)
+    prove @meter.demand.window() == time_spec.window_after(old self, done + 1, dark)
+    prove time_spec.has_counted(old self, self, done + 1, dark)
 
     // If that was the timer's last second, the open interval is flagged, or began as it ended.
     prove previous.meter.now() == audit.clock_after(old self, done)
@@ -226,7 +181,9 @@ pub fn State.run(edit self, seconds: Size) {
     prove @meter.is_connected
       or @meter.open.flags.disconnected
       or (previous.meter.now() < @meter.open.start and @meter.open.start == @meter.now())
-    prove if is_due_back(old self, done + 1) { audit.has_left_timer_behind(old self, self) }
+    prove if time_spec.is_due_back(old self, done + 1) {
+      audit.has_left_timer_behind(old self, self)
+    }
 
     spec counted = self
     @reconnect_if_due()
@@ -242,13 +199,13 @@ fn State.end_any_outage(edit self) {
 
 // A timer that has run out waits for as long as the customer's side is live.
 fn State.reconnect_if_due(edit self) {
-  claim only_counted(old self, self)
+  claim audit.keeps_records_and_peak(old self, self)
   claim explained.keeps_up(old self, self)
   claim identical(@history, old @history) and @site == old @site and @meter.open == old @meter.open
-  claim if is_due_back(old self, 0) {
+  claim if time_spec.is_due_back(old self, 0) {
     @meter.is_connected and @timer is none
   } else {
-    keeps_switch(old self, self)
+    audit.keeps_switch(old self, self)
   }
 
   if @timer is some(timer) and timer.due <= @site.now and not @site.is_generator_on {
@@ -258,19 +215,19 @@ fn State.reconnect_if_due(edit self) {
 
 // Lets that many seconds pass with the grid down.
 pub fn State.black_out(edit self, seconds: Size) {
-  claim only_counted(old self, self) and keeps_switch(old self, self)
+  claim audit.keeps_records_and_peak(old self, self) and audit.keeps_switch(old self, self)
   claim explained.keeps_up(old self, self)
 
   // The clock keeps running, and no energy is counted.
-  claim has_counted(old self, self, seconds, seconds)
+  claim time_spec.has_counted(old self, self, seconds, seconds)
 
   // **Outages show.** Each interval that gains a second, true or the clock's, is flagged.
   claim audit.is_all_outage(old self, self)
 
   for done in 0..seconds {
-    invariant only_counted(old self, self) and keeps_switch(old self, self)
+    invariant audit.keeps_records_and_peak(old self, self) and audit.keeps_switch(old self, self)
     invariant explained.keeps_up(old self, self)
-    invariant has_counted(old self, self, done, seconds)
+    invariant time_spec.has_counted(old self, self, done, seconds)
     invariant audit.is_all_outage(old self, self)
 
     @count_second(:down)
@@ -279,9 +236,9 @@ pub fn State.black_out(edit self, seconds: Size) {
 
 fn State.count_second(edit self, grid: Grid) {
   proved require grid is :down or @log.outage is none
-  claim only_counted(old self, self) and keeps_switch(old self, self)
+  claim audit.keeps_records_and_peak(old self, self) and audit.keeps_switch(old self, self)
   claim explained.keeps_up(old self, self)
-  claim has_passed(old self, self, 1) and audit.moves_on(old self, self)
+  claim time_spec.has_passed(old self, self, 1) and audit.moves_on(old self, self)
   claim if grid is :up(_) { @log.outage is none }
   claim if grid is :down { audit.is_all_outage(old self, self) }
 
@@ -325,86 +282,12 @@ fn State.log_second(edit self, grid: Grid) {
   }
 }
 
-// Whether just that many true seconds have passed, and the clock and the intervals have gained as
-// many seconds as the drift says.
-spec fn has_passed(before: State, after: State, seconds: Int) -> Bool {
-  ticks = before.site.ticks_in(seconds)
-  after.site.is_later_by(before.site, seconds)
-    and after.meter.now() == before.meter.now() + ticks
-    and after.history.intervals.sum_change(before.history.intervals, it => it.seconds())
-      == ticks + before.meter.open.seconds() - after.meter.open.seconds()
-}
-
-// Whether the meter has counted just that many true seconds, with no supply in the first `dark`.
-spec fn has_counted(before: State, after: State, seconds: Int, dark: Int) -> Bool {
-  has_passed(before, after, seconds)
-    and after.meter.demand.window() == window_after(before, seconds, dark)
-    and after.meter.demand.peak.joules == peak_after(before, seconds, dark)
-    and every direction: Direction {
-      after.meter.joules(direction) - before.meter.joules(direction)
-        == if seconds > dark {
-          before.site.joules_in(seconds, direction) - before.site.joules_in(dark, direction)
-        } else {
-          0
-        }
-    }
-}
-
-// What the customer will have drawn in each of the last 900 true seconds, after that many more.
-spec fn window_after(state: State, seconds: Int, dark: Int) -> [Int] {
-  claim result.size == 900
-
-  if seconds <= 0 { return state.meter.demand.window() }
-  drawn = if seconds > dark {
-    state.site.watts_at(state.site.now + seconds - 1, :imported)
-  } else {
-    0
-  }
-
-  window_after(state, seconds - 1, dark)[1..] + [drawn]
-}
-
-// The most that any of those windows will have held, or the peak so far if that's higher.
-spec fn peak_after(state: State, seconds: Int, dark: Int) -> Int {
-  if seconds <= 0 { return state.meter.demand.peak.joules }
-  max(peak_after(state, seconds - 1, dark), window_after(state, seconds, dark).sum())
-}
-
-// Whether just that many true seconds have passed, with the grid up.
-pub spec fn has_run(before: State, after: State, seconds: Int) -> Bool {
-  has_counted(before, after, seconds, dark_seconds(before, seconds))
-}
-
-// How many of the next `seconds`, with the grid up, pass before the switch is closed.
-spec fn dark_seconds(state: State, seconds: Int) -> Int {
-  if state.meter.is_connected { return 0 }
-  timer = state.timer else return seconds
-  if is_due_back(state, seconds) { max(timer.due - state.site.now, 0) } else { seconds }
-}
-
-// Whether an open switch's timer runs out within that many true seconds, and it's safe to close.
-spec fn is_due_back(state: State, seconds: Int) -> Bool {
-  not state.meter.is_connected
-    and not state.site.is_generator_on
-    and state.timer is some(timer)
-    and timer.due <= state.site.now + seconds
-}
-
-// Whether that many seconds with the grid up closed the switch if it was due, and else left it.
-pub spec fn obeys_timer(before: State, after: State, seconds: Int) -> Bool {
-  if seconds > 0 and is_due_back(before, seconds) {
-    after.meter.is_connected and after.timer is none
-  } else {
-    keeps_switch(before, after)
-  }
-}
-
 // ## Commands
 //
 // Each is logged under the name `by`, unless it finds its work already done.
 
 pub fn State.set_clock(edit self, to: Time, by: Str) {
-  claim only_counted(old self, self) and keeps_switch(old self, self)
+  claim audit.keeps_records_and_peak(old self, self) and audit.keeps_switch(old self, self)
   claim explained.keeps_up(old self, self)
 
   if to == @meter.now() { return }
@@ -445,7 +328,7 @@ pub fn State.reconnect(edit self, by: Str) {
 
 // Closes the period if it's the open one. Naming it makes the request safe to repeat.
 pub fn State.close_period(edit self, period: PeriodNumber, by: Str) {
-  claim keeps_records(old self, self) and keeps_switch(old self, self)
+  claim audit.keeps_records(old self, self) and audit.keeps_switch(old self, self)
   claim explained.keeps_up(old self, self)
   claim audit.peak_is_fair(old self, self)
 

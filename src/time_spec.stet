@@ -1,0 +1,79 @@
+// What the passing of time ought to do to the meter. This is only for proofs, and calls none of the
+// code that counts a second.
+import ./audit
+import ./energy { Direction }
+import ./state { State }
+
+// Whether just that many true seconds have passed, with the grid up.
+pub spec fn has_run(before: State, after: State, seconds: Int) -> Bool {
+  has_counted(before, after, seconds, dark_seconds(before, seconds))
+}
+
+// Whether that many seconds with the grid up closed the switch if it was due, and else left it.
+pub spec fn obeys_timer(before: State, after: State, seconds: Int) -> Bool {
+  if seconds > 0 and is_due_back(before, seconds) {
+    after.meter.is_connected and after.timer is none
+  } else {
+    audit.keeps_switch(before, after)
+  }
+}
+
+// Whether the meter has counted just that many true seconds, with no supply in the first `dark`.
+pub spec fn has_counted(before: State, after: State, seconds: Int, dark: Int) -> Bool {
+  has_passed(before, after, seconds)
+    and after.meter.demand.window() == window_after(before, seconds, dark)
+    and after.meter.demand.peak.joules == peak_after(before, seconds, dark)
+    and every direction: Direction {
+      after.meter.joules(direction) - before.meter.joules(direction)
+        == if seconds > dark {
+          before.site.joules_in(seconds, direction) - before.site.joules_in(dark, direction)
+        } else {
+          0
+        }
+    }
+}
+
+// Whether just that many true seconds have passed, and the clock and the intervals have gained as
+// many seconds as the drift says.
+pub spec fn has_passed(before: State, after: State, seconds: Int) -> Bool {
+  ticks = before.site.ticks_in(seconds)
+  after.site.is_later_by(before.site, seconds)
+    and after.meter.now() == before.meter.now() + ticks
+    and after.history.intervals.sum_change(before.history.intervals, it => it.seconds())
+      == ticks + before.meter.open.seconds() - after.meter.open.seconds()
+}
+
+// What the customer will have drawn in each of the last 900 true seconds, after that many more.
+pub spec fn window_after(state: State, seconds: Int, dark: Int) -> [Int] {
+  claim result.size == 900
+
+  if seconds <= 0 { return state.meter.demand.window() }
+  drawn = if seconds > dark {
+    state.site.watts_at(state.site.now + seconds - 1, :imported)
+  } else {
+    0
+  }
+
+  window_after(state, seconds - 1, dark)[1..] + [drawn]
+}
+
+// The most that any of those windows will have held, or the peak so far if that's higher.
+spec fn peak_after(state: State, seconds: Int, dark: Int) -> Int {
+  if seconds <= 0 { return state.meter.demand.peak.joules }
+  max(peak_after(state, seconds - 1, dark), window_after(state, seconds, dark).sum())
+}
+
+// How many of the next `seconds`, with the grid up, pass before the switch is closed.
+pub spec fn dark_seconds(state: State, seconds: Int) -> Int {
+  if state.meter.is_connected { return 0 }
+  timer = state.timer else return seconds
+  if is_due_back(state, seconds) { max(timer.due - state.site.now, 0) } else { seconds }
+}
+
+// Whether an open switch's timer runs out within that many true seconds, and it's safe to close.
+pub spec fn is_due_back(state: State, seconds: Int) -> Bool {
+  not state.meter.is_connected
+    and not state.site.is_generator_on
+    and state.timer is some(timer)
+    and timer.due <= state.site.now + seconds
+}

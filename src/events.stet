@@ -2,7 +2,7 @@
 import server/store
 import ./billing { PeriodNumber }
 import ./clock { Time }
-import ./intervals { IntervalNumber }
+import ./intervals { Flags, IntervalNumber }
 
 // Events are numbered from 1 in the order that they happened, whatever the clock showed.
 pub type EventNumber = Int where it >= 1
@@ -53,12 +53,13 @@ pub fn EventLog.add(edit self, stamp: Stamp, take kind: Kind) {
 // Logs an event that flagged both sides of a cut. `next` is the interval that's open after it,
 // which has the same number if the last one wasn't recorded.
 pub fn EventLog.add_cut(edit self, stamp: Stamp, take kind: Kind, next: IntervalNumber) {
-  @blame(@next_number(), stamp.interval)
-  @blame(@next_number(), next)
+  @link(@next_number(), stamp.interval)
+  @link(@next_number(), next)
   @add(stamp, kind)
 }
 
-fn EventLog.blame(edit self, event: EventNumber, interval: IntervalNumber) {
+// Notes that the event earned the interval a flag. Doing so again changes nothing.
+pub fn EventLog.link(edit self, event: EventNumber, interval: IntervalNumber) {
   @causes.put((interval, event), Cause {})
 }
 
@@ -67,17 +68,11 @@ fn EventLog.blame(edit self, event: EventNumber, interval: IntervalNumber) {
 pub fn EventLog.begin_outage(edit self, stamp: Stamp, now: Time) {
   @outage = Outage { event: @next_number(), began: now }
   @add(stamp, :power_down)
-  @blame_outage(stamp.interval)
 }
 
 pub fn EventLog.end_outage(edit self, stamp: Stamp, seconds: Int) {
   @outage = none
   @add(stamp, :power_up(seconds))
-}
-
-// Notes that the outage, if there is one, has flagged this interval.
-pub fn EventLog.blame_outage(edit self, interval: IntervalNumber) {
-  if @outage is some(outage) { @blame(outage.event, interval) }
 }
 
 pub fn EventLog.begin_disconnection(edit self, stamp: Stamp, by: Str) {
@@ -90,8 +85,10 @@ pub fn EventLog.end_disconnection(edit self, stamp: Stamp, by: Str) {
   @add(stamp, :reconnect(by))
 }
 
-pub fn EventLog.blame_disconnection(edit self, interval: IntervalNumber) {
-  if @disconnection is some(event) { @blame(event, interval) }
+// Links the interval to the outage and the disconnection that are going on, if it has their flags.
+pub fn EventLog.link_ongoing(edit self, interval: IntervalNumber, flags: Flags) {
+  if flags.outage and @outage is some(outage) { @link(outage.event, interval) }
+  if flags.disconnected and @disconnection is some(event) { @link(event, interval) }
 }
 
 // ## Reading

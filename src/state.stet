@@ -5,15 +5,15 @@ import ./audit
 import ./billing { Billing, PeriodNumber, Reading }
 import ./clock { Ticks, Time }
 import ./energy { Direction, Tariff }
-import ./events { EventLog, Stamp }
+import ./events { EventLog, EventNumber, Stamp }
 import ./explained
 import ./history { History }
-import ./intervals { IntervalNumber }
+import ./intervals { Interval }
 import ./meter { Grid, Meter }
 import ./site { Site }
 import ./time_spec
 
-part state/rules, state/passing_time, state/operations
+part state/rules, state/passing_time, state/operations, state/logging
 
 // When the supply is due back, and who said so. `due` is the true time, so neither drift nor a
 // correction moves it, and an outage brings it nearer.
@@ -47,9 +47,6 @@ pub fn State.install(edit self, now: Time, seed: Int) {
   @billing.begin(now)
   @site = Site { now, seed }
 }
-
-// What an event that happened now would be stamped with.
-fn State.stamp(self) -> Stamp { Stamp { at: @meter.now(), interval: @history.next_number() } }
 
 // The true seconds that are left on the timer, if there is one.
 pub fn State.reconnect_in(self) -> Int? { @timer.map(timer => max(timer.due - @site.now, 0)) }

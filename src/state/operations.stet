@@ -18,7 +18,7 @@ pub fn State.disconnect(edit self, by: Str, seconds: Size? = none) {
 
   if @meter.is_connected { @log.begin_disconnection(@stamp(), by) }
   @meter.disconnect()
-  @log.blame_disconnection(@history.next_number())  // Even a repeat flags the open interval.
+  @link_open_interval()  // Even a repeat flags the open interval.
   @timer = seconds.map(length => Timer { due: @site.now + length, by })
 }
 

@@ -16,7 +16,7 @@ pub fn State.run(edit self, seconds: Size) {
 
   spec dark = time_spec.dark_seconds(self, seconds)
   if seconds == 0 { return }
-  @end_any_outage()
+  @log_grid_up()
   @reconnect_if_due()  // The timer may have been waiting for the grid, or the generator.
 
   var flow = @site.flow()
@@ -60,12 +60,6 @@ pub fn State.run(edit self, seconds: Size) {
   }
 }
 
-fn State.end_any_outage(edit self) {
-  claim explained.keeps_up(old self, self)
-
-  if @log.outage is some(outage) { @log.end_outage(@stamp(), @site.now - outage.began) }
-}
-
 // A timer that has run out waits for as long as the customer's side is live.
 fn State.reconnect_if_due(edit self) {
   claim audit.keeps_records_and_peak(old self, self)
@@ -93,7 +87,10 @@ pub fn State.black_out(edit self, seconds: Size) {
   // **Outages show.** Each interval that gains a second, true or the clock's, is flagged.
   claim audit.is_all_outage(old self, self)
 
+  if seconds == 0 { return }
+  @log_grid_down()
   for done in 0..seconds {
+    invariant @log.outage is not none
     invariant audit.keeps_records_and_peak(old self, self) and audit.keeps_switch(old self, self)
     invariant explained.keeps_up(old self, self)
     invariant time_spec.has_counted(old self, self, done, seconds)
@@ -104,11 +101,11 @@ pub fn State.black_out(edit self, seconds: Size) {
 }
 
 fn State.count_second(edit self, grid: Grid) {
-  proved require grid is :down or @log.outage is none
+  proved require (grid is :down) == (@log.outage is not none)
   claim audit.keeps_records_and_peak(old self, self) and audit.keeps_switch(old self, self)
   claim explained.keeps_up(old self, self)
   claim time_spec.has_passed(old self, self, 1) and audit.moves_on(old self, self)
-  claim if grid is :up(_) { @log.outage is none }
+  claim @log.outage == old @log.outage
   claim if grid is :down { audit.is_all_outage(old self, self) }
 
   spec supplied = if grid is :up(wanted) and old @meter.is_connected { wanted } else { 0 }
@@ -118,15 +115,12 @@ fn State.count_second(edit self, grid: Grid) {
   claim @meter.demand.peak.joules
     == max(old @meter.demand.peak.joules, @meter.demand.window().sum())
 
-  @log_second(grid)
+  flags = @meter.open.flags
   finished = @meter.count_second(grid, Ticks(@site.pass(1)))
   prove audit.peak_goes_on(old @meter, @meter)
-  @history.record(finished)
-  if finished is not none and @meter.open.seconds() > 0 {
-    // The second of two ticks fell in the next interval.
-    @log.blame_outage(@history.next_number())
-    @log.blame_disconnection(@history.next_number())
-  }
+
+  // Most seconds neither finish an interval nor flag one, and so needn't touch the tables.
+  if finished is not none or @meter.open.flags != flags { @record_second(finished) }
 
   prove if (old self).is_sound() { @billing.is_sound(@history) }
   prove if (old self).is_sound() { @is_sound() }
@@ -134,19 +128,4 @@ fn State.count_second(edit self, grid: Grid) {
   spec first = (old @history).next_number()
   spec last = if @meter.open.seconds() > 0 { @history.next_number() } else { first }
   proof explained.second_keeps_up(old self, self, first, last)
-}
-
-// Logs what the true second that's about to begin changes. For speed, an outage or a disconnection
-// that goes on is blamed for an interval just once, as it first flags it.
-fn State.log_second(edit self, grid: Grid) {
-  flags = @meter.open.flags
-  match (grid, @log.outage) {
-    (:up(_), _) => {}  // `run` has already ended any outage.
-    (:down, none) => @log.begin_outage(@stamp(), @site.now)
-    (:down, some(_)) => if not flags.outage { @log.blame_outage(@history.next_number()) }
-  }
-
-  if not @meter.is_connected and not flags.disconnected {
-    @log.blame_disconnection(@history.next_number())
-  }
 }

@@ -45,17 +45,11 @@ pub fn EventLog.new() -> EventLog { EventLog {} }
 
 pub fn EventLog.next_number(self) -> EventNumber { @events.size() + 1 }
 
-// Logs an event that flags nothing.
-pub fn EventLog.add(edit self, stamp: Stamp, take kind: Kind) {
-  @events.insert(@next_number(), Event { stamp, kind })
-}
-
-// Logs an event that flagged both sides of a cut. `next` is the interval that's open after it,
-// which has the same number if the last one wasn't recorded.
-pub fn EventLog.add_cut(edit self, stamp: Stamp, take kind: Kind, next: IntervalNumber) {
-  @link(@next_number(), stamp.interval)
-  @link(@next_number(), next)
-  @add(stamp, kind)
+// Logs an event, and returns its number.
+pub fn EventLog.add(edit self, stamp: Stamp, take kind: Kind) -> EventNumber {
+  number = @next_number()
+  @events.insert(number, Event { stamp, kind })
+  number
 }
 
 // Notes that the event earned the interval a flag. Doing so again changes nothing.
@@ -66,23 +60,21 @@ pub fn EventLog.link(edit self, event: EventNumber, interval: IntervalNumber) {
 // ## Outages and disconnections
 
 pub fn EventLog.begin_outage(edit self, stamp: Stamp, now: Time) {
-  @outage = Outage { event: @next_number(), began: now }
-  @add(stamp, :power_down)
+  @outage = Outage { event: @add(stamp, :power_down), began: now }
 }
 
 pub fn EventLog.end_outage(edit self, stamp: Stamp, seconds: Int) {
   @outage = none
-  @add(stamp, :power_up(seconds))
+  _ = @add(stamp, :power_up(seconds))
 }
 
 pub fn EventLog.begin_disconnection(edit self, stamp: Stamp, by: Str) {
-  @disconnection = @next_number()
-  @add(stamp, :disconnect(by))
+  @disconnection = @add(stamp, :disconnect(by))
 }
 
 pub fn EventLog.end_disconnection(edit self, stamp: Stamp, by: Str) {
   @disconnection = none
-  @add(stamp, :reconnect(by))
+  _ = @add(stamp, :reconnect(by))
 }
 
 // Links the interval to the outage and the disconnection that are going on, if it has their flags.

@@ -12,6 +12,10 @@ import ./rejection { Rejection }
 // While the grid is up, this has what the customer would draw from it.
 pub type Grid = up(Flow) | down
 
+// The open interval was ended early, and both it and the next one were flagged. `finished` is none
+// if it was empty.
+pub data Cut { finished: Interval? }
+
 pub type Meter {
   pub readonly open: Interval,  // the interval in progress, which ends at the clock's time
   pub readonly totals: Totals = Totals {},
@@ -123,9 +127,10 @@ fn Meter.flag_supply(edit self, grid: Grid) {
   if not @is_connected { @open.flags.disconnected = true }
 }
 
-// Sets the clock. No interval spans the jump, and those on both sides of it are flagged.
-pub fn Meter.set_clock(edit self, to: Time) -> Interval? {
-  claim settles(old self, self, result)
+// Sets the clock. No interval spans the jump, and those on both sides of it are flagged. Returns
+// none if the clock already shows that time.
+pub fn Meter.set_clock(edit self, to: Time) -> Cut? {
+  claim settles(old self, self, result?.finished)
   claim @now() == to
 
   // **Corrections.** Setting the clock, even backward, neither adds energy nor removes any.
@@ -135,38 +140,34 @@ pub fn Meter.set_clock(edit self, to: Time) -> Interval? {
   if to == @now() { return none }
   is_forward = to > @now()
   @open.flags.mark_correction(is_forward)
-  finished = @cut(to)
+  cut = @cut(to)
   @open.flags.mark_correction(is_forward)
-  finished
-}
-
-// Whether a billing period could end now without cutting a quarter-hour in two.
-pub fn Meter.is_between_quarter_hours(self) -> Bool {
-  @now() % clock.interval_seconds == 0 and @open.is_empty()
+  cut
 }
 
 // Ends a billing period, so that no interval and no window of demand belongs to two of them.
-pub fn Meter.end_period(edit self) -> Interval? {
-  claim settles(old self, self, result)
+// Returns none if it falls between two quarter-hours, where there's nothing to cut.
+pub fn Meter.end_period(edit self) -> Cut? {
+  claim settles(old self, self, result?.finished)
   claim @totals == old @totals and @remainder == old @remainder and @now() == old @now()
   claim @open.energy == Energy {} and @demand.joules == 0 and @demand.peak.joules == 0
-  claim if result is some(finished) { finished.flags.billing and @open.flags.billing }
+  claim if result?.finished is some(finished) { finished.flags.billing and @open.flags.billing }
 
   @demand = Demand()
-  if @is_between_quarter_hours() { return none }
+  if @now() % clock.interval_seconds == 0 and @open.is_empty() { return none }
   @open.flags.billing = true
-  finished = @cut(@now())
+  cut = @cut(@now())
   @open.flags.billing = true
-  finished
+  cut
 }
 
 // Ends the open interval early, and opens one at `next_start`. An empty interval isn't worth a
 // record, so it passes its flags on instead.
-fn Meter.cut(edit self, next_start: Time) -> Interval? {
+fn Meter.cut(edit self, next_start: Time) -> Cut {
   ended = replace(edit @open, intervals.starting_at(next_start))
-  if not ended.is_empty() { return ended }
+  if not ended.is_empty() { return Cut { finished: ended } }
   @open.flags = ended.flags
-  none
+  Cut { finished: none }
 }
 
 // ## The supply switch

@@ -45,7 +45,7 @@ test "setting the clock back cuts the interval, and the energy stays under its o
   five = 17 * clock.hour
   var meter = Meter(five)
   expect meter.run(60, 3_600) == []
-  before = meter.set_clock(five - 30) else panic("a minute had passed")
+  before = meter.set_clock(five - 30)?.finished else panic("a minute had passed")
   expect (before.start, before.end, before.energy.imported) == (five, five + 60, 60)
   expect before.flag_names() == ["partial", "clock_back"]
 
@@ -56,8 +56,8 @@ test "setting the clock back cuts the interval, and the energy stays under its o
 
 test "a correction on the quarter-hour makes no empty interval, and still shows" {
   var meter = Meter(900)
-  expect meter.set_clock(9_000) is none
-  expect meter.set_clock(1_800) is none
+  expect meter.set_clock(9_000) == Cut { finished: none }
+  expect meter.set_clock(1_800) == Cut { finished: none }
   expect meter.run(900, 0).map(it => it.flag_names().join(",")) == ["clock_forward,clock_back"]
 }
 

@@ -9,7 +9,7 @@ import ./events { EventLog, EventNumber, Stamp }
 import ./explained
 import ./history { History }
 import ./intervals { Interval }
-import ./meter { Grid, Meter }
+import ./meter { Cut, Grid, Meter }
 import ./site { Site }
 import ./time_spec
 

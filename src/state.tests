@@ -165,7 +165,7 @@ test "the rules refuse a period that doesn't begin with the meter's readings" {
     Reading { ..fair, next_interval: 1 },
   ] {
     broken = broken_rule(before, state => {
-      state.history.record(state.meter.end_period())
+      state.history.record(state.meter.end_period()?.finished)
       state.billing.close(closing, before.meter.demand.peak)
     })
 
@@ -198,13 +198,14 @@ test "the rules refuse a period that begins inside a quarter-hour with no flag" 
 test "the rules refuse a peak that's erased, or that isn't the one on the bill" {
   before = ten_minutes_in()
   rule = "no peak is made up or lost"
-  expect broken_rule(before, state => state.history.record(state.meter.end_period())) == rule
+  expect broken_rule(before, state => state.history.record(state.meter.end_period()?.finished))
+    == rule
 
   closing = Reading { at: 600, totals: before.meter.totals, next_interval: 2 }
   peak = before.meter.demand.peak
   billed = each(Peak {}, Peak { ..peak, joules: peak.joules + 1 }, Peak { ..peak, at: 1 })
   expect rule == broken_rule(before, state => {
-    state.history.record(state.meter.end_period())
+    state.history.record(state.meter.end_period()?.finished)
     state.billing.close(closing, billed)
   })
 }

@@ -38,3 +38,13 @@ fn State.record_second(edit self, finished: Interval?) {
   @history.record(finished)
   @link_open_interval()
 }
+
+// ## Corrections and closes
+
+// Records a cut, and links the event that made it to both sides. They have the same number if the
+// first was too empty to record.
+fn State.record_cut(edit self, cut: Cut, event: EventNumber) {
+  @log.link(event, @history.next_number())
+  @history.record(cut.finished)
+  @log.link(event, @history.next_number())
+}

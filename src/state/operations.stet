@@ -6,10 +6,10 @@ pub fn State.set_clock(edit self, to: Time, by: Str) {
   claim audit.keeps_records_and_peak(old self, self) and audit.keeps_switch(old self, self)
   claim explained.keeps_up(old self, self)
 
-  if to == @meter.now() { return }
   stamp = @stamp()
-  @history.record(@meter.set_clock(to))
-  @log.add_cut(stamp, :clock_set(to, by), @history.next_number())
+  cut = @meter.set_clock(to) else return
+  event = @log.add(stamp, :clock_set(to, by))
+  @record_cut(cut, event)
 }
 
 // With `seconds`, this sets a timer. Either way, any earlier one is gone.
@@ -34,7 +34,7 @@ pub fn State.reconnect(edit self, by: Str) {
 
   if @meter.is_connected { return }
   @meter.reconnect(@site.is_generator_on) catch reason {
-    @log.add(@stamp(), :reconnect_refused(by))
+    _ = @log.add(@stamp(), :reconnect_refused(by))
     fail reason
   }
 
@@ -64,14 +64,9 @@ pub fn State.close_period(edit self, period: PeriodNumber, by: Str) {
   }
 
   if period != @billing.open_period() { return }
-  (stamp, peak) = (@stamp(), @meter.demand.peak)
-  flags_nothing = @meter.is_between_quarter_hours()
-  @history.record(@meter.end_period())
-  if flags_nothing {
-    @log.add(stamp, :period_closed(period, by))
-  } else {
-    @log.add_cut(stamp, :period_closed(period, by), @history.next_number())
-  }
+  peak = @meter.demand.peak
+  event = @log.add(@stamp(), :period_closed(period, by))
+  if @meter.end_period() is some(cut) { @record_cut(cut, event) }
 
   closing = Reading {
     at: @meter.now(),

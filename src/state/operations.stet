@@ -65,9 +65,7 @@ pub fn State.close_period(edit self, period: PeriodNumber, by: Str) {
 
   if period != @billing.open_period() { return }
   peak = @meter.demand.peak
-  event = @log.add(@stamp(), :period_closed(period, by))
-  if @meter.end_period() is some(cut) { @record_cut(cut, event) }
-
+  @end_period(period, by)
   closing = Reading {
     at: @meter.now(),
     totals: @meter.totals,
@@ -75,7 +73,17 @@ pub fn State.close_period(edit self, period: PeriodNumber, by: Str) {
   }
 
   @billing.close(closing, peak)
+
+  // The prover only finds these parts of `keeps_records` if it takes them one at a time.
   prove audit.keeps_events(old @log, @log)
   prove if (old self).is_sound() { @billing.is_sound(@history) }
   prove if (old self).is_sound() { @is_sound() }
+}
+
+// Logs the close, and ends the period in the meter, which may cut the open interval.
+fn State.end_period(edit self, period: PeriodNumber, by: Str) {
+  claim explained.keeps_up(old self, self) and audit.keeps_records(old self, self)
+
+  event = @log.add(@stamp(), :period_closed(period, by))
+  if @meter.end_period() is some(cut) { @record_cut(cut, event) }
 }

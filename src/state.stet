@@ -10,6 +10,7 @@ import ./explained
 import ./history { History }
 import ./intervals { Interval }
 import ./meter { Cut, Grid, Meter }
+import ./run_proof
 import ./site { Site }
 import ./time_spec
 

@@ -2,6 +2,7 @@
 // code that counts a second.
 import ./audit
 import ./energy { Direction }
+import ./explained
 import ./state { State }
 
 // Whether just that many true seconds have passed, with the grid up.
@@ -76,4 +77,37 @@ pub spec fn is_due_back(state: State, seconds: Int) -> Bool {
     and not state.site.is_generator_on
     and state.timer is some(timer)
     and timer.due <= state.site.now + seconds
+}
+
+// ## The two steps of each true second
+
+// Whether one true second has been counted, in which `supplied` watts went through the switch.
+pub spec fn has_counted_one(before: State, after: State, supplied: Int) -> Bool {
+  (was, meter) = (before.meter, after.meter)
+  audit.keeps_records_and_peak(before, after)
+    and audit.keeps_switch(before, after)
+    and explained.keeps_up(before, after)
+    and has_passed(before, after, 1)
+    and audit.moves_on(before, after)
+    and meter.joules(:imported) == was.joules(:imported) + max(supplied, 0)
+    and meter.joules(:exported) == was.joules(:exported) + max(-supplied, 0)
+    and meter.demand.window() == was.demand.window()[1..] + [max(supplied, 0)]
+    and meter.demand.peak.joules == max(was.demand.peak.joules, meter.demand.window().sum())
+}
+
+// Whether the switch has closed just if its timer was due, with nothing counted meanwhile.
+pub spec fn has_checked_timer(before: State, after: State) -> Bool {
+  audit.keeps_records_and_peak(before, after)
+    and explained.keeps_up(before, after)
+    and identical(after.history, before.history)
+    and after.site == before.site
+    and after.meter.open == before.meter.open
+    and after.meter.demand == before.meter.demand
+    and after.meter.totals == before.meter.totals
+    and after.meter.remainder == before.meter.remainder
+    and if is_due_back(before, 0) {
+      after.meter.is_connected and after.timer is none
+    } else {
+      audit.keeps_switch(before, after)
+    }
 }

@@ -1,7 +1,7 @@
 // Lets true seconds pass, with the grid up or down. time_spec.stet says what that ought to do.
 part of state
 
-// Lets that many seconds pass.
+// Lets that many seconds pass with the grid up.
 pub fn State.run(edit self, seconds: Size) {
   claim audit.keeps_records_and_peak(old self, self)
   claim explained.keeps_up(old self, self)
@@ -14,62 +14,27 @@ pub fn State.run(edit self, seconds: Size) {
   // **The timer** closes the switch once it has run out, and never sooner.
   claim time_spec.obeys_timer(old self, self, seconds)
 
-  spec dark = time_spec.dark_seconds(self, seconds)
   if seconds == 0 { return }
   @log_grid_up()
   @reconnect_if_due()  // The timer may have been waiting for the grid, or the generator.
 
   var flow = @site.flow()
   for done in 0..seconds {
-    invariant audit.keeps_records_and_peak(old self, self)
-    invariant explained.keeps_up(old self, self)
-    invariant time_spec.has_counted(old self, self, done, dark)
-    invariant @log.outage is none
-    invariant if time_spec.is_due_back(old self, done) {
-      @meter.is_connected and @timer is none and audit.has_left_timer_behind(old self, self)
-    } else {
-      audit.keeps_switch(old self, self)
-    }
+    invariant run_proof.is_partway(old self, self, done, seconds) and @log.outage is none
+    invariant @site.is_new_minute() or run_proof.is_flow_at(old @site, @site.now, flow)
 
-    invariant @site.is_new_minute() or (old @site).watts_at(@site.now, :imported) == max(flow, 0)
-    invariant @site.is_new_minute() or (old @site).watts_at(@site.now, :exported) == max(-flow, 0)
-
+    spec before = self
     if @site.is_new_minute() { flow = @site.flow() }  // It's too slow to work out every second.
-    prove (old @site).watts_at(old @site.now + done, :imported) == max(flow, 0)
-    prove (old @site).watts_at(old @site.now + done, :exported) == max(-flow, 0)
-    spec previous = self
     @count_second(:up(flow))
-    proof audit.second_keeps_flags_fair(old self, previous, self)
-    prove audit.keeps_records_and_peak(old self, self)
-    prove @meter.demand.window() == time_spec.window_after(old self, done + 1, dark)
-    prove time_spec.has_counted(old self, self, done + 1, dark)
-
-    // If that was the timer's last second, the open interval is flagged, or began as it ended.
-    prove previous.meter.now() == audit.clock_after(old self, done)
-    prove @meter.now() == audit.clock_after(old self, done + 1)
-    prove @meter.is_connected
-      or @meter.open.flags.disconnected
-      or (previous.meter.now() < @meter.open.start and @meter.open.start == @meter.now())
-    prove if time_spec.is_due_back(old self, done + 1) {
-      audit.has_left_timer_behind(old self, self)
-    }
-
     spec counted = self
     @reconnect_if_due()
-    proof audit.reconnecting_keeps_flags_fair(old self, counted, self)
+    proof run_proof.one_more_second(old self, before, counted, self, done, seconds, flow)
   }
 }
 
 // A timer that has run out waits for as long as the customer's side is live.
 fn State.reconnect_if_due(edit self) {
-  claim audit.keeps_records_and_peak(old self, self)
-  claim explained.keeps_up(old self, self)
-  claim identical(@history, old @history) and @site == old @site and @meter.open == old @meter.open
-  claim if time_spec.is_due_back(old self, 0) {
-    @meter.is_connected and @timer is none
-  } else {
-    audit.keeps_switch(old self, self)
-  }
+  claim time_spec.has_checked_timer(old self, self)
 
   if @timer is some(timer) and timer.due <= @site.now and not @site.is_generator_on {
     @reconnect(timer.by) catch _ { panic("only the generator can stop the switch closing") }
@@ -100,31 +65,26 @@ pub fn State.black_out(edit self, seconds: Size) {
   }
 }
 
+// Counts one true second. The log has to know already whether the grid is down.
 fn State.count_second(edit self, grid: Grid) {
   proved require (grid is :down) == (@log.outage is not none)
-  claim audit.keeps_records_and_peak(old self, self) and audit.keeps_switch(old self, self)
-  claim explained.keeps_up(old self, self)
-  claim time_spec.has_passed(old self, self, 1) and audit.moves_on(old self, self)
+  spec supplied = if grid is :up(wanted) and old @meter.is_connected { wanted } else { 0 }
+  claim time_spec.has_counted_one(old self, self, supplied)
   claim @log.outage == old @log.outage
   claim if grid is :down { audit.is_all_outage(old self, self) }
 
-  spec supplied = if grid is :up(wanted) and old @meter.is_connected { wanted } else { 0 }
-  claim @meter.joules(:imported) == (old @meter).joules(:imported) + max(supplied, 0)
-  claim @meter.joules(:exported) == (old @meter).joules(:exported) + max(-supplied, 0)
-  claim @meter.demand.window() == (old @meter.demand).window()[1..] + [max(supplied, 0)]
-  claim @meter.demand.peak.joules
-    == max(old @meter.demand.peak.joules, @meter.demand.window().sum())
-
   flags = @meter.open.flags
   finished = @meter.count_second(grid, Ticks(@site.pass(1)))
-  prove audit.peak_goes_on(old @meter, @meter)
 
   // Most seconds neither finish an interval nor flag one, and so needn't touch the tables.
   if finished is not none or @meter.open.flags != flags { @record_second(finished) }
 
+  // The prover only finds these parts of `keeps_records_and_peak` if it takes them one at a time.
+  prove audit.peak_goes_on(old @meter, @meter)
   prove if (old self).is_sound() { @billing.is_sound(@history) }
   prove if (old self).is_sound() { @is_sound() }
 
+  // The second flagged the interval that it began in, and the next if the clock ticked in that.
   spec first = (old @history).next_number()
   spec last = if @meter.open.seconds() > 0 { @history.next_number() } else { first }
   proof explained.second_keeps_up(old self, self, first, last)

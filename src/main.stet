@@ -56,7 +56,7 @@ fn serve(options: Options, start: Time?, tokens: config.Tokens) {
     // This runs once the port is ours, and before any caller is let in. A start that can't listen
     // has to leave the meter alone.
     port => {
-      pacer.power_up(start, options.seed) catch e {
+      pacer.start(start, options.seed) catch e {
         Log.line("the meter can't save, so it can't start: {e}")
         tasks.quit(1)
       }
@@ -68,5 +68,5 @@ fn serve(options: Options, start: Time?, tokens: config.Tokens) {
     background: () => pacer.keep_running(),
   )
   if not has_listened { tasks.quit(1) }
-  pacer.power_down()
+  pacer.stop()
 }

@@ -4,6 +4,7 @@ import tasks
 import server/rules
 import ./audit
 import ./clock { Time }
+import ./explained
 import ./state { database, State }
 import ./time_spec
 
@@ -29,24 +30,24 @@ pub fn Pacer.new(speed: Speed) -> Pacer {
 fn Pacer.now(self) -> Moment { @start_date + (Clock.monotonic() - @started) }
 
 // Installs a new meter, or records the outage that an old one has just been through.
-pub fn Pacer.power_up(self, start: Time?, seed: Int) {
-  if not database.state().is_installed {
-    return database.change(rules.no_caller(), (state, _) => {
-      now = @now().seconds()
-      state.install(start else Time(now), seed)
-      state.synced_at = now
-      state.is_paused = @speed == 0
-    })
+pub fn Pacer.start(self, begins: Time?, seed: Int) {
+  if database.state().is_installed {
+    return save_until_done(state => restart(edit state, @now(), @speed))
   }
 
-  loop {
-    is_done = database.change(rules.no_caller(), (state, _) => restart(edit state, @now(), @speed))
-    if is_done { return }
-  }
+  database.change(rules.no_caller(), (state, _) => {
+    second = @now().seconds()
+
+    // allow(slow-guard): it reads the 900 seconds of demand, just once in a meter's life
+    state.install(begins else Time(second), seed)
+    state.synced_at = second
+    state.is_paused = @speed == 0
+  })
 }
 
 // Saves any step of the date since the last second, which the next start would take for downtime.
-pub fn Pacer.power_down(self) {
+// It's that start that logs the outage.
+pub fn Pacer.stop(self) {
   @bring_up_to_date() catch e { Log.line("the meter couldn't save as it stopped: {e}") }
 }
 
@@ -73,21 +74,29 @@ pub fn Pacer.keep_running(self) {
 // Counts and saves all the real time that the meter is behind by, and any step of the date.
 pub fn Pacer.bring_up_to_date(self) {
   if @speed == 0 { return }
-  loop {
-    is_done = database.change(rules.no_caller(), (state, _) => {
-      now = @now()
-      shift = Clock.now() - now  // `tx.now` would hide a small step back.
-      if (shift - state.date_shift).abs() > max_jitter { state.date_shift = shift }
-      catch_up(edit state, now.seconds(), @speed)
-    })
+  save_until_done(state => {
+    // The store dates each change too, but holds that date still through a small step back.
+    now = @now()
+    shift = Clock.now() - now
+    if (shift - state.date_shift).abs() > max_jitter { state.date_shift = shift }
+    catch_up(edit state, now, @speed)
+  })
+}
 
+// Saves `step` as one change after another, until it returns true. A long outage takes several.
+inline fn save_until_done(step: fn(edit State) -> Bool) {
+  loop {
+    is_done = database.change(rules.no_caller(), (state, _) => step(edit state))
     if is_done { return }
   }
 }
 
 // Records the outage of a restart, and moves the meter over to the new server's clock, which shows
-// `now`. Returns false if some of the outage is left for another change.
+// `now`. Returns false if some of the outage is left, for another call.
 fn restart(edit state: State, now: Moment, speed: Speed) -> Bool {
+  // This spares the proof of the store's rules from going through each branch.
+  claim audit.keeps_records_and_peak(old state, state) and explained.keeps_up(old state, state)
+
   // **Time runs on at once.** The meter is left neither ahead of real time nor behind it.
   claim if result { state.synced_at == now.seconds() }
 
@@ -97,6 +106,12 @@ fn restart(edit state: State, now: Moment, speed: Speed) -> Bool {
   claim state.site.now - old state.site.now == owed - (now.seconds() - state.synced_at)
   claim audit.is_all_outage(old state, state) and audit.keeps_switch(old state, state)
 
+  // What's left is saved as plain downtime, with no step of the date to allow for again. So the
+  // next call finds just that much, and so does the next start if this one is killed.
+  claim if not result {
+    state.synced_at < now.seconds() and state.date_shift == 0s and not state.is_paused
+  }
+
   // At speed 0 real time means nothing to the meter, so it doesn't say how long the outage was.
   downtime = if state.is_paused or speed == 0 {
     1
@@ -104,16 +119,18 @@ fn restart(edit state: State, now: Moment, speed: Speed) -> Bool {
     max((now - state.date_shift).seconds() - state.synced_at, 1)
   }
 
-  state.synced_at = now.seconds() - downtime
   state.date_shift = 0s
   state.is_paused = speed == 0
-  count_downtime(edit state, now.seconds())
+  count_downtime(edit state, downtime, now)
 }
 
 // Accounts for the real time up to `now`. Returns false if some is left for another change.
-fn catch_up(edit state: State, now: Int, speed: Speed) -> Bool {
-  spec behind = now - old state.synced_at
-  claim if result and behind >= 0 { state.synced_at == now }
+fn catch_up(edit state: State, now: Moment, speed: Speed) -> Bool {
+  // This spares the proof of the store's rules from going through each branch.
+  claim audit.keeps_records_and_peak(old state, state) and explained.keeps_up(old state, state)
+
+  spec behind = now.seconds() - old state.synced_at
+  claim if result and behind >= 0 { state.synced_at == now.seconds() }
 
   // Up to a minute passes at the meter's speed, with the grid up.
   claim if 0 <= behind <= 60 {
@@ -123,29 +140,30 @@ fn catch_up(edit state: State, now: Int, speed: Speed) -> Bool {
   // Any more is an outage, of its real length.
   claim if behind > 60 {
     state.site.now - old state.site.now == state.synced_at - old state.synced_at
-      and state.synced_at <= now
+      and state.synced_at <= now.seconds()
       and audit.is_all_outage(old state, state)
   }
 
-  lag = now - state.synced_at
-  if lag > max_lag_seconds { return count_downtime(edit state, now) }
+  lag = now.seconds() - state.synced_at
+  if lag > max_lag_seconds { return count_downtime(edit state, lag, now) }
   if lag > 0 {
     state.run(lag * speed)
-    state.synced_at = now
+    state.synced_at = now.seconds()
   }
 
   true
 }
 
-// Records the real time up to `now` as an outage. Returns false if that was too much for one
-// change, and some is left.
-fn count_downtime(edit state: State, now: Int) -> Bool {
-  require state.synced_at < now
+// Records an outage of that many seconds, which ends at `now`. Returns false if that was too much
+// for one change, and then the meter is left behind `now` by the rest.
+fn count_downtime(edit state: State, seconds: Int, now: Moment) -> Bool {
+  require seconds > 0
   claim audit.is_all_outage(old state, state) and state.site.now > old state.site.now
   claim audit.keeps_switch(old state, state)
 
-  seconds = min(now - state.synced_at, clock.max_step_seconds)
-  state.black_out(seconds)
-  state.synced_at += seconds
-  state.synced_at == now
+  counted = min(seconds, clock.max_step_seconds)
+  state.black_out(counted)
+  left = seconds - counted
+  state.synced_at = now.seconds() - left
+  left == 0
 }

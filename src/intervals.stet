@@ -15,6 +15,9 @@ pub data Flags {
   billing: Bool = false,        // The end of a billing period cut its quarter-hour in two.
 }
 
+// The two flags that a true second can set.
+pub fn Flags.of_supply(self) -> (Bool, Bool) { (@outage, @disconnected) }
+
 pub fn Flags.mark_correction(edit self, is_forward: Bool) {
   if is_forward { @clock_forward = true } else { @clock_back = true }
 }

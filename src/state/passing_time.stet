@@ -73,11 +73,11 @@ fn State.count_second(edit self, grid: Grid) {
   claim @log.outage == old @log.outage
   claim if grid is :down { audit.is_all_outage(old self, self) }
 
-  flags = @meter.open.flags
+  had = @meter.open.flags.of_supply()
   finished = @meter.count_second(grid, Ticks(@site.pass(1)))
 
   // Most seconds neither finish an interval nor flag one, and so needn't touch the tables.
-  if finished is not none or @meter.open.flags != flags { @record_second(finished) }
+  if finished is not none or @meter.open.flags.of_supply() != had { @record_second(finished) }
 
   // The prover only finds these parts of `keeps_records_and_peak` if it takes them one at a time.
   prove audit.peak_goes_on(old @meter, @meter)

@@ -34,6 +34,8 @@ fn State.link_open_interval(edit self) {
 // Records any interval that a true second finished, and links what's going on to the intervals that
 // it flagged. Those are two if the clock ticked twice, across a quarter-hour.
 fn State.record_second(edit self, finished: Interval?) {
+  claim if @billing.is_sound(old @history) { @billing.is_sound(@history) }
+
   if finished is some(interval) { @log.link_ongoing(@history.next_number(), interval.flags) }
   @history.record(finished)
   @link_open_interval()

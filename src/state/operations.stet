@@ -73,11 +73,6 @@ pub fn State.close_period(edit self, period: PeriodNumber, by: Str) {
   }
 
   @billing.close(closing, peak)
-
-  // The prover only finds these parts of `keeps_records` if it takes them one at a time.
-  prove audit.keeps_events(old @log, @log)
-  prove if (old self).is_sound() { @billing.is_sound(@history) }
-  prove if (old self).is_sound() { @is_sound() }
 }
 
 // Logs the close, and ends the period in the meter, which may cut the open interval.

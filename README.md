@@ -1,21 +1,18 @@
 # Interval electricity meter
 
-A TCP server that plays an electricity meter, for trying collection software against. It's fed by a made-up household with solar panels, and its clock drifts. It keeps 15-minute intervals, time-of-day totals, peak demand and bills on disk, through outages, clock corrections and disconnection, and an event log that explains each interval's flags.
+This is a TCP server that plays an electricity meter. It's for trying out a utility's collection software, which has to cope with meters whose clocks wander and whose power fails.
+
+The meter is fed by a made-up household with solar panels. It keeps 15-minute intervals, time-of-day totals, peak demand and bills on disk. You can read those, correct its clock, cut its power and operate its supply switch. Each irregular interval is flagged, and an event log explains the flags.
+
+The meter's own clock drifts, and can be set. *True* time and *true* seconds are those of the made-up world around it, and *real* time is yours.
 
 ## Running it
+Build the server, and start a new meter in which only commands move time:
 
     stet build
     TOKENS=utility:0123456789abcdef tmp/main --listen 127.0.0.1:4059 --speed 0 --start 2027-06-01T06:45:00Z
 
-| Setting | Meaning |
-|-|-|
-| `--listen HOST:PORT` | Where callers connect. There's no TLS, so tokens travel in the clear. |
-| `--data DIR` | The meter's memory, `data` by default. History and events are never dropped. History takes about 2 MB of RAM for each year. |
-| `--speed N` | How many seconds pass in each real one: 1 by default, and up to 3600. At 0, only commands move time. |
-| `--start TIME`, `--seed N` | When a new meter's life begins, and which household it gets. An existing meter ignores them. |
-| `TOKENS` | Who may send commands, as `name:token` pairs with commas between them. Without it, callers can only read. The names go in the event log, which anyone may read. A token with a space in it is accepted here, but can't log in. |
-
-Then, from another bash shell, run for 20 minutes, set the clock back by two, and run on:
+Then, from another bash shell, log in and import 1,200 W for 20 minutes. Set the clock back by two minutes, export 1,800 W for 12 more, and read the intervals:
 
     exec 3<> /dev/tcp/127.0.0.1/4059
     printf '%s\n' 'LOGIN 0123456789abcdef' 'LOAD 1200 0' 'RUN 1200' \
@@ -29,8 +26,20 @@ That prints:
     interval number=2 start=2027-06-01T07:00:00Z end=2027-06-01T07:05:00Z tariff=shoulder import_wh=100 export_wh=0 flags=partial,clock_back
     interval number=3 start=2027-06-01T07:03:00Z end=2027-06-01T07:15:00Z tariff=shoulder import_wh=0 export_wh=360 flags=partial,clock_back,repeated
 
+The meter is saved in the folder `data`, so stop the server and remove that folder before you try the example again.
+
+| Setting | Meaning |
+|-|-|
+| `--listen HOST:PORT` | This is where callers connect. There's no TLS, so tokens travel in the clear. |
+| `--data DIR` | This folder holds the meter, and is `data` by default. |
+| `--speed N` | This many true seconds pass in each real one. It's 1 by default, and at most 3600. At 0, only commands move time. |
+| `--start TIME`, `--seed N` | These say when a new meter's life begins, and which household it gets. An existing meter ignores them. |
+| `TOKENS` | This environment variable says who may send commands, as `name:token` pairs with commas between them. Without it, callers can only read. The names go in the event log, which anyone may read. A token that has a space in it, or is too long for a request, is accepted here, but can't log in. |
+
+The server exits with 2 for a bad setting, 3 if another server is using the data, 4 if the data is damaged, and 1 for any other failure.
+
 ## The protocol
-A request is one line of words. The reply is `ERR reason`, or `OK n` followed by n records. A record is one line, with a kind and then `name=value` fields. Times are RFC 3339, from 1970 on, and replies give them in UTC.
+A request is one line of words, which ends in LF or CR LF. The reply is `ERR reason`, or `OK n` followed by n records. A record is one line, with a kind and then `name=value` fields. Times are RFC 3339, from 1970 on, and replies give them in UTC.
 
 Anyone who can connect may read:
 
@@ -63,12 +72,26 @@ These commands control the world around the meter:
 | `DRIFT ppm` | Sets how fast the clock runs, from -10000 to 10000. It starts at 25, or about two seconds a day. |
 | `GENERATOR ON`, `GENERATOR OFF` | The customer's backup generator, which puts voltage on their side of an open switch. |
 
-src/rejection.stet explains the reasons. The server closes the connection after `unknown_command`, `bad_token`, `busy`, `not_saved`, `maybe_saved` and `too_long` (a line of over 1,024 bytes), and after 20 idle minutes. After `maybe_saved` or no reply, a command may or may not have happened.
+### Refusals
+| `ERR` reason | What it means | Is the connection closed? |
+|-|-|-|
+| `unknown_command` | The line is blank, isn't UTF-8, or doesn't begin with one of the words above, in capitals. | Yes |
+| `too_long` | The line has over 1,024 bytes, not counting its ending. | Yes |
+| `bad_arguments` | An argument is missing, extra, malformed or out of range. | No |
+| `bad_token` | `LOGIN` was given a token that isn't in `TOKENS`. | Yes |
+| `busy` | The server is full, or your address has tried too many wrong tokens. Try again later. | Yes |
+| `login_required` | The request is a command, and this connection hasn't logged in. | No |
+| `no_such_interval` | `WHY` named an interval that hasn't begun, or `RANGE` one that isn't finished. | No |
+| `no_such_period` | `BILL` named a period that isn't closed, or `CLOSE` one that hasn't begun. | No |
+| `voltage_present` | `RECONNECT` found the switch open and the customer's generator on. | No |
+| `not_saved` | The command couldn't be saved, and had no effect. | Yes |
+| `maybe_saved` | The disk failed, and the command may or may not have happened. | Yes |
 
-**When the server is full,** a new caller takes the place of one that hasn't logged in and has been idle for five seconds, which is closed. In a flood, one that has never finished a request can go sooner. A logged-in connection is never closed to make room, and if nobody can make room, the new caller gets `ERR busy`. So readers who keep talking can still fill the server. A reader who stops reading its replies keeps its place for ten seconds, or for a minute if it asked for more than the network can hold.
+When a refusal closes the connection, the lines that were sent behind it aren't run. A connection is also closed after 20 idle minutes. A command that got no reply may or may not have happened.
 
-**While the disk can't be written, reads go stale,** and don't say so. They show what was last saved until the disk is back.
+**When the server is full,** a new caller takes the place of one that hasn't logged in and has been idle for five seconds, which is closed. In a flood, one that has never finished a request can go sooner. A logged-in connection is never closed to make room, and if nobody can make room, the new caller gets `ERR busy`. So readers who keep talking can still fill the server. A reader who stops reading its replies doesn't count as idle. It keeps its place for ten seconds, or for a minute if it asked for more than the network can hold.
 
+## Tariffs, demand and flags
 **Tariffs** go by the meter's clock, every day: `peak` is 17:00 to 21:00, `off_peak` is 22:00 to 07:00, and the rest is `shoulder`. **Demand** is the average import over the last 900 true seconds. **Drift** changes how energy is dated, and never how much there is. Intervals end on the clock's quarter-hours, so one may hold more or fewer than 900 true seconds, which earns no flag.
 
 | Flag | Meaning |
@@ -83,24 +106,20 @@ src/rejection.stet explains the reasons. The server closes the connection after 
 ## Restarts and real time
 While the server runs, only time that really passes moves the meter, whatever is done to the machine's date. A stall of over a minute is an outage.
 
-A restart is an outage as long as the downtime, and of at least a second, so quick restarts put the true time ahead for good. It's exactly one second if the speed was 0 before it or after it. A start that can't listen exits with 1, and neither changes the meter nor makes one.
+A restart is an outage as long as the real time since the meter last ran by itself or started, whatever the speed. It lasts at least a second, so quick restarts put the true time ahead for good. It's exactly one second if the speed was 0 before it or after it. A start that can't listen exits with 1, and neither changes the meter nor makes one.
 
-- **A sleep of the whole machine may count as no time.**
-- **Downtime goes by the machine's date,** so setting that while the server is down lengthens or shortens the outage, and can end a timer early. So does a step that the server couldn't save: one in its last second before a kill, or while the disk couldn't be written.
-
-Data from earlier versions opens as it was. It doesn't say its speed, so its first restart goes by the date unless the new speed is 0. **The last version can still open the data,** unless this one last ran at speed 0 or saw the date set. In those cases it refuses, so start this one above speed 0 and stop it cleanly before you go back.
+Downtime goes by the machine's date, so setting that while the server is down lengthens or shortens the outage, and can end a timer early. So does a step that the server never got to save, because it came in the last second before a kill, or while the disk couldn't be written. A sleep of the whole machine may count as no time.
 
 ## A disconnection that ends by itself
 After `DISCONNECT 3600`, the meter reconnects as the 3600th true second ends, even in the middle of a `RUN`, and whatever the drift, the speed or `SETCLOCK` does. That's logged as a `reconnect` by the caller who set the timer.
 
 - If the switch is already open, `DISCONNECT seconds` sets a new timer from now, and a plain `DISCONNECT` removes it. Neither is logged. The timer also goes when the switch closes.
-- Above speed 0, time moves once in each real second, so a timer can be up to one real second short.
+- Above speed 0, time moves once in each real second, so a timer can be up to one real second short. It counts from when the command arrived, so a slow disk can use it up before the `OK` is sent.
 - Seconds of outage count, and so does a restart. If the last one is in an outage, the supply comes back just after the `power_up`.
 - **The timer never closes the switch while the generator is on.** It waits at `reconnect_in=0` and logs nothing, until a true second begins with the grid up and the generator off.
 
-Older data opens with no timer. The version before timers refuses the data while there's a timer, so remove that with a plain `DISCONNECT` or a `RECONNECT` before you go back.
-
 ## The event log
+An event is a record like this one:
 
     event number=4 at=2027-06-01T07:17:05Z interval=3 kind=power_up seconds=1800
 
@@ -116,67 +135,52 @@ Events are numbered from 1 in the order that they happened, whatever the clock d
 | `reconnect_refused by=NAME` | `RECONNECT` gets `ERR voltage_present`, which is sent only once this is on disk. | |
 | `period_closed period=N by=NAME` | `CLOSE` closes a period. | `billing` |
 
-Nothing else is logged: no other refusal, and no command that finds its work already done. `OUTAGE`s, restarts and stalls are one outage until a true second passes with the grid up. `by` is the name that `TOKENS` gave to the connection's latest login, with each byte but ASCII letters, digits, `-`, `_` and `.` written as `%` and two capital hex digits.
+Nothing else is logged: no other refusal, and no command that finds its work already done. `OUTAGE`s, restarts and stalls are one outage until a true second passes with the grid up, whatever commands come between them, and even if the switch is open. `by` is the name that `TOKENS` gave to the connection's latest login, with each byte but ASCII letters, digits, `-`, `_` and `.` written as `%` and two capital hex digits.
 
 `WHY` gives the event that began each outage or disconnection that flagged the interval, however long ago, and each correction or close that flagged it from either side. `partial` and `repeated` have no events of their own.
 
-**Data from before the log** opens as it was, and no events are made up for its past. Its log begins with the outage of that restart. Flags that come from before then have no events, and nor do those that a switch that was already open goes on setting. Once the data has a log, versions from before the log refuse it.
+## Limits
+- **`STATUS` doesn't show an outage.** It gives the voltage and the power that there would be with the grid up. To see an outage that's going on, look for a `power_down` with no `power_up` after it.
+- **While the disk can't be written, reads go stale,** and don't say so. They show what was last saved. A server that has stopped can't be started until the disk is back, so nothing can be read at all.
+- **After a kill, a data file that has been cut short can open without its last changes.** Only a line in the server's log says so. After a clean stop, the same damage is refused with exit code 4.
+- **History and events are never dropped.** Each year of history takes about 2 MB of RAM, and 50 years take about two seconds to start.
+- **Cutting one quarter-hour into tens of thousands of intervals,** by corrections or closes, slows requests in that quarter-hour to a few milliseconds each.
+- **Callers on local or private addresses may guess tokens without limit,** so use long, random tokens.
+
+## Data from older versions
+Data from any earlier version opens as it was. What one of them counted by the clock's ticks, and not by true seconds, isn't recounted. The table goes from newer to older, so each version also lacks what the rows above it do.
+
+| A version that lacks | When this version opens its data | Going back to it |
+|-|-|-|
+| A saved speed, and saved steps of the date | The first restart goes by the date, unless the new speed is 0. | It refuses the data if this version last ran at speed 0 or saw the date set. Start this one above speed 0 and stop it cleanly first. |
+| Timers | There's no timer. | It refuses the data while there's a timer. Remove that first, with a plain `DISCONNECT` or a `RECONNECT`. |
+| The event log | The log begins with the outage of that restart. Earlier flags have no events, and nor do those that a switch that was already open goes on setting. | It refuses the data once that has a log. |
 
 ## What's proved
-The proofs trust the libraries that store rows, check tokens and accept connections. They don't rule out a panic, such as an overflow.
+`stet prove` proves these rules of the meter's stored values and the operations on them. The proofs trust the libraries that store rows, check tokens and accept connections, and don't rule out a panic. Of an older version's data, they show only that a rule that held goes on holding.
 
-The rules below count in true seconds, which `SITE` shows. Above speed 0, those follow real time, and reading that from the machine's clocks is only tested.
-
-**Of every change that's saved.** These are also checked as each change is saved.
-- For each tariff and direction, the intervals, with the open one, grow by exactly as much as the total.
-- No total goes down, and neither direction loses even part of a watt-hour.
-- A finished interval or a bill is never changed or removed.
-- An event is never changed or removed, and new ones take the next numbers, with no gaps.
-- An open switch never closes while the generator is on.
-- The open interval keeps its flags until it's recorded, except that `repeated` is worked out afresh.
-- An interval is flagged `disconnected` if a true second begins in it, or the clock ticks in it, while the switch is open.
-- As time passes, even in a restart's outage, the switch only closes if its timer has run out. Until the switch closes, passing time neither removes the timer nor starts it again. Once it closes, the timer is gone.
-- Within a period, the peak never falls, and only an import can raise it. It rises to no more than that import plus what the demand's 900-second window already held.
-- A change closes at most one period. The bill gets the meter's peak, and runs from the reading that opened the period to the meter's reading now. The next period starts from that reading, with no peak and an empty interval. If that's inside a quarter-hour, or the interval that was open held watt-hours, the new one is flagged `billing`.
-
-**Of all the saved data.** These hold for a new meter, and every change keeps them true. Nothing checks them at run time, or of data that an earlier version saved.
-- An interval with no flags is one whole quarter-hour of the clock, and no earlier interval covers any of its time.
-- A finished interval is flagged `repeated` exactly when an earlier one covers some of its time.
-- An interval, finished or open, has `outage`, `disconnected`, `clock_forward`, `clock_back` or `billing` exactly when the log links it to an event of the kind that earns that flag. That it's the right event of that kind, and that `WHY` finds it, is only tested.
-- All the intervals, with the open one, add up to the totals.
-- A bill's usage is the sum of the intervals that it names, for each tariff and direction. The first period starts at interval 1, and each later one with the reading and the interval where the last one stopped.
-- The energy in a bill's peak window is less than what the bill imported, plus the one watt-hour that may have been carried.
-
-**Of data from before the log.** An interval is only linked to events of the kinds that earn its flags. Each flag that it gains has such an event, except `disconnected` from a switch that was already open.
-
-**Of the meter's operations.** These say what each operation does by itself. That nothing else, such as a `DISCONNECT`, adds energy or disturbs the demand's window is only tested.
-- `RUN` lets just that many true seconds pass. The clock ticks as often as its drift says, and the intervals gain that many seconds. For each true second, whatever the drift, the totals gain one second of the customer's power at that moment, to the joule and in its own direction, or nothing if the switch is open in that second.
-- Each watt-hour goes to the interval and the tariff in which the true second that completes it began, though the tariffs' hours are only tested.
-- An outage keeps the clock running, counts no energy, leaves the peak, the switch and its timer alone, and flags each interval that gains a true second or a tick in it.
-- Setting the clock leaves the totals and the demand as they were.
-- In each true second of a `RUN` or an outage, whatever the drift, the demand's window gains what the customer drew, and drops the oldest of its 900 seconds. The peak is the most that it has held in the period. The first of equal peaks stays, and a new one is dated by the clock as its last second ended. Closing a period empties both.
-- `DISCONNECT` opens the switch. `RECONNECT` closes it, and is refused only when it's open with the generator on. A refusal adds a `reconnect_refused`, and changes nothing but the log.
-- `DISCONNECT seconds` sets the timer to just that many true seconds from now, and a plain `DISCONNECT` leaves none.
-- A `RUN` closes the switch exactly when its timer has run out by the end and the generator is off. Energy counts from the first second that's past the timer. That the supply comes back in the same way when the meter runs by itself is only tested.
-- No command but `DISCONNECT`, `RECONNECT` and `RUN` moves the switch or the timer.
-- No command closes a period but a `CLOSE` that names the open one, and that always does. Closing any other changes nothing.
-- Given a login and good arguments, the meter refuses no command but a `RECONNECT`, or a `CLOSE` of a period that isn't open. Saving one can still fail.
-- A connection changes nothing until a token that it sent has been accepted.
-- While a connection waits for a request, the listener may close it to make room only if it hasn't logged in, and is told that it may once that connection is idle. That the listener does so is only tested.
-- The last message to a caller that the server has no room for is `ERR busy`. When it has no room is only tested.
-
-**Of keeping pace.** These take as given the time that the server read, and the speed and step of the date that it saved. That it reads and saves the right ones, and starts and catches up when it should, is only tested.
-- A restart is an outage of one second if the speed was 0 before or after it. Otherwise it's the whole seconds since the meter last ran or started, by the date and less any saved step, and at least one. Once that's recorded, the meter has no time to wait for or make up.
-- A meter that's up to a minute behind runs for just that long at its speed, with the grid up. Any more is an outage, of its real length.
+- **The sums add up.** For each tariff and direction, the intervals and the open one add up to the total. No total goes down, and neither direction loses even part of a watt-hour.
+- **Energy is counted exactly.** Whatever the drift, a `RUN` counts just what the customer drew or exported while the switch was closed. An outage or a correction counts nothing.
+- **History stays.** A finished interval, a bill or an event is never changed or removed, and the events' numbers have no gaps.
+- **Irregular intervals are flagged.** One with no flags is a whole quarter-hour that no earlier one overlaps. Any true second of an outage, or with the switch open, flags its interval.
+- **Flags have events.** An interval has `outage`, `disconnected`, `clock_forward`, `clock_back` or `billing` exactly when the log links it to an event of the kind that earns that flag.
+- **Bills join up.** A bill's usage is the sum of the intervals that it names, and each period begins where the last ended. No command closes a period but a `CLOSE` that names the open one.
+- **The peak is fair.** As time passes, it becomes the most that the 900-second window has held in the period. It never falls within a period, a correction leaves it alone, and it goes on the bill.
+- **The switch never closes while the generator is on.**
+- **A timer runs its course.** Passing time never closes the switch before a timer has run out. A `RUN` does close it then, if the generator is off.
+- **Commands need a login.** A connection changes nothing until a token that it sent has been accepted.
+- **Downtime has the right length.** If the server read and saved the right times and speed, a restart's outage is as long as is said above, and a stall of over a minute is an outage of its real length.
 
 ## What's only tested
-- Parsing requests, and finding and printing records. The proofs stop at the stored values.
-- When `clock_forward` and `clock_back` are set, which other intervals get `billing`, and that a regular interval has no flags.
-- When each event is logged and what its fields say, including whose name a timer keeps, and that it's on disk before the reply.
-- That the timer is read back from disk after a restart.
-- That splitting a `RUN` or an `OUTAGE` changes no later reply.
-- That `OUTAGE`, `SETCLOCK`, `LOAD`, `DRIFT` and `GENERATOR` call just the right operation.
-- That a good token is accepted and isn't logged or saved.
-- What the household does, `--seed` and `--start`, that a start that can't listen changes nothing, that setting the date moves nothing, catching up before a command, when a connection is closed, and surviving crashes and bad disks.
+`stet test --scripts` tests the whole server, on simulated machines and as it's built. It also compares the replies with those of a slow model that logs every true second. These jobs are tested, but not proved:
 
-One test compares the reply to every kind of read with a model that logs every true second, under drift, outages, corrections, bills, disconnection and timers. Another sends each command just after a stall. A third draws histories of restarts, failed starts, speeds and steps of the date, and checks the outage and the running time against the time that really passed. test/run.py drives the built server through a year. test/events.py starts it on data from before the log, and grows that to ten years and 100,000 events. test/busy.py fills it with connections, and checks that new callers take the places of just the idle ones with no login, and otherwise get `ERR busy`. No test gets the `ERR busy` that follows too many wrong tokens.
+- Requests are parsed, `OUTAGE`, `SETCLOCK`, `LOAD`, `DRIFT` and `GENERATOR` call the right operations, and the right records are found and printed.
+- The household, the tariffs' hours and the settings are as described.
+- `clock_forward`, `clock_back` and `billing` go on the right intervals, and a regular interval has no flags.
+- Each event is logged at the right moment with the right fields, and is linked to the right intervals.
+- No other command adds energy or disturbs the demand's window, and splitting a `RUN` or an `OUTAGE` changes no later reply.
+- The server reads the machine's clocks and catches up when it should, and a timer runs out while the meter runs by itself.
+- What was confirmed survives a crash or a bad disk, including a timer.
+- A good token is accepted and isn't logged or saved, connections are closed when they should be, and a full server makes room.
+
+The `ERR busy` that follows too many wrong tokens is neither proved nor tested.

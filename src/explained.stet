@@ -127,7 +127,7 @@ pub proof fn keeps_up_twice(first: State, second: State, third: State) {
 }
 
 // A true second flags the intervals from `first` to `last` for the outage and the disconnection
-// that are going on, and the log keeps up if it blames just those.
+// that are going on, and the log keeps up if it links just those.
 pub proof fn second_keeps_up(before: State, after: State, first: Int, last: Int) {
   require after.meter.is_connected == before.meter.is_connected
   require after.log.disconnection == before.log.disconnection

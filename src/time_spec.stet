@@ -36,7 +36,7 @@ pub spec fn has_counted(before: State, after: State, seconds: Int, dark: Int) ->
 
 // Whether just that many true seconds have passed, and the clock and the intervals have gained as
 // many seconds as the drift says.
-pub spec fn has_passed(before: State, after: State, seconds: Int) -> Bool {
+spec fn has_passed(before: State, after: State, seconds: Int) -> Bool {
   ticks = before.site.ticks_in(seconds)
   after.site.is_later_by(before.site, seconds)
     and after.meter.now() == before.meter.now() + ticks
